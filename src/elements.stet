@@ -1,0 +1,27 @@
+// The six mean elements of an orbit.
+
+// Angles are in radians. T is a float, or a dual number when derivatives are wanted too.
+pub data Classical<T: Float> {
+  inclination: T,
+  node: T,  // the right ascension of the ascending node
+  eccentricity: T,
+  perigee: T,  // the argument of perigee
+  mean_anomaly: T,
+  mean_motion: T,  // radians a minute
+}
+
+// Elements that describe an ellipse. These are the only kind that is read, fitted or printed.
+pub type Elements { pub readonly values: Classical<F64> }
+  claim 0.0 <= @values.eccentricity < 1.0
+  claim @values.mean_motion > 0.0
+
+pub fn Elements.of(values: Classical<F64>) -> Elements? {
+  claim (result is not none) == (0.0 <= values.eccentricity < 1.0 and values.mean_motion > 0.0)
+  claim if result is some(elements) { identical(elements.values, values) }
+
+  if 0.0 <= values.eccentricity < 1.0 and values.mean_motion > 0.0 {
+    Elements { values }
+  } else {
+    none
+  }
+}

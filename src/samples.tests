@@ -1,0 +1,13 @@
+// Element sets that the tests share. They're from the verification cases of "Revisiting Spacetrack
+// Report #3" (Vallado, Crawford, Hujsak and Kelso, 2006).
+
+pub const vanguard = """
+  1 00005U 58002B   00179.78495062  .00000023  00000-0  28098-4 0  4753
+  2 00005  34.2682 348.7242 1859667 331.7664  19.3264 10.82419157413667
+  """
+
+// A low, nearly circular orbit.
+pub const delta_debris = """
+  1 06251U 62025E   06176.82412014  .00008885  00000-0  12808-3 0  3985
+  2 06251  58.0579  54.0425 0030035 139.1568 221.1854 15.56387291  6774
+  """

@@ -1,0 +1,150 @@
+// Two-line element sets (TLEs), the form in which mean elements are published.
+import math { tau }
+import time
+import ./elements { Classical, Elements }
+
+const line_size = 69
+const minutes_per_day = 1440.0
+
+pub type Tle {
+  pub readonly epoch: Moment,
+  pub readonly drag: F64,  // B*, for each Earth radius
+  pub readonly elements: Elements,
+  name: Text?,
+  first_line: Text,
+  second_line: Text,
+}
+
+pub type Problem =
+  | not_one_set
+  | bad_line(Int)
+  | bad_checksum(Int)
+  | different_satellites
+  | bad_field(Text)
+
+pub Problem is Shown {
+  fn text(self) -> Text {
+    match self {
+      :not_one_set => "expected one two-line element set, with or without a name above it"
+      :bad_line(number) => "element line {number} must begin with {number} and have 69 characters"
+      :bad_checksum(number) => "element line {number} has the wrong checksum"
+      :different_satellites => "the two lines have different catalog numbers"
+      :bad_field(name) => "the {name} isn't valid"
+    }
+  }
+}
+
+pub fn parse(text: Str) -> Tle {
+  lines = text.lines().map(line => line.trim_end()).filter(line => not line.is_empty())
+  if lines.size is not 2..=3 { fail Problem.not_one_set }
+
+  first_line = lines[lines.size - 2]
+  second_line = lines[lines.size - 1]
+  check_line(first_line, 1)
+  check_line(second_line, 2)
+  if first_line[2..7] != second_line[2..7] { fail Problem.different_satellites }
+
+  Tle {
+    epoch: parse_epoch(first_line[18..32]) else fail Problem.bad_field("epoch"),
+    drag: parse_drag(first_line[53..61]) else fail Problem.bad_field("drag term"),
+    elements: parse_elements(second_line),
+    name: if lines.size == 3 { lines[0] } else { none },
+    first_line,
+    second_line,
+  }
+}
+
+fn check_line(line: Str, number: Int) {
+  is_printable = line.bytes.all(byte => byte is ' '..='~')
+  if line.size != line_size or not is_printable or not line.starts_with("{number} ") {
+    fail Problem.bad_line(number)
+  }
+
+  if with_checksum(line[..line_size - 1]) != line { fail Problem.bad_checksum(number) }
+}
+
+// The checksum is the last digit of the sum of the digits, in which a minus sign counts as one.
+fn with_checksum(line: Str) -> Text {
+  sum = line.bytes.sum(byte => if byte == '-' { 1 } else { byte.to_digit(10) else 0 })
+  "{line}{sum % 10}"
+}
+
+// Reads YYDDD.DDDDDDDD, a year from 1957 to 2056 and a day of that year.
+fn parse_epoch(field: Str) -> Moment? {
+  short_year = try field[..2].parse_digits(10)
+  year = short_year + if short_year < 57 { 2000 } else { 1900 }
+  day = try field[2..5].trim_start().parse_digits(10)
+  fraction = try (try field[5..].strip_prefix(".")).parse_digits(10)
+  date = try (try time.Date.of(year, 1, 1)).plus_days(day - 1)
+  if date.year != year { return none }
+
+  date.start_of_day() + 864us * fraction  // The last digit counts hundred-millionths of a day.
+}
+
+// Reads a number such as -11606-4, which means -0.11606e-4.
+fn parse_drag(field: Str) -> F64? {
+  if field[0] is not ' ' | '+' | '-' { return none }
+  digits = try field[1..6].parse_digits(10)
+  exponent = try field[6..].trim_start().to_int()
+  F64.from_decimal(if field[0] == '-' { -digits } else { digits }, exponent - 5)
+}
+
+fn parse_elements(line: Str) -> Elements {
+  eccentricity = line[26..33].parse_digits(10) else fail Problem.bad_field("eccentricity")
+  revolutions = parse_decimal(line[52..63], 8) else fail Problem.bad_field("mean motion")
+  Elements.of(Classical {
+    inclination: parse_angle(line[8..16], 180.0, "inclination"),
+    node: parse_angle(line[17..25], 360.0, "ascending node"),
+    eccentricity: F64.from_decimal(eccentricity, -7),
+    perigee: parse_angle(line[34..42], 360.0, "argument of perigee"),
+    mean_anomaly: parse_angle(line[43..51], 360.0, "mean anomaly"),
+    mean_motion: revolutions * tau / minutes_per_day,
+  }) else fail Problem.bad_field("mean motion")
+}
+
+fn parse_angle(field: Str, max_degrees: F64, name: Str) -> F64 {
+  degrees = parse_decimal(field, 4) else fail Problem.bad_field(name)
+  if degrees > max_degrees { fail Problem.bad_field(name) }
+  degrees.to_radians()
+}
+
+// Reads a number that has no sign, and exactly this many digits after its point.
+fn parse_decimal(field: Str, places: Int) -> F64? {
+  (whole, some(fraction)) = field.trim_start().cut('.') else return none
+  if fraction.size != places { return none }
+  F64.from_decimal(try "{whole}{fraction}".parse_digits(10), -places)
+}
+
+// Returns the set with other elements, rounded to the digits that it has room for. Returns none if
+// they can't be written, as when the eccentricity would round up to one.
+pub fn Tle.with_elements(self, elements: Elements) -> Tle? {
+  values = elements.values
+  fields = [
+    format_angle(values.inclination),
+    format_angle(values.node),
+    (try (values.eccentricity * 1e7).round().to_int(0, 9_999_999)).zero_pad(7),
+    format_angle(values.perigee),
+    format_angle(values.mean_anomaly),
+    revolutions_per_day(elements).to_fixed(8).pad_start(11),
+  ]
+  second_line = with_checksum("{@second_line[..8]}{fields.join(" ")}{@second_line[63..68]}")
+  if second_line.size != line_size { return none }
+
+  // Reading the line back gives exactly the elements that another program would find in it.
+  rounded = parse_elements(second_line) catch _ { return none }
+  Tle { ..self, elements: rounded, second_line }
+}
+
+pub fn revolutions_per_day(elements: Elements) -> F64 {
+  elements.values.mean_motion * minutes_per_day / tau
+}
+
+// Rounding comes first, so that an angle just short of a whole turn is written as zero.
+fn format_angle(radians: F64) -> Text {
+  ten_thousandths = (radians.to_degrees() * 1e4).round().floor_mod(360e4)
+  (ten_thousandths.abs() / 1e4).to_fixed(4).pad_start(8)
+}
+
+pub fn Tle.lines(self) -> List<Text> {
+  if @name is some(name) { [name, @first_line, @second_line] } else { [@first_line, @second_line] }
+}
