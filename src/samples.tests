@@ -11,3 +11,9 @@ pub const delta_debris = """
   1 06251U 62025E   06176.82412014  .00008885  00000-0  12808-3 0  3985
   2 06251  58.0579  54.0425 0030035 139.1568 221.1854 15.56387291  6774
   """
+
+// Its perigee is below 220 km, where SGP4 has a simpler model of drag.
+pub const low_perigee = """
+  1 88888U          80275.98708465  .00073094  13844-3  66816-4 0    87
+  2 88888  72.8435 115.9689 0086731  52.6988 110.5714 16.05824518  1058
+  """
