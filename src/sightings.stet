@@ -1,0 +1,64 @@
+// The file of sightings. Each line is TIME AZIMUTH ELEVATION [ACCURACY], and # starts a comment.
+import ./sky { Direction }
+import ./timestamp
+
+// One standard deviation on the sky, in degrees. Nothing finer than a micro-degree can be meant,
+// and nothing on the sky is over half a turn away. The limits keep every weight finite and above
+// zero.
+pub type Accuracy = F64 where 1e-6 <= it <= 180.0, "must be from 0.000001 to 180 degrees"
+
+pub data Sighting { line_number: Int, moment: Moment, seen: Direction<F64>, accuracy: Accuracy }
+
+pub table Mistake | message: Str {
+  fields          | "expected a time, an azimuth, an elevation and an optional accuracy"
+  time            | "the time must exist, and be written like 2027-01-05T17:42:04.500Z"
+  azimuth         | "the azimuth must be from 0 to 360 degrees"
+  elevation       | "the elevation must be from -90 to 90 degrees"
+  accuracy        | "the accuracy must be from 0.000001 to 180 degrees"
+}
+
+pub data BadLine { line_number: Int, mistake: Mistake }
+
+pub BadLine is Shown {
+  fn text(self) -> Text { "line {@line_number}: {@mistake.message}" }
+}
+
+pub fn parse(text: Str, default_accuracy: Accuracy) -> List<Sighting> {
+  var sightings = List<Sighting>()
+  for index, line in text.lines() {
+    line_number = index + 1
+    fields = line.cut('#').0.words().list()
+    if fields.is_empty() { continue }
+
+    sighting = parse_fields(fields, line_number, default_accuracy) catch mistake {
+      fail BadLine { line_number, mistake }
+    }
+
+    sightings.push(sighting)
+  }
+
+  sightings
+}
+
+fn parse_fields(fields: [Str], line_number: Int, default_accuracy: Accuracy) -> Sighting {
+  claim if succeeds { timestamp.print(result.moment) == fields[0] }
+
+  if fields.size is not 3..=4 { fail Mistake.fields }
+  moment = timestamp.parse(fields[0]) else fail Mistake.time
+  azimuth = parse_within(fields[1], 0.0, 360.0) else fail Mistake.azimuth
+  elevation = parse_within(fields[2], -90.0, 90.0) else fail Mistake.elevation
+  accuracy = if fields.size == 3 {
+    default_accuracy
+  } else {
+    parse_accuracy(fields[3]) else fail Mistake.accuracy
+  }
+
+  Sighting { line_number, moment, seen: Direction { azimuth, elevation }, accuracy }
+}
+
+fn parse_within(field: Str, low: F64, high: F64) -> F64? {
+  number = try field.to_float()
+  if low <= number <= high { number } else { none }
+}
+
+fn parse_accuracy(field: Str) -> Accuracy? { Accuracy.of(try field.to_float()) }
