@@ -1,0 +1,60 @@
+// How far sightings are from where a set of elements puts the satellite.
+import vectors { Vec2, vec2 }
+import extra/dual { Elementary }
+import ./azimuth
+import ./elements { Classical }
+import ./sgp4 { Orbit }
+import ./sightings { Sighting }
+import ./sky { Direction, Site }
+
+// All that a prediction needs, apart from the six elements.
+pub data Model { site: Site, epoch: Moment, drag: F64 }
+
+// What was seen minus what was predicted.
+pub type Residual<T: Float> {
+  pub readonly azimuth_millidegrees: Int,
+  pub readonly elevation_millidegrees: Int,
+
+  // The same error as an angle on the sky, in degrees, across and up. It keeps the part of a
+  // milli-degree that the other fields round away, so that the fit has a smooth slope to follow.
+  pub readonly offset: Vec2<T>,
+}
+  claim -180_000 <= @azimuth_millidegrees < 180_000
+
+// Returns a residual for each sighting, or none for one at whose time SGP4 has no position.
+pub fn Model.residuals<T: Elementary>(
+  self,
+  elements: Classical<T>,
+  sightings: [Sighting],
+) -> List<Residual<T>?> {
+  claim result.size == sightings.size
+
+  orbit = Orbit(@epoch, @drag, elements)
+  sightings.map(sighting => {
+    position_km = try orbit.position_km(sighting.moment)
+    Residual.between(sighting.seen, @site.direction_to(position_km, sighting.moment))
+  })
+}
+
+// Returns none if the prediction isn't a number.
+fn Residual.between<T: Elementary>(seen: Direction<F64>, predicted: Direction<T>) -> Residual<T>? {
+  claim if result is some(residual) {
+    millidegrees((seen.azimuth - predicted.azimuth).real()) is some(raw)
+      and (residual.azimuth_millidegrees - raw) % 360_000 == 0
+  }
+
+  azimuth_error = seen.azimuth - predicted.azimuth
+  elevation_error = seen.elevation - predicted.elevation
+  raw = try millidegrees(azimuth_error.real())
+  wrapped = azimuth.wrap_error(raw)
+
+  // A degree of azimuth covers less of the sky toward the zenith.
+  across = (azimuth_error + F64(wrapped - raw) / 1000.0) * seen.elevation.to_radians().cos()
+  Residual {
+    azimuth_millidegrees: wrapped,
+    elevation_millidegrees: try millidegrees(elevation_error.real()),
+    offset: vec2(across, elevation_error),
+  }
+}
+
+fn millidegrees(degrees: F64) -> Int? { (degrees * 1000.0).round().to_int() }
