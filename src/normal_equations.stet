@@ -1,0 +1,54 @@
+// Linear least squares in six unknowns.
+
+pub type NormalEquations { matrix: [[F64; 6]; 6], downhill: [F64; 6] }
+
+pub fn NormalEquations.new() -> NormalEquations {
+  NormalEquations { matrix: [[0.0; 6]; 6], downhill: [0.0; 6] }
+}
+
+// Adds weight * (error + slopes . step)^2 to the total that a step should make small.
+pub fn NormalEquations.add(edit self, error: F64, slopes: [F64; 6], weight: F64) {
+  for row in 0..6 {
+    @downhill[row] -= weight * slopes[row] * error
+    for column in 0..6 {
+      @matrix[row][column] += weight * slopes[row] * slopes[column]
+    }
+  }
+}
+
+// Returns Marquardt's step, which more damping makes shorter. Returns none if the equations are
+// singular, as far as floats can tell.
+pub fn NormalEquations.step(self, damping: F64) -> [F64; 6]? { @solve(damping, @downhill) }
+
+// Returns how much the total would fall after that step, if the errors really were linear.
+pub fn NormalEquations.expected_gain(self, damping: F64) -> F64? {
+  step = try @step(damping)
+  var gain = 0.0
+  for i in 0..6 {
+    gain += step[i] * (@downhill[i] + damping * @matrix[i][i] * step[i])
+  }
+
+  gain
+}
+
+// This is Gaussian elimination, which needs no row swaps as the matrix is positive definite.
+fn NormalEquations.solve(self, damping: F64, right_side: [F64; 6]) -> [F64; 6]? {
+  var matrix = @matrix, answer = right_side
+  for i in 0..6 { matrix[i][i] *= 1.0 + damping }
+
+  for pivot in 0..6 {
+    if not (matrix[pivot][pivot] > 0.0) { return none }
+    for row in pivot + 1..6 {
+      factor = matrix[row][pivot] / matrix[pivot][pivot]
+      for column in pivot..6 { matrix[row][column] -= factor * matrix[pivot][column] }
+      answer[row] -= factor * answer[pivot]
+    }
+  }
+
+  for row in reverse 0..6 {
+    for column in row + 1..6 { answer[row] -= matrix[row][column] * answer[column] }
+    answer[row] /= matrix[row][row]
+  }
+
+  answer
+}

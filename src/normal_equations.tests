@@ -1,0 +1,40 @@
+import arrays
+import random
+
+const wanted = [3.0, -1.0, 0.5, 0.0, 20.0, -7.0]
+
+// Returns random equations that the wanted step satisfies exactly, and their total before it.
+fn equations_for(seed: u64) -> (NormalEquations, F64) {
+  var rng = random.new(seed), equations = NormalEquations(), total = 0.0
+  for _ in 0..20 {
+    slopes = arrays.map(wanted, _ => rng.normal())
+    weight = 1.0 + rng.float()
+    var error = 0.0
+    for i in 0..6 { error -= slopes[i] * wanted[i] }
+    equations.add(error, slopes, weight)
+    total += weight * error * error
+  }
+
+  (equations, total)
+}
+
+test "an undamped step solves the equations, and gains the whole total" (seed: u64) {
+  (equations, total) = equations_for(seed)
+  step = equations.step(0.0) else panic("singular")
+  for i in 0..6 { expect step[i].is_near(wanted[i], 1e-9) }
+  expect equations.expected_gain(0.0) is some(gain) and gain.is_near(total, 1e-6)
+}
+
+test "more damping gains less" (seed: u64) {
+  (equations, _) = equations_for(seed)
+  expect equations.expected_gain(0.1) is some(light)
+    and equations.expected_gain(10.0) is some(heavy)
+    and 0.0 < heavy < light
+}
+
+test "too few equations can only be solved with damping" {
+  var equations = NormalEquations()
+  equations.add(1.0, [1.0; 6], 1.0)
+  expect equations.step(0.0) is none
+  expect equations.step(0.01) is not none
+}
