@@ -1,0 +1,121 @@
+// Damped least squares (Levenberg-Marquardt). The derivatives only propose steps. `Fit.consider`
+// decides on each one, and is the only code that changes a fit.
+import extra/dual { Dual }
+import ./elements { Elements }
+import ./equinoctial { Equinoctial }
+import ./normal_equations { NormalEquations }
+import ./residuals { Model }
+import ./sightings { Sighting }
+
+const first_damping = 1e-3
+const min_damping = 1e-14
+
+// With more damping than this, a step is too short to matter.
+const max_damping = 1e12
+
+// A fit usually takes about ten steps. This ends one that's crawling.
+const max_steps = 500
+
+pub data Problem { model: Model, sightings: List<Sighting>, weights: List<F64> }
+  where sightings.size == weights.size
+
+// Returns the total weighted residual, a sum of squares. It's infinite if a sighting has none.
+pub fn Problem.total(self, elements: Elements) -> F64 {
+  claim not result.is_nan()
+
+  var total = 0.0
+  for index, residual in @model.residuals(elements.values, @sightings) {
+    found = residual else return F64.infinity()
+    total += @weights[index] * found.offset.length_squared()
+  }
+
+  if total.is_nan() { F64.infinity() } else { total }
+}
+
+// A sighting that has no residual here gives no hint of which way to step, so it's left out.
+fn Problem.linearize(self, around: Equinoctial<F64>) -> NormalEquations {
+  variables = Equinoctial.from_array(Dual.variables(around.array()))
+  var equations = NormalEquations()
+  for index, residual in @model.residuals(variables.classical(), @sightings) {
+    found = residual else continue
+    for error in [found.offset.x, found.offset.y] {
+      equations.add(error.v, error.d, @weights[index])
+    }
+  }
+
+  equations
+}
+
+pub type Fit {
+  pub readonly problem: Problem,
+  pub readonly elements: Elements,
+  pub readonly total: F64,
+  pub readonly damping: F64,
+}
+  claim @total == @problem.total(@elements)
+  claim @damping >= min_damping
+
+pub fn Fit.new(take problem: Problem, start: Elements) -> Fit {
+  claim identical(result.problem, old problem) and identical(result.elements, start)
+  claim result.damping <= max_damping
+
+  total = problem.total(start)
+  Fit { problem, elements: start, total, damping: first_damping }
+}
+
+// Takes the step to the candidate if that lowers the total, and returns whether it did. A step that
+// led to something other than an ellipse has no candidate.
+pub fn Fit.consider(edit self, candidate: Elements?) -> Bool {
+  proved require @damping <= max_damping
+
+  claim identical(@problem, old @problem)
+  claim result == (candidate is some(elements) and @problem.total(elements) < old @total)
+  claim if result {
+    identical(some(@elements), candidate) and @total < old @total
+  }
+
+  claim if not result {
+    identical(@elements, old @elements) and @damping > old @damping
+  }
+
+  if candidate is some(elements) {
+    total = @problem.total(elements)
+    if total < @total {
+      @elements = elements
+      @total = total
+      @damping = max(@damping / 10.0, min_damping)
+      return true
+    }
+  }
+
+  @damping *= 10.0
+  false
+}
+
+// Steps until the fit stops improving. Returns false if it ran out of steps first.
+pub fn Fit.refine(edit self) -> Bool {
+  claim identical(@problem, old @problem)
+  claim @total <= old @total
+
+  var around = equinoctial.near(@elements), equations = @problem.linearize(around)
+  for _ in 0..max_steps {
+    if @damping > max_damping or has_little_to_gain(equations, @total) { return true }
+
+    if @consider(propose(around, equations, @damping)) {
+      around = equinoctial.near(@elements)
+      equations = @problem.linearize(around)
+    }
+  }
+
+  false
+}
+
+// This asks about an almost undamped step, as a damped one can gain little far from the best fit.
+fn has_little_to_gain(equations: NormalEquations, total: F64) -> Bool {
+  equations.expected_gain(min_damping) is some(gain) and gain < 1e-8 * (1.0 + total)
+}
+
+fn propose(around: Equinoctial<F64>, equations: NormalEquations, damping: F64) -> Elements? {
+  step = Equinoctial.from_array(try equations.step(damping))
+  Elements.of((around + step).classical())
+}

@@ -1,0 +1,83 @@
+import vectors { vec2 }
+import ./elements { Classical }
+import ./samples
+import ./tle { Tle }
+import ./watcher
+
+fn problem_for(truth: Tle, take sightings: List<Sighting>) -> Problem {
+  weights = sightings.map(sighting => sighting.accuracy.powi(-2))
+  Problem { model: watcher.model_for(truth), sightings, weights }
+}
+
+fn exact_problem(truth: Tle) -> Problem { problem_for(truth, watcher.exact_sightings(truth, 20)) }
+
+test "the total is the weighted sum of the squared angles on the sky" {
+  truth = tle.parse(samples.vanguard)
+  var sightings = watcher.exact_sightings(truth, 2)
+  sightings[0].seen.elevation += 0.3
+  sightings[1].seen.azimuth -= 0.2 / sightings[1].seen.elevation.to_radians().cos()
+  problem = Problem { model: watcher.model_for(truth), sightings, weights: [100.0, 25.0] }
+  expect problem.total(truth.elements).is_near(9.0 + 1.0, 1e-6)
+}
+
+test "exact sightings lead back to the true orbit" {
+  truth = tle.parse(each(samples.vanguard, samples.delta_debris, samples.low_perigee))
+  var fit = Fit(exact_problem(truth), watcher.drifted(truth, each(-3.0, 0.0, 3.0)).elements)
+  expect watcher.worst_error_km(truth, fit.elements) > 50.0
+  expect fit.refine()
+  expect watcher.worst_error_km(truth, fit.elements) < 0.001
+}
+
+test "noisy sightings are fitted at least as well as the truth fits them" {
+  truth = tle.parse(samples.delta_debris)
+  problem =
+    problem_for(truth, watcher.with_noise(watcher.exact_sightings(truth, 20), each(1, 2, 3)))
+  var fit = Fit(problem, watcher.drifted(truth, 1.0).elements)
+  expect fit.refine()
+  expect fit.total <= problem.total(truth.elements)
+  expect watcher.worst_error_km(truth, fit.elements) < 3.0
+}
+
+test "the fit can start or end on a perfect circle" {
+  oval = tle.parse(samples.delta_debris)
+  circle = watcher.with_values(oval, Classical { ..oval.elements.values, eccentricity: 0.0 })
+  (start, truth) = each((circle, oval), (oval, circle))
+  var fit = Fit(exact_problem(truth), start.elements)
+  expect fit.refine()
+  expect watcher.worst_error_km(truth, fit.elements) < 0.05
+}
+
+test "a worse step, an equal one and one to nowhere are rejected" {
+  truth = tle.parse(samples.delta_debris)
+  start = watcher.drifted(truth, 1.0).elements
+  underground = Elements.of(Classical { ..start.values, eccentricity: 0.9 })
+  var fit = Fit(exact_problem(truth), start)
+  expect not fit.consider(
+    each(some(watcher.drifted(truth, 2.0).elements), some(start), underground, none)
+  )
+  expect fit.elements.values == start.values and fit.damping > first_damping
+  expect fit.consider(truth.elements) and fit.total < 1e-12
+}
+
+test "the derivatives match finite differences" {
+  truth = tle.parse(each(samples.vanguard, samples.delta_debris))
+  problem = exact_problem(truth)
+  around = equinoctial.near(watcher.drifted(truth, 0.1).elements)
+  variables = Equinoctial.from_array(Dual.variables(around.array()))
+  with_slopes = problem.model.residuals(variables.classical(), problem.sightings)
+
+  for element in 0..6 {
+    var parts = [0.0; 6]
+    parts[element] = if element == 0 { 1e-10 } else { 1e-7 }
+    nudge = Equinoctial.from_array(parts)
+    above = problem.model.residuals((around + nudge).classical(), problem.sightings)
+    below = problem.model.residuals((around - nudge).classical(), problem.sightings)
+    for index, residual in with_slopes {
+      (some(found), some(high), some(low)) =
+        (residual, above[index], below[index]) else panic("it fell")
+      slope = (high.offset - low.offset) / (2.0 * parts[element])
+      exact = vec2(found.offset.x.d[element], found.offset.y.d[element])
+      expect (slope - exact).length() < 1e-4 * (1.0 + exact.length())
+    }
+  }
+}

@@ -1,0 +1,77 @@
+// A simulated watcher, who makes sightings of a known orbit for the tests to recover.
+import random
+import ./elements { Classical, Elements }
+import ./residuals { Model }
+import ./sgp4 { Orbit }
+import ./sightings { Sighting }
+import ./sky { Direction, Site }
+import ./tle { Tle }
+
+pub const accuracy = 0.05
+
+pub fn model_for(set: Tle) -> Model {
+  Model { site: Site(35.0, -1.5, 90.0), epoch: set.epoch, drag: set.drag }
+}
+
+// Returns exact sightings, spread over the three days after the epoch.
+pub fn exact_sightings(truth: Tle, count: Int) -> List<Sighting> {
+  site = model_for(truth).site
+  orbit = Orbit(truth.epoch, truth.drag, truth.elements.values)
+  var in_view = List<(Moment, Direction<F64>)>()
+  for minute in 0..3 * 1440 {
+    moment = Moment.from_ms(truth.epoch.ms()) + 1m * minute
+    seen = site.direction_to(orbit.position_km(moment) else panic("it fell"), moment)
+    if seen.elevation > 10.0 { in_view.push((moment, seen)) }
+  }
+
+  List.filled_by(count, index => {
+    (moment, seen) = in_view[index * in_view.size / count]
+    Sighting { line_number: index + 1, moment, seen, accuracy }
+  })
+}
+
+pub fn with_noise(sightings: [Sighting], seed: u64) -> List<Sighting> {
+  var rng = random.new(seed)
+  sightings.map(sighting => {
+    Direction { azimuth, elevation } = sighting.seen
+    across = accuracy * rng.normal() / elevation.to_radians().cos()
+    seen = Direction {
+      azimuth: (azimuth + across).floor_mod(360.0),
+      elevation: elevation + accuracy * rng.normal(),
+    }
+
+    Sighting { ..sighting, seen }
+  })
+}
+
+pub fn with_values(set: Tle, values: Classical<F64>) -> Tle {
+  set.with_elements(Elements.of(values) else panic("not an ellipse")) else panic("can't be written")
+}
+
+// Returns a set that's wrong in every element, and this many degrees ahead along its orbit.
+pub fn drifted(truth: Tle, degrees_ahead: F64) -> Tle {
+  values = truth.elements.values
+  with_values(truth, Classical {
+    inclination: values.inclination + 0.05.to_radians(),
+    node: values.node - 0.2.to_radians(),
+    eccentricity: values.eccentricity + 0.001,
+    perigee: values.perigee + 0.5.to_radians(),
+    mean_anomaly: values.mean_anomaly + (degrees_ahead - 0.5).to_radians(),
+    mean_motion: values.mean_motion * 1.0001,
+  })
+}
+
+// Returns the farthest that the elements put the satellite from the truth, over four days.
+pub fn worst_error_km(truth: Tle, elements: Elements) -> F64 {
+  true_orbit = Orbit(truth.epoch, truth.drag, truth.elements.values)
+  orbit = Orbit(truth.epoch, truth.drag, elements.values)
+  var worst = 0.0
+  for hour in 0..96 {
+    moment = truth.epoch + 1h * hour
+    true_position = true_orbit.position_km(moment) else panic("it fell")
+    position = orbit.position_km(moment) else return F64.infinity()
+    worst = max(worst, (position - true_position).length())
+  }
+
+  worst
+}
