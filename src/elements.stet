@@ -25,3 +25,8 @@ pub fn Elements.of(values: Classical<F64>) -> Elements? {
     none
   }
 }
+
+// Returns the same orbit, with the satellite this many radians of mean anomaly further along it.
+pub fn Elements.advanced(self, radians: F64) -> Elements {
+  Elements { values: Classical { ..@values, mean_anomaly: @values.mean_anomaly + radians } }
+}

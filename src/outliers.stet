@@ -1,0 +1,155 @@
+// Judges which sightings don't belong with the others.
+//
+// A miss is the angle between a sighting and its prediction, divided by the sighting's accuracy.
+import ./elements { Elements }
+import ./fit { Fit, Problem }
+import ./residuals { Model }
+import ./sightings { Sighting }
+
+// Each sighting gives two numbers, so it takes three to settle six elements.
+pub const min_sightings = 3
+
+// The median miss of sightings that are just as accurate as they say, which is sqrt(2 ln 2).
+const expected_median_miss = 1.1774
+
+// About one honest sighting in 3,000 misses by more than this many times the scatter.
+const outlier_limit = 4.0
+
+// A sighting that misses by this many times the scatter has half of its weight while screening.
+const half_weight_miss = 2.5
+
+const screening_rounds = 12
+const max_judging_rounds = 10
+
+pub data Judgment {
+  is_outlier: List<Bool>,  // for each sighting
+  fit: Fit,                // of the others
+  has_converged: Bool,
+}
+
+// Fits the sightings that agree, and marks the rest.
+pub fn judge(model: Model, start: Elements, sightings: [Sighting]) -> Judgment {
+  require sightings.size >= min_sightings
+
+  // Neither opening always works. Screening can be trapped by a sighting with the wrong date, and
+  // judging at once can shut out a good pass that the drifted elements miss widely.
+  aligned = align(model, start, sightings)
+  screened = settle(model, screen(model, aligned, sightings), sightings)
+  direct = settle(model, aligned, sightings)
+
+  screened_misses = misses(model, screened.fit.elements, sightings)
+  direct_misses = misses(model, direct.fit.elements, sightings)
+  limit = outlier_limit * min(scatter(screened_misses), scatter(direct_misses))
+  if capped_total(direct_misses, limit) < capped_total(screened_misses, limit) {
+    direct
+  } else {
+    screened
+  }
+}
+
+// An outlier counts as if it were at the limit, so that fits of different sightings can be
+// compared.
+fn capped_total(misses: [F64], limit: F64) -> F64 { misses.sum(miss => min(miss, limit).powi(2)) }
+
+// Old elements are mostly wrong in how far along its orbit the satellite is. If that puts it below
+// the horizon, the slopes there lead nowhere useful. So this tries places all around the orbit.
+fn align(model: Model, start: Elements, sightings: [Sighting]) -> Elements {
+  var best = start, best_miss = typical(misses(model, start, sightings))
+  for degrees in 2..360 by 2 {
+    shifted = start.advanced(F64(degrees).to_radians())
+    miss = typical(misses(model, shifted, sightings))
+    if miss < best_miss {
+      best = shifted
+      best_miss = miss
+    }
+  }
+
+  best
+}
+
+fn settle(model: Model, start: Elements, sightings: [Sighting]) -> Judgment {
+  is_first_outlier = find_outliers(misses(model, start, sightings))
+  var judgment = fit_without(is_first_outlier, model, start, sightings)
+
+  // Every sighting is judged again by each new fit, so one that was wrongly set aside can return.
+  for _ in 0..max_judging_rounds {
+    is_outlier = find_outliers(misses(model, judgment.fit.elements, sightings))
+    if is_outlier == judgment.is_outlier { break }
+    judgment = fit_without(is_outlier, model, judgment.fit.elements, sightings)
+  }
+
+  judgment
+}
+
+// One wild sighting can pull a plain fit so far that the good ones look as bad as it does. So these
+// first fits give each sighting less weight the more that it missed by in the last (Cauchy's
+// weights). None is dropped yet, as a good one may be far from elements that have drifted.
+fn screen(model: Model, start: Elements, sightings: [Sighting]) -> Elements {
+  var elements = start
+  for _ in 0..screening_rounds {
+    last_misses = misses(model, elements, sightings)
+    half_weight_at = half_weight_miss * scatter(last_misses)
+    var terms = List<(Sighting, F64)>()
+    for index, miss in last_misses {
+      if miss.is_finite() {
+        terms.push((sightings[index], 1.0 / (1.0 + (miss / half_weight_at).powi(2))))
+      }
+    }
+
+    var fit = Fit(problem(model, terms), elements)
+    _ = fit.refine()
+    elements = fit.elements
+  }
+
+  elements
+}
+
+fn fit_without(
+  take is_outlier: List<Bool>,
+  model: Model,
+  start: Elements,
+  sightings: [Sighting],
+) -> Judgment {
+  var terms = List<(Sighting, F64)>()
+  for index, sighting in sightings {
+    if not is_outlier[index] { terms.push((sighting, 1.0)) }
+  }
+
+  var fit = Fit(problem(model, terms), start)
+  has_converged = fit.refine()
+  Judgment { is_outlier, fit, has_converged }
+}
+
+// Each sighting comes with the share of its usual weight that it should have.
+fn problem(model: Model, terms: [(Sighting, F64)]) -> Problem {
+  Problem {
+    model,
+    sightings: terms.map(((sighting, _)) => sighting),
+    weights: terms.map(((sighting, share)) => share / sighting.accuracy.powi(2)),
+  }
+}
+
+fn misses(model: Model, elements: Elements, sightings: [Sighting]) -> List<F64> {
+  residuals = model.residuals(elements.values, sightings)
+  List.filled_by(sightings.size, index => match residuals[index] {
+    some(residual) => residual.offset.length() / sightings[index].accuracy
+    none => F64.infinity()
+  })
+}
+
+fn find_outliers(misses: [F64]) -> List<Bool> {
+  limit = outlier_limit * scatter(misses)
+  misses.map(miss => miss > limit)
+}
+
+// Returns how many times worse than their stated accuracy most of the sightings are, and at
+// least 1.
+fn scatter(misses: [F64]) -> F64 { max(typical(misses) / expected_median_miss, 1.0) }
+
+// Any three sightings can be fitted exactly, so this is the median of the misses after the best
+// three.
+fn typical(misses: [F64]) -> F64 {
+  require misses.size >= min_sightings
+
+  misses.sorted_by(miss => miss)[(misses.size + min_sightings - 1) / 2]
+}

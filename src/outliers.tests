@@ -1,0 +1,76 @@
+import ./samples
+import ./tle
+import ./watcher
+
+type Blunder = wrong_star | wrong_bearing | wrong_hour | wrong_month
+
+fn spoil(edit sighting: Sighting, blunder: Blunder) {
+  match blunder {
+    :wrong_star => sighting.seen.elevation += 1.0
+    :wrong_bearing => sighting.seen.azimuth = (sighting.seen.azimuth + 100.0).floor_mod(360.0)
+    :wrong_hour => sighting.moment += 1h
+    :wrong_month => sighting.moment += 24h * 30
+  }
+}
+
+fn outlier_lines(judgment: Judgment) -> List<Int> {
+  var lines = List<Int>()
+  for index, is_outlier in judgment.is_outlier {
+    if is_outlier { lines.push(index + 1) }
+  }
+
+  lines
+}
+
+test "blunders are found, and don't pull the orbit, however far it has drifted" {
+  truth = tle.parse(each(samples.vanguard, samples.delta_debris))
+  var sightings = watcher.with_noise(watcher.exact_sightings(truth, 18), 1)
+  blunder = each(Blunder.all)
+  for index in [0, 7, 17] { spoil(edit sightings[index], blunder) }
+
+  start = watcher.drifted(truth, each(0.0, 20.0, 170.0))
+  judgment = judge(watcher.model_for(truth), start.elements, sightings)
+  expect outlier_lines(judgment) == [1, 8, 18]
+  expect judgment.fit.problem.sightings == sightings.filter(it => it.line_number is not 1 | 8 | 18)
+  expect judgment.has_converged
+  expect watcher.worst_error_km(truth, judgment.fit.elements) < 10.0
+}
+
+test "honest sightings are all kept, even if they're less accurate than they say" {
+  truth = tle.parse(samples.delta_debris)
+  var sightings = watcher.with_noise(watcher.exact_sightings(truth, each(3, 4, 20)), each(1, 2))
+  accuracy = each(watcher.accuracy, watcher.accuracy / 10.0)
+  for edit sighting in sightings { sighting.accuracy = accuracy }
+
+  judgment = judge(watcher.model_for(truth), watcher.drifted(truth, 5.0).elements, sightings)
+  expect outlier_lines(judgment).is_empty()
+}
+
+test "a rough sighting is judged and weighted by its own accuracy" {
+  truth = tle.parse(samples.delta_debris)
+  var sightings = watcher.exact_sightings(truth, 12)
+  spoil(edit sightings[5], :wrong_star)
+  sightings[5].accuracy = 2.0
+
+  judgment = judge(watcher.model_for(truth), watcher.drifted(truth, 5.0).elements, sightings)
+  expect outlier_lines(judgment).is_empty()
+  expect watcher.worst_error_km(truth, judgment.fit.elements) < 0.05
+}
+
+test "a sighting from after the satellite came down is an outlier" {
+  truth = tle.parse(samples.low_perigee)
+  var sightings = watcher.exact_sightings(truth, 12)
+  sightings[3].moment += 24h * 3650
+  expect outlier_lines(judge(watcher.model_for(truth), truth.elements, sightings)) == [4]
+}
+
+test "the limit is four times the scatter" {
+  expect find_outliers([0.0, 0.1, 0.1, 0.2, 0.2, 3.99, 4.01]).count(it => it) == 1
+  expect find_outliers([11.774, 11.774, 11.774, 11.774, 11.774, 39.9, 40.1]).count(it => it) == 1
+}
+
+test "most sightings, and never fewer than three, are kept" (sizes: List<u16>) {
+  if sizes.size < 3 { return }
+  kept = find_outliers(sizes.map(size => F64(size))).count(is_outlier => not is_outlier)
+  expect kept >= 3 and 2 * kept > sizes.size
+}
