@@ -2,8 +2,8 @@
 import cli
 import io
 import system
+import ./refit
 import ./report
-import ./residuals { Model }
 import ./sightings { Accuracy }
 import ./sky { Site }
 import ./tle
@@ -51,8 +51,11 @@ fn run(options: Options) {
   }
 
   site = Site(options.latitude, options.longitude, options.height)
-  model = Model { site, epoch: start.epoch, drag: start.drag }
-  output = report.residual_table(seen, model.residuals(start.elements.values, seen))
+  refitted = refit.run(start, site, seen) catch e {
+    fail Failure.bad_input("{options.sightings.text()}: {e}")
+  }
+
+  output = report.of_refit(refitted)
   io.with_stdout(printer => printer(output)) catch e {
     fail Failure.write_failed("the output is incomplete: {e.text()}")
   }

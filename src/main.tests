@@ -1,8 +1,11 @@
 // These tests run the real main on a simulated machine.
 import server/scenarios { CommandResult, run_command, write_file }
 import ./samples
+import ./sightings { Sighting }
+import ./timestamp
+import ./watcher
 
-const site = "--latitude 52 --longitude -1.5 --height 90"
+const site = "--latitude 35 --longitude -1.5 --height 90"
 
 fn with_tool(scene: fn()) {
   scenarios.run(main, autostart: false, files: [("start.tle", samples.delta_debris)], scene)
@@ -12,10 +15,35 @@ fn refusal(exit_code: u8, message: Str) -> CommandResult {
   CommandResult { exit_code, stderr: "refit: {message}\n" }
 }
 
-test "each sighting's residual is printed beside its time" with scenarios {
+fn file_of(seen: [Sighting]) -> Text {
+  seen.map(it => "{timestamp.print(it.moment)} {it.seen.azimuth} {it.seen.elevation}\n").join("")
+}
+
+test "the true elements are found, and each residual is printed beside its time" with scenarios {
+  truth = tle.parse(samples.delta_debris)
+  var seen = watcher.exact_sightings(truth, 12)
+  seen[4].seen.azimuth = (seen[4].seen.azimuth + 190.0).floor_mod(360.0)
+  seen[6].seen.elevation -= 2.5
+
   with_tool(() => {
-    write_file("seen", "\u{feff}2006-06-25T20:00:00.050Z 10 20\n")
-    expect run_command("start.tle seen {site}").stdout.contains("1  2006-06-25T20:00:00.050Z")
+    write_file("drifted.tle", watcher.drifted(truth, 10.0).lines().join("\n"))
+    write_file("seen", "\u{feff}{file_of(seen)}")
+    output = run_command("drifted.tle seen {site}").stdout
+    expect output.starts_with("New elements\n{samples.delta_debris}\n")
+    expect output.contains("Outliers, left out of the fit: lines 5, 7\n")
+
+    for index, sighting in seen {
+      time = timestamp.print(sighting.moment)
+      row = output.lines().first_where(line => line.contains(time)) else panic("no row for {time}")
+      errors = match index {
+        4 => "-170.000 +0.000"
+        6 => "+0.000 -2.500"
+        else => "+0.000 +0.000"
+      }
+
+      expect row.words().list().join(" ").starts_with("{index + 1} {time} {errors} ")
+      expect row.ends_with("outlier") == (index is 4 | 6)
+    }
   })
 }
 

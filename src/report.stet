@@ -1,12 +1,63 @@
 // The text that the command prints.
 import unicode
+import ./elements { Elements }
+import ./refit { Refit }
 import ./residuals { Residual }
 import ./sightings { Sighting }
 import ./timestamp
+import ./tle
 
-pub fn residual_table(sightings: [Sighting], residuals: [Residual<F64>?]) -> Text {
+pub fn of_refit(refit: Refit) -> Text {
+  sections = [
+    "New elements\n{refit.refitted.lines().join("\n")}\n",
+    comparison(refit),
+    residual_table(refit),
+    outlier_summary(refit),
+  ]
+  sections.join("\n")
+}
+
+const comparison_labels = [
+  "",
+  "inclination (deg)",
+  "ascending node (deg)",
+  "eccentricity",
+  "argument of perigee (deg)",
+  "mean anomaly (deg)",
+  "mean motion (rev/day)",
+  "total weighted residual",
+]
+
+fn comparison(refit: Refit) -> Text {
+  before = comparison_column("start", refit.start.elements, refit)
+  after = comparison_column("new", refit.refitted.elements, refit)
+  var rows = List<List<Text>>()
+  for index, label in comparison_labels { rows.push([label, before[index], after[index]]) }
+  unicode.format_table(rows, [:left, :right, :right])
+}
+
+fn comparison_column(title: Str, elements: Elements, refit: Refit) -> List<Text> {
+  values = elements.values
+  [
+    title,
+    values.inclination.to_degrees().to_fixed(4),
+    values.node.to_degrees().to_fixed(4),
+    values.eccentricity.to_fixed(7),
+    values.perigee.to_degrees().to_fixed(4),
+    values.mean_anomaly.to_degrees().to_fixed(4),
+    tle.revolutions_per_day(elements).to_fixed(8),
+    refit.kept.total(elements).to_fixed(2),
+  ]
+}
+
+fn residual_table(refit: Refit) -> Text {
+  residuals = refit.kept.model.residuals(refit.refitted.elements.values, refit.sightings)
   var rows: List<List<Text>> = [["line", "time", "azimuth", "elevation", "on the sky"]]
-  for index, sighting in sightings { rows.push(residual_row(sighting, residuals[index])) }
+  for index, sighting in refit.sightings {
+    var row = residual_row(sighting, residuals[index])
+    if refit.is_outlier[index] { row.push("outlier") }
+    rows.push(row)
+  }
 
   "Residuals (seen minus predicted, in degrees)\n"
     + unicode.format_table(rows, [:right, :left, :right, :right, :right])
@@ -29,6 +80,19 @@ fn residual_row(sighting: Sighting, residual: Residual<F64>?) -> List<Text> {
 fn signed_degrees(millidegrees: Int) -> Text {
   sign = if millidegrees < 0 { "-" } else { "+" }
   "{sign}{millidegrees.abs() / 1000}.{(millidegrees.abs() % 1000).zero_pad(3)}"
+}
+
+fn outlier_summary(refit: Refit) -> Text {
+  var lines = List<Text>()
+  for index, sighting in refit.sightings {
+    if refit.is_outlier[index] { lines.push("{sighting.line_number}") }
+  }
+
+  match lines.size {
+    0 => "Outliers: none\n"
+    1 => "Outliers, left out of the fit: line {lines[0]}\n"
+    else => "Outliers, left out of the fit: lines {lines.join(", ")}\n"
+  }
 }
 
 test "milli-degrees are printed exactly" {

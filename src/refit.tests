@@ -1,0 +1,46 @@
+import ./samples
+import ./sky { Direction }
+import ./tle
+import ./watcher
+
+test "exact sightings give back the true set, digit for digit" {
+  truth = tle.parse(each(samples.vanguard, samples.delta_debris, samples.low_perigee))
+  start = each(truth, watcher.drifted(truth, 30.0))
+  refit = run(start, watcher.model_for(truth).site, watcher.exact_sightings(truth, 12))
+  expect refit.refitted.lines() == truth.lines()
+}
+
+test "too few sightings are refused" {
+  truth = tle.parse(samples.vanguard)
+  sightings = watcher.exact_sightings(truth, each(0, 2))
+  expect run(truth, watcher.model_for(truth).site, sightings) fails :too_few_sightings(_)
+}
+
+test "elements that have come down before the sightings are refused" {
+  truth = tle.parse(samples.low_perigee)
+  var sightings = watcher.exact_sightings(truth, 5)
+  for edit sighting in sightings { sighting.moment += 24h * 3650 }
+  expect run(truth, watcher.model_for(truth).site, sightings) fails :no_position(1)
+}
+
+data Nonsense { minute: i16, azimuth: u8, elevation: i8 }
+
+test "sightings that fit no orbit still give a valid set that's no worse" (
+  nonsense: [Nonsense; 4],
+) {
+  set_time_limit(120s)
+  start = tle.parse(samples.delta_debris)
+  sightings = nonsense.map(it => Sighting {
+    line_number: 1,
+    moment: start.epoch + 1m * Int(it.minute),
+    seen: Direction {
+      azimuth: F64(it.azimuth) * 360.0 / 255.0,
+      elevation: F64(it.elevation) * 90.0 / 128.0,
+    },
+    accuracy: 0.1,
+  })
+
+  refit = run(start, watcher.model_for(start).site, sightings)
+  printed = tle.parse(refit.refitted.lines().join("\n"))
+  expect refit.kept.total(printed.elements) <= refit.kept.total(start.elements)
+}
