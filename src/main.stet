@@ -2,6 +2,8 @@
 import cli
 import io
 import system
+import time
+import ./passes { Search }
 import ./refit
 import ./report
 import ./sightings { Accuracy }
@@ -10,12 +12,15 @@ import ./tle
 
 // Refits a satellite's elements to timed sightings.
 data Options {
-  elements: cli.File,        // a two-line element set to start from
-  sightings: cli.File,       // lines of TIME AZIMUTH ELEVATION [ACCURACY]
-  latitude: Latitude,        // of the site, north of the equator
-  longitude: Longitude,      // of the site, east of Greenwich
-  height: F64 = 0.0,         // of the site, above the WGS 84 ellipsoid
+  elements: cli.File,  // a two-line element set to start from
+  sightings: cli.File,  // lines of TIME AZIMUTH ELEVATION [ACCURACY]
+  latitude: Latitude,  // of the site, north of the equator
+  longitude: Longitude,  // of the site, east of Greenwich
+  height: F64 = 0.0,  // of the site, above the WGS 84 ellipsoid
   accuracy: Accuracy = 0.1,  // of a sighting that doesn't give its own
+  from: Moment?,  // when to start looking for passes, such as 2027-01-07T18:00:00Z (now by default)
+  days: Days = 3,  // how long to look for
+  min_elevation: Elevation = 10.0,  // that a pass has to reach
 }
 
 Options is cli.Cli {
@@ -29,6 +34,8 @@ Options is cli.Cli {
 
 type Latitude = F64 where -90.0 <= it <= 90.0, "must be from -90 to 90"
 type Longitude = F64 where -180.0 <= it <= 360.0, "must be from -180 to 360"
+type Elevation = F64 where 0.0 <= it <= 90.0, "must be from 0 to 90"
+type Days = Int where it >= 0, "can't be negative"
 
 // The ways that a run can fail. Each one holds the message for the user.
 type Failure = bad_input(Text) | read_failed(Text) | write_failed(Text)
@@ -39,7 +46,7 @@ fn read_text(path: Path) -> Text {
   text.trim_prefix("\u{feff}")
 }
 
-fn run(options: Options) {
+fn run(options: Options, search: Search) {
   elements_text = read_text(options.elements.path())
   sightings_text = read_text(options.sightings.path())
   start = tle.parse(elements_text) catch e {
@@ -51,11 +58,12 @@ fn run(options: Options) {
   }
 
   site = Site(options.latitude, options.longitude, options.height)
-  refitted = refit.run(start, site, seen) catch e {
+  outcome = refit.run(start, site, seen) catch e {
     fail Failure.bad_input("{options.sightings.text()}: {e}")
   }
 
-  output = report.of_refit(refitted)
+  forecast = passes.predict(outcome.refitted, site, search)
+  output = "{report.of_refit(outcome)}\n{report.of_forecast(search, forecast)}"
   io.with_stdout(printer => printer(output)) catch e {
     fail Failure.write_failed("the output is incomplete: {e.text()}")
   }
@@ -68,7 +76,13 @@ fn report_error(exit_code: u8, message: Str) -> u8 {
 
 fn main() -> u8 {
   options = cli.read<Options>("refit") catch e { return cli.report(e) }
-  run(options) catch failure {
+  from = options.from else Clock.now()
+  search = Search { from, until: from + 24h * options.days, min_elevation: options.min_elevation }
+  if search.until.ms() > time.max_millis {
+    return cli.report(cli.invalid("refit", "--days reaches past the year 9999"))
+  }
+
+  run(options, search) catch failure {
     return match failure {
       :bad_input(message) => report_error(1, message)
       :read_failed(message) => report_error(2, message)

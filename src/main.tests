@@ -28,7 +28,7 @@ test "the true elements are found, and each residual is printed beside its time"
   with_tool(() => {
     write_file("drifted.tle", watcher.drifted(truth, 10.0).lines().join("\n"))
     write_file("seen", "\u{feff}{file_of(seen)}")
-    output = run_command("drifted.tle seen {site}").stdout
+    output = run_command("drifted.tle seen {site} --days 0").stdout
     expect output.starts_with("New elements\n{samples.delta_debris}\n")
     expect output.contains("Outliers, left out of the fit: lines 5, 7\n")
 
@@ -58,9 +58,32 @@ test "a mistake in a file is reported with its name" with scenarios {
   })
 }
 
-test "a number that's out of range is refused" with scenarios {
+test "passes are looked for from now, unless a time is given" with scenarios {
   with_tool(() => {
-    result = run_command("start.tle seen --latitude 91 --longitude 0")
-    expect result.exit_code == 2 and result.stderr.contains("must be from -90 to 90")
+    write_file("seen", file_of(watcher.exact_sightings(tle.parse(samples.delta_debris), 6)))
+    today = time.date(Clock.now())
+    expect run_command("start.tle seen {site} --days 0").stdout.contains("degrees, from {today}T")
+
+    given =
+      run_command("start.tle seen {site} --days 1 --from 2006-06-29T00:00:00Z --min-elevation 90")
+    expect given.stdout.ends_with(
+      "above 90 degrees, from 2006-06-29T00:00:00Z to 2006-06-30T00:00:00Z\nnone\n"
+    )
+  })
+}
+
+test "a number that's out of range is refused" with scenarios {
+  (options, message) = each(
+    ("--latitude 91 --longitude 0", "must be from -90 to 90"),
+    ("--latitude 0 --longitude -181", "must be from -180 to 360"),
+    ("{site} --accuracy 0", "must be from 0.000001 to 180 degrees"),
+    ("{site} --min-elevation 91", "must be from 0 to 90"),
+    ("{site} --days -1", "can't be negative"),
+    ("{site} --days 9223372036854775807", "--days reaches past the year 9999"),
+  )
+
+  with_tool(() => {
+    result = run_command("start.tle seen {options}")
+    expect result.exit_code == 2 and result.stderr.contains(message)
   })
 }

@@ -1,9 +1,12 @@
 // The text that the command prints.
-import unicode
+import time
+import unicode { Align }
 import ./elements { Elements }
+import ./passes { Forecast, Point, Search }
 import ./refit { Refit }
 import ./residuals { Residual }
 import ./sightings { Sighting }
+import ./sky { Direction }
 import ./timestamp
 import ./tle
 
@@ -94,6 +97,34 @@ fn outlier_summary(refit: Refit) -> Text {
     else => "Outliers, left out of the fit: lines {lines.join(", ")}\n"
   }
 }
+
+pub fn of_forecast(search: Search, forecast: Forecast) -> Text {
+  var text = "Visible passes above {search.min_elevation} degrees, "
+    + "from {to_the_second(search.from)} to {to_the_second(search.until)}\n"
+
+  var rows: List<List<Text>> = [["pass", "", "time", "azimuth", "elevation"]]
+  for index, pass in forecast.passes {
+    rows.push(point_row("{index + 1}", "appears", pass.first))
+    rows.push(point_row("", "highest", pass.highest))
+    rows.push(point_row("", "vanishes", pass.last))
+  }
+
+  alignments: [Align; 5] = [:right, :left, :left, :right, :right]
+  text += if forecast.passes.is_empty() { "none\n" } else { unicode.format_table(rows, alignments) }
+  if forecast.stopped_at is some(moment) {
+    text += "The search stopped at {to_the_second(moment)}, when the elements give no position. "
+      + "The satellite may have come down.\n"
+  }
+
+  text
+}
+
+fn point_row(number: Str, event: Str, point: Point) -> List<Text> {
+  Direction { azimuth, elevation } = point.direction
+  [number, event, to_the_second(point.moment), azimuth.to_fixed(1), elevation.to_fixed(1)]
+}
+
+fn to_the_second(moment: Moment) -> Text { time.format_ms(moment)[..19] + "Z" }
 
 test "milli-degrees are printed exactly" {
   expect [-180_000, -7, 0, 179_999].map(signed_degrees)

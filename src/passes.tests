@@ -1,0 +1,65 @@
+import vectors
+import extra/dual { Elementary }
+import extra/space
+import ./earth
+import ./samples
+import ./tle
+
+// A second opinion on a round Earth, from the triangle of its center, the site and the satellite.
+// Returns by how many degrees the tightest condition for being seen is met, or is missed if
+// negative.
+fn margin(set: Tle, latitude: F64, moment: Moment) -> F64 {
+  satellite =
+    Orbit(set.epoch, set.drag, set.elements.values).position_km(moment) else panic("it fell")
+  turn = earth.sidereal_angle(moment)
+  (sin, cos) = latitude.to_radians().sin_cos()
+  zenith = vectors.vec3(cos * turn.cos(), cos * turn.sin(), sin)
+  the_sun = sun.position_km(moment)
+
+  apart = space.angle_between(zenith, satellite)
+  ratio = earth.radius_km / satellite.length()
+  height = (apart.cos() - ratio).atan2(apart.sin()).to_degrees() - 10.0
+  darkness = space.angle_between(zenith, the_sun).to_degrees() - 96.0
+  light = (space.angle_between(satellite, -the_sun) - ratio.asin()).to_degrees()
+  min(height, min(darkness, light))
+}
+
+test "the passes cover the times when it's plainly visible, and none when it plainly isn't" {
+  set = tle.parse(samples.vanguard)
+  latitude = each(-30.0, -10.0, 20.0)
+  search = Search { from: set.epoch, until: set.epoch + 24h, min_elevation: 10.0 }
+  forecast = predict(set, Site(latitude, 0.0, 0.0), search)
+  expect forecast.stopped_at is none
+
+  // On this date, the northern half of the orbit is on the day side.
+  expect forecast.passes.is_empty() == (latitude > 0.0)
+
+  for step in 0..24 * 360 {
+    moment = set.epoch + 10s * step
+    is_listed = forecast.passes.any(pass => pass.first.moment <= moment <= pass.last.moment)
+    degrees = margin(set, latitude, moment)
+    if degrees.abs() > 1.0 { expect is_listed == (degrees > 0.0) }
+  }
+}
+
+fn point(second: Int, elevation: F64) -> Point {
+  Point { moment: Moment.from_seconds(second), direction: Direction { azimuth: 0.0, elevation } }
+}
+
+test "a gap splits passes, and each has its own highest point" {
+  var passes = List<Pass>()
+  points = [point(1, 10.0), point(2, 30.0), point(3, 20.0), point(5, 15.0)]
+  for next in points { add_point(edit passes, next) }
+  expect passes == [
+    Pass { first: points[0], highest: points[1], last: points[2] },
+    Pass { first: points[3], highest: points[3], last: points[3] },
+  ]
+}
+
+test "the search stops once the satellite has come down" {
+  set = tle.parse(samples.low_perigee)
+  from = set.epoch + 24h * 3650
+  forecast =
+    predict(set, Site(0.0, 0.0, 0.0), Search { from, until: from + 24h, min_elevation: 10.0 })
+  expect forecast.passes.is_empty() and forecast.stopped_at is not none
+}
