@@ -3,6 +3,7 @@
 // A round orbit has no perigee, and a flat one has no node. Most orbits are close to one or the
 // other, where a small change of shape swings those angles widely. These elements stay smooth
 // there.
+import math { tau }
 import extra/dual { Elementary }
 import ./elements { Classical, Elements }
 
@@ -41,7 +42,10 @@ pub fn near(elements: Elements) -> Equinoctial<F64> {
 
 pub fn Equinoctial.classical<T: Elementary>(self) -> Classical<T> {
   perigee_longitude = @perigee_y.atan2(@perigee_x)
-  node = @node_y.atan2(@node_x)
+
+  // For a high, flat orbit, SGP4's answer depends on the node being from zero up to one turn.
+  signed_node = @node_y.atan2(@node_x)
+  node = if signed_node.real() < 0.0 { signed_node + tau } else { signed_node }
   Classical {
     inclination: 2.0 * @node_x.hypot(@node_y).atan(),
     node,

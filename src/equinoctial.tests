@@ -3,7 +3,7 @@ import ./sgp4 { Orbit }
 import ./tle
 
 test "the way there and back leaves the satellite where it was" {
-  set = tle.parse(each(samples.vanguard, samples.delta_debris))
+  set = tle.parse(each(samples.vanguard, samples.delta_debris, samples.flat_transfer))
   back = Equinoctial.from_array(near(set.elements).array()).classical()
   later = set.epoch + 30h
   before = Orbit(set.epoch, set.drag, set.elements.values).position_km(later) else panic("it fell")

@@ -60,7 +60,7 @@ test "a worse step, an equal one and one to nowhere are rejected" {
 }
 
 test "the derivatives match finite differences" {
-  truth = tle.parse(each(samples.vanguard, samples.delta_debris))
+  truth = tle.parse(each(samples.vanguard, samples.delta_debris, samples.flat_transfer))
   problem = exact_problem(truth)
   around = equinoctial.near(watcher.drifted(truth, 0.1).elements)
   variables = Equinoctial.from_array(Dual.variables(around.array()))

@@ -17,3 +17,15 @@ pub const low_perigee = """
   1 88888U          80275.98708465  .00073094  13844-3  66816-4 0    87
   2 88888  72.8435 115.9689 0086731  52.6988 110.5714 16.05824518  1058
   """
+
+// A transfer orbit, high enough to feel the Sun and the Moon.
+pub const transfer = """
+  1 11801U          80230.29629788  .01431103  00000-0  14311-1      13
+  2 11801  46.7916 230.4354 7318036  47.4722  10.4117  2.28537848    13
+  """
+
+// Its inclination is low enough for Lyddane's form of the Sun's and the Moon's effects.
+pub const flat_transfer = """
+  1 23177U 94040C   06175.45752052  .00000386  00000-0  76590-3 0    95
+  2 23177   7.0496 179.8238 7258491 296.0482   8.3061  2.25906668 97438
+  """

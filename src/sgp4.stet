@@ -9,6 +9,9 @@ import vectors { Vec3, vec3 }
 import extra/dual { Elementary }
 import ./earth { j2, j3, j4, radius_km, surface_motion }
 import ./elements { Classical }
+import ./sun_and_moon { Pull }
+
+const min_deep_space_period = 225.0
 
 // All that can be worked out from the elements before a time is chosen.
 pub type Orbit<T: Elementary> {
@@ -16,6 +19,7 @@ pub type Orbit<T: Elementary> {
   at_epoch: Classical<T>,  // with Brouwer's mean motion
   rates: Rates<T>,
   drag: Drag<T>,
+  pull: Pull<T>?,  // only in deep space
 }
 
 // How fast the Earth's shape turns each angle.
@@ -40,7 +44,18 @@ data HigherOrderDrag<T: Float> {
 
 pub fn Orbit.new<T: Elementary>(epoch: Moment, b_star: F64, elements: Classical<T>) -> Orbit<T> {
   at_epoch = Classical { ..elements, mean_motion: brouwer_mean_motion(elements) }
-  Orbit { epoch, at_epoch, rates: secular_rates(at_epoch), drag: drag_terms(at_epoch, b_star) }
+  pull = if is_in_deep_space(at_epoch) { Pull(epoch, at_epoch) } else { none }
+  Orbit {
+    epoch,
+    at_epoch,
+    rates: secular_rates(at_epoch),
+    drag: drag_terms(at_epoch, b_star),
+    pull,
+  }
+}
+
+fn is_in_deep_space<T: Elementary>(mean: Classical<T>) -> Bool {
+  tau / mean.mean_motion.real() >= min_deep_space_period
 }
 
 fn semi_major_axis<T: Elementary>(mean_motion: T) -> T {
@@ -111,7 +126,7 @@ fn drag_terms<T: Elementary>(mean: Classical<T>, b_star: F64) -> Drag<T> {
     * (eta * (2.0 + 0.5 * eta2) + e * (0.5 + 2.0 * eta2) - j2 * xi / (a * psi2) * c4_oblateness)
   node_acceleration = -5.25 * j2 * n * theta * c1 / (a * a * beta2)
   simple = Drag { c1, eccentricity_rate, node_acceleration, higher_order: none }
-  if perigee_km.real() < 220.0 { return simple }
+  if perigee_km.real() < 220.0 or is_in_deep_space(mean) { return simple }
 
   is_round = e.real() <= 1e-4
   c3 = if is_round { T(0.0) } else { -2.0 * density * xi * (j3 / j2) * n * sin_i / e }
@@ -133,17 +148,18 @@ fn drag_terms<T: Elementary>(mean: Classical<T>, b_star: F64) -> Drag<T> {
 // Returns none if the theory has no answer, which usually means that the satellite has come down.
 pub fn Orbit.position_km<T: Elementary>(self, moment: Moment) -> Vec3<T>? {
   t = (moment - @epoch).float_seconds() / 60.0
-  mean = try @with_drag(@drifted(t), t)
+  var mean = try @with_drag(@drifted(t), t)
+  if @pull is some(pull) { mean = try pull.with_swings(mean, t) }
   (try osculating_position(mean)).scale(T(radius_km))
 }
 
 fn Orbit.drifted<T: Elementary>(self, t: F64) -> Classical<T> {
-  Classical {
-    ..@at_epoch,
-    node: @at_epoch.node + @rates.node * t + @drag.node_acceleration * (t * t),
-    perigee: @at_epoch.perigee + @rates.perigee * t,
-    mean_anomaly: @at_epoch.mean_anomaly + @rates.mean_anomaly * t,
-  }
+  var mean = @at_epoch
+  mean.node += @rates.node * t + @drag.node_acceleration * (t * t)
+  mean.perigee += @rates.perigee * t
+  mean.mean_anomaly += @rates.mean_anomaly * t
+  if @pull is some(pull) { mean = pull.with_drift(mean, t) }
+  mean
 }
 
 fn Orbit.with_drag<T: Elementary>(self, take drifted: Classical<T>, t: F64) -> Classical<T>? {

@@ -30,6 +30,14 @@ test "an orbit with a very low perigee matches the report" {
   expect_position(samples.low_perigee, 1440, 2742.55398832, -6079.67009123, -326.39012649)
 }
 
+test "orbits that feel the Sun and the Moon match the report" {
+  expect_position(samples.transfer, 0, 7473.37102491, 428.94748312, 5828.74846783)
+  expect_position(samples.transfer, 360, -3305.22148694, 32410.84323331, -24697.16974954)
+  expect_position(samples.transfer, 1440, 9787.87836256, 33753.32249667, -15030.79874625)
+  expect_position(samples.flat_transfer, 0, -8801.60046706, -0.03357557, -0.44522743)
+  expect_position(samples.flat_transfer, 120, -1684.34352858, -31555.95196340, 3888.99944319)
+}
+
 test "a satellite that has come down stays down" {
   years = each(3, 10, 30, 100, 1000)
   expect position(samples.low_perigee, years * 365 * 1440) is none
