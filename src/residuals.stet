@@ -29,7 +29,7 @@ pub fn Model.residuals<T: Elementary>(
 ) -> List<Residual<T>?> {
   claim result.size == sightings.size
 
-  orbit = Orbit(@epoch, @drag, elements)
+  var orbit = Orbit(@epoch, @drag, elements)
   sightings.map(sighting => {
     position_km = try orbit.position_km(sighting.moment)
     Residual.between(sighting.seen, @site.direction_to(position_km, sighting.moment))

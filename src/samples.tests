@@ -29,3 +29,19 @@ pub const flat_transfer = """
   1 23177U 94040C   06175.45752052  .00000386  00000-0  76590-3 0    95
   2 23177   7.0496 179.8238 7258491 296.0482   8.3061  2.25906668 97438
   """
+
+// Two orbits of half a day, with eccentricities on either side of 0.7.
+pub const molniya = """
+  1 08195U 75081A   06176.33215444  .00000099  00000-0  11873-3 0   813
+  2 08195  64.1586 279.0717 6877146 264.7651  20.2257  2.00491383225656
+  """
+
+pub const longer_molniya = """
+  1 09880U 77021A   06176.56157475  .00000421  00000-0  10000-3 0  9814
+  2 09880  64.5968 349.3786 7069051 270.0229  16.3320  2.00813614112380
+  """
+
+pub const geostationary = """
+  1 28626U 05008A   06176.46683397 -.00000205  00000-0  10000-3 0  2190
+  2 28626   0.0019 286.9433 0000335  13.7918  55.6504  1.00270176  4891
+  """

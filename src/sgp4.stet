@@ -9,6 +9,7 @@ import vectors { Vec3, vec3 }
 import extra/dual { Elementary }
 import ./earth { j2, j3, j4, radius_km, surface_motion }
 import ./elements { Classical }
+import ./resonance { Resonance }
 import ./sun_and_moon { Pull }
 
 const min_deep_space_period = 225.0
@@ -20,6 +21,7 @@ pub type Orbit<T: Elementary> {
   rates: Rates<T>,
   drag: Drag<T>,
   pull: Pull<T>?,  // only in deep space
+  resonance: Resonance<T>?,
 }
 
 // How fast the Earth's shape turns each angle.
@@ -44,14 +46,27 @@ data HigherOrderDrag<T: Float> {
 
 pub fn Orbit.new<T: Elementary>(epoch: Moment, b_star: F64, elements: Classical<T>) -> Orbit<T> {
   at_epoch = Classical { ..elements, mean_motion: brouwer_mean_motion(elements) }
-  pull = if is_in_deep_space(at_epoch) { Pull(epoch, at_epoch) } else { none }
-  Orbit {
+  rates = secular_rates(at_epoch)
+  orbit = Orbit {
     epoch,
     at_epoch,
-    rates: secular_rates(at_epoch),
+    rates,
     drag: drag_terms(at_epoch, b_star),
-    pull,
+    pull: none,
+    resonance: none,
   }
+
+  if not is_in_deep_space(at_epoch) { return orbit }
+
+  pull = Pull(epoch, at_epoch)
+  all_rates = Classical {
+    ..pull.rates,
+    node: pull.rates.node + rates.node,
+    perigee: pull.rates.perigee + rates.perigee,
+    mean_anomaly: pull.rates.mean_anomaly + rates.mean_anomaly,
+  }
+
+  Orbit { ..orbit, pull, resonance: resonance.find(epoch, at_epoch, all_rates, rates.perigee) }
 }
 
 fn is_in_deep_space<T: Elementary>(mean: Classical<T>) -> Bool {
@@ -146,9 +161,13 @@ fn drag_terms<T: Elementary>(mean: Classical<T>, b_star: F64) -> Drag<T> {
 
 // Returns the position in kilometers, in the frame of the true equator and the mean equinox.
 // Returns none if the theory has no answer, which usually means that the satellite has come down.
-pub fn Orbit.position_km<T: Elementary>(self, moment: Moment) -> Vec3<T>? {
+//
+// It edits only a cache, so the answer doesn't depend on earlier calls.
+pub fn Orbit.position_km<T: Elementary>(edit self, moment: Moment) -> Vec3<T>? {
   t = (moment - @epoch).float_seconds() / 60.0
-  var mean = try @with_drag(@drifted(t), t)
+  var mean = @drifted(t)
+  if edit @resonance is some(resonant) { resonant.apply(edit mean, t) }
+  mean = try @with_drag(mean, t)
   if @pull is some(pull) { mean = try pull.with_swings(mean, t) }
   (try osculating_position(mean)).scale(T(radius_km))
 }

@@ -38,6 +38,27 @@ test "orbits that feel the Sun and the Moon match the report" {
   expect_position(samples.flat_transfer, 120, -1684.34352858, -31555.95196340, 3888.99944319)
 }
 
+test "resonant orbits match the report" {
+  expect_position(samples.molniya, 0, 2349.89483350, -14785.93811562, 0.02119378)
+  expect_position(samples.molniya, 240, 19752.78050009, -8600.07130962, 37522.72921090)
+  expect_position(samples.molniya, 720, 2622.13222207, -15125.15464924, 474.51048398)
+  expect_position(samples.molniya, 1440, 2890.80638268, -15446.43952300, 948.77010176)
+  expect_position(samples.longer_molniya, 0, 13020.06750784, -2449.07193500, 1.15896030)
+  expect_position(samples.longer_molniya, 120, 19190.32482476, 9249.01266902, 26596.71345328)
+  expect_position(samples.longer_molniya, 1440, 14369.90303735, -1903.85601062, 1722.15319852)
+  expect_position(samples.geostationary, 0, 42080.71852213, -2646.86387436, 0.81851294)
+  expect_position(samples.geostationary, 120, 37740.00085593, 18802.76872802, 3.45512584)
+  expect_position(samples.geostationary, 1440, 42119.96263499, -1925.77567263, -0.19827433)
+}
+
+test "a position doesn't depend on which were asked for before" (times: List<i16>) {
+  set = tle.parse(samples.molniya)
+  var orbit = Orbit(set.epoch, set.drag, set.elements.values)
+  for minutes in times {
+    expect orbit.position_km(set.epoch + 1m * Int(minutes)) == position(samples.molniya, minutes)
+  }
+}
+
 test "a satellite that has come down stays down" {
   years = each(3, 10, 30, 100, 1000)
   expect position(samples.low_perigee, years * 365 * 1440) is none

@@ -16,7 +16,7 @@ pub fn model_for(set: Tle) -> Model {
 // Returns exact sightings, spread over the three days after the epoch.
 pub fn exact_sightings(truth: Tle, count: Int) -> List<Sighting> {
   site = model_for(truth).site
-  orbit = Orbit(truth.epoch, truth.drag, truth.elements.values)
+  var orbit = Orbit(truth.epoch, truth.drag, truth.elements.values)
   var in_view = List<(Moment, Direction<F64>)>()
   for minute in 0..3 * 1440 {
     moment = Moment.from_ms(truth.epoch.ms()) + 1m * minute
@@ -63,8 +63,8 @@ pub fn drifted(truth: Tle, degrees_ahead: F64) -> Tle {
 
 // Returns the farthest that the elements put the satellite from the truth, over four days.
 pub fn worst_error_km(truth: Tle, elements: Elements) -> F64 {
-  true_orbit = Orbit(truth.epoch, truth.drag, truth.elements.values)
-  orbit = Orbit(truth.epoch, truth.drag, elements.values)
+  var true_orbit = Orbit(truth.epoch, truth.drag, truth.elements.values)
+  var orbit = Orbit(truth.epoch, truth.drag, elements.values)
   var worst = 0.0
   for hour in 0..96 {
     moment = truth.epoch + 1h * hour
