@@ -6,6 +6,7 @@
 import math { tau }
 import extra/dual { Elementary }
 import ./elements { Classical, Elements }
+import ./sgp4
 
 pub data Equinoctial<T: Float> {
   mean_motion: T,
@@ -25,36 +26,54 @@ pub Equinoctial is vector
 // meters.
 const shortest_pair = 2e-6
 
-pub fn near(elements: Elements) -> Equinoctial<F64> {
-  values = elements.values
-  perigee_longitude = values.node + values.perigee
-  eccentricity = max(values.eccentricity, shortest_pair)
-  tilt = max((values.inclination / 2.0).tan(), shortest_pair)
+// Says when the angles are measured, which is best in the middle of the sightings. If that were a
+// distant epoch, a step in one element would need a large, curved change in others to make up for
+// it.
+pub data Anchor { minutes_after_epoch: F64, drag: F64 }
+
+pub fn Anchor.equinoctial(self, elements: Elements) -> Equinoctial<F64> {
+  var values = elements.values
+  values.eccentricity = max(values.eccentricity, shortest_pair)
+  values.inclination = max(values.inclination, 2.0 * shortest_pair)
+
+  drift = sgp4.steady_drift(values, @drag, @minutes_after_epoch)
+  node = values.node + drift.node
+  perigee_longitude = node + values.perigee + drift.perigee
+  tilt = (values.inclination / 2.0).tan()
   Equinoctial {
     mean_motion: values.mean_motion,
-    mean_longitude: perigee_longitude + values.mean_anomaly,
-    perigee_x: eccentricity * perigee_longitude.cos(),
-    perigee_y: eccentricity * perigee_longitude.sin(),
-    node_x: tilt * values.node.cos(),
-    node_y: tilt * values.node.sin(),
+    mean_longitude: perigee_longitude + values.mean_anomaly + drift.mean_anomaly,
+    perigee_x: values.eccentricity * perigee_longitude.cos(),
+    perigee_y: values.eccentricity * perigee_longitude.sin(),
+    node_x: tilt * node.cos(),
+    node_y: tilt * node.sin(),
   }
 }
 
-pub fn Equinoctial.classical<T: Elementary>(self) -> Classical<T> {
-  perigee_longitude = @perigee_y.atan2(@perigee_x)
-
-  // For a high, flat orbit, SGP4's answer depends on the node being from zero up to one turn.
-  signed_node = @node_y.atan2(@node_x)
-  node = if signed_node.real() < 0.0 { signed_node + tau } else { signed_node }
-  Classical {
-    inclination: 2.0 * @node_x.hypot(@node_y).atan(),
+pub fn Anchor.classical<T: Elementary>(self, set: Equinoctial<T>) -> Classical<T> {
+  perigee_longitude = set.perigee_y.atan2(set.perigee_x)
+  node = set.node_y.atan2(set.node_x)
+  anchored = Classical {
+    inclination: 2.0 * set.node_x.hypot(set.node_y).atan(),
     node,
-    eccentricity: @perigee_x.hypot(@perigee_y),
+    eccentricity: set.perigee_x.hypot(set.perigee_y),
     perigee: perigee_longitude - node,
-    mean_anomaly: @mean_longitude - perigee_longitude,
-    mean_motion: @mean_motion,
+    mean_anomaly: set.mean_longitude - perigee_longitude,
+    mean_motion: set.mean_motion,
+  }
+
+  drift = sgp4.steady_drift(anchored, @drag, @minutes_after_epoch)
+  Classical {
+    ..anchored,
+    node: in_first_turn(anchored.node - drift.node),
+    perigee: in_first_turn(anchored.perigee - drift.perigee),
+    mean_anomaly: in_first_turn(anchored.mean_anomaly - drift.mean_anomaly),
   }
 }
+
+// An element set holds angles from zero up to one turn. That matters during the fit too, since for
+// a high, flat orbit SGP4's answer depends on which turn the node is counted in.
+fn in_first_turn<T: Float>(angle: T) -> T { angle - (angle.real() / tau).floor() * tau }
 
 pub fn Equinoctial.from_array<T: Float>(parts: [T; 6]) -> Equinoctial<T> {
   [mean_motion, mean_longitude, perigee_x, perigee_y, node_x, node_y] = parts

@@ -2,7 +2,7 @@
 // decides on each one, and is the only code that changes a fit.
 import extra/dual { Dual }
 import ./elements { Elements }
-import ./equinoctial { Equinoctial }
+import ./equinoctial { Anchor, Equinoctial }
 import ./normal_equations { NormalEquations }
 import ./residuals { Model }
 import ./sightings { Sighting }
@@ -32,18 +32,39 @@ pub fn Problem.total(self, elements: Elements) -> F64 {
   if total.is_nan() { F64.infinity() } else { total }
 }
 
+fn Problem.anchor(self) -> Anchor {
+  moments = @sightings.map(sighting => sighting.moment).sorted()
+  middle = moments.get(moments.size / 2) else @model.epoch
+  Anchor { minutes_after_epoch: (middle - @model.epoch).float_seconds() / 60.0, drag: @model.drag }
+}
+
+// The problem as it would be if the residuals kept the slopes that they have at some elements.
+data Linearized { anchor: Anchor, around: Equinoctial<F64>, equations: NormalEquations }
+
 // A sighting that has no residual here gives no hint of which way to step, so it's left out.
-fn Problem.linearize(self, around: Equinoctial<F64>) -> NormalEquations {
+fn Problem.linearize(self, elements: Elements) -> Linearized {
+  anchor = @anchor()
+  around = anchor.equinoctial(elements)
   variables = Equinoctial.from_array(Dual.variables(around.array()))
   var equations = NormalEquations()
-  for index, residual in @model.residuals(variables.classical(), @sightings) {
+  for index, residual in @model.residuals(anchor.classical(variables), @sightings) {
     found = residual else continue
     for error in [found.offset.x, found.offset.y] {
       equations.add(error.v, error.d, @weights[index])
     }
   }
 
-  equations
+  Linearized { anchor, around, equations }
+}
+
+fn Linearized.propose(self, damping: F64) -> Elements? {
+  step = Equinoctial.from_array(try @equations.step(damping))
+  Elements.of(@anchor.classical(@around + step))
+}
+
+// This asks about an almost undamped step, as a damped one can gain little far from the best fit.
+fn Linearized.has_little_to_gain(self, total: F64) -> Bool {
+  @equations.expected_gain(min_damping) is some(gain) and gain < 1e-8 * (1.0 + total)
 }
 
 pub type Fit {
@@ -97,25 +118,11 @@ pub fn Fit.refine(edit self) -> Bool {
   claim identical(@problem, old @problem)
   claim @total <= old @total
 
-  var around = equinoctial.near(@elements), equations = @problem.linearize(around)
+  var linearized = @problem.linearize(@elements)
   for _ in 0..max_steps {
-    if @damping > max_damping or has_little_to_gain(equations, @total) { return true }
-
-    if @consider(propose(around, equations, @damping)) {
-      around = equinoctial.near(@elements)
-      equations = @problem.linearize(around)
-    }
+    if @damping > max_damping or linearized.has_little_to_gain(@total) { return true }
+    if @consider(linearized.propose(@damping)) { linearized = @problem.linearize(@elements) }
   }
 
   false
-}
-
-// This asks about an almost undamped step, as a damped one can gain little far from the best fit.
-fn has_little_to_gain(equations: NormalEquations, total: F64) -> Bool {
-  equations.expected_gain(min_damping) is some(gain) and gain < 1e-8 * (1.0 + total)
-}
-
-fn propose(around: Equinoctial<F64>, equations: NormalEquations, damping: F64) -> Elements? {
-  step = Equinoctial.from_array(try equations.step(damping))
-  Elements.of((around + step).classical())
 }

@@ -62,16 +62,17 @@ test "a worse step, an equal one and one to nowhere are rejected" {
 test "the derivatives match finite differences" {
   truth = tle.parse(each(samples.vanguard, samples.delta_debris, samples.flat_transfer))
   problem = exact_problem(truth)
-  around = equinoctial.near(watcher.drifted(truth, 0.1).elements)
+  anchor = problem.anchor()
+  around = anchor.equinoctial(watcher.drifted(truth, 0.1).elements)
   variables = Equinoctial.from_array(Dual.variables(around.array()))
-  with_slopes = problem.model.residuals(variables.classical(), problem.sightings)
+  with_slopes = problem.model.residuals(anchor.classical(variables), problem.sightings)
 
   for element in 0..6 {
     var parts = [0.0; 6]
     parts[element] = if element == 0 { 1e-10 } else { 1e-7 }
     nudge = Equinoctial.from_array(parts)
-    above = problem.model.residuals((around + nudge).classical(), problem.sightings)
-    below = problem.model.residuals((around - nudge).classical(), problem.sightings)
+    above = problem.model.residuals(anchor.classical(around + nudge), problem.sightings)
+    below = problem.model.residuals(anchor.classical(around - nudge), problem.sightings)
     for index, residual in with_slopes {
       (some(found), some(high), some(low)) =
         (residual, above[index], below[index]) else panic("it fell")

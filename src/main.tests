@@ -5,7 +5,7 @@ import ./sightings { Sighting }
 import ./timestamp
 import ./watcher
 
-const site = "--latitude 35 --longitude -1.5 --height 90"
+const site = "--latitude 35 --longitude -80 --height 90"
 
 fn with_tool(scene: fn()) {
   scenarios.run(main, autostart: false, files: [("start.tle", samples.delta_debris)], scene)

@@ -10,6 +10,24 @@ test "exact sightings give back the true set, digit for digit" {
   expect refit.refitted.lines() == truth.lines()
 }
 
+test "high orbits are recovered too" {
+  truth = tle.parse(each(samples.flat_transfer, samples.molniya, samples.geostationary))
+  refit = run(
+    watcher.drifted(truth, 10.0),
+    watcher.model_for(truth).site,
+    watcher.exact_sightings(truth, 12),
+  )
+  expect watcher.worst_error_km(truth, refit.refitted.elements) < 0.1
+}
+
+test "two passes are enough, even two months after the epoch" {
+  truth = tle.parse(samples.delta_debris)
+  sightings = watcher.with_noise(watcher.sightings_of_passes(truth, 60, 2), each(1, 2, 3))
+  refit = run(watcher.drifted(truth, 10.0), watcher.model_for(truth).site, sightings)
+  expect refit.has_converged and not refit.is_outlier.has(true)
+  expect refit.kept.total(refit.refitted.elements) <= refit.kept.total(truth.elements)
+}
+
 test "too few sightings are refused" {
   truth = tle.parse(samples.vanguard)
   sightings = watcher.exact_sightings(truth, each(0, 2))

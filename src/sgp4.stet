@@ -18,14 +18,13 @@ const min_deep_space_period = 225.0
 pub type Orbit<T: Elementary> {
   epoch: Moment,
   at_epoch: Classical<T>,  // with Brouwer's mean motion
-  rates: Rates<T>,
+  rates: Angles<T>,        // how fast the Earth's shape turns each
   drag: Drag<T>,
   pull: Pull<T>?,  // only in deep space
   resonance: Resonance<T>?,
 }
 
-// How fast the Earth's shape turns each angle.
-data Rates<T: Float> { mean_anomaly: T, perigee: T, node: T }
+pub data Angles<T: Float> { mean_anomaly: T, perigee: T, node: T }
 
 data Drag<T: Float> {
   c1: T,
@@ -87,7 +86,7 @@ fn brouwer_mean_motion<T: Elementary>(elements: Classical<T>) -> T {
   elements.mean_motion / (1.0 + oblateness / (a0 * a0))
 }
 
-fn secular_rates<T: Elementary>(mean: Classical<T>) -> Rates<T> {
+fn secular_rates<T: Elementary>(mean: Classical<T>) -> Angles<T> {
   n = mean.mean_motion
   theta = mean.inclination.cos()
   theta2 = theta * theta
@@ -98,7 +97,7 @@ fn secular_rates<T: Elementary>(mean: Classical<T>) -> Rates<T> {
   by_j2_squared = 0.5 * j2 * by_j2 / p2
   by_j4 = -0.46875 * j4 * n / (p2 * p2)
 
-  Rates {
+  Angles {
     mean_anomaly: n + beta2.sqrt() * (
       0.5 * by_j2 * (3.0 * theta2 - 1.0)
         + 0.0625 * by_j2_squared * (13.0 - 78.0 * theta2 + 137.0 * theta4)
@@ -159,6 +158,31 @@ fn drag_terms<T: Elementary>(mean: Classical<T>, b_star: F64) -> Drag<T> {
   Drag { ..simple, higher_order }
 }
 
+// Returns how many minutes ahead drag has put the satellite, by lowering its orbit.
+fn Drag.lead<T: Float>(self, t: F64) -> T {
+  c1 = @c1
+  quadratic = 1.5 * c1 * (t * t)
+  HigherOrderDrag { d2, d3, d4, .. } = @higher_order else return quadratic
+  cubic = d2 + 2.0 * c1 * c1
+  quartic = 0.25 * (3.0 * d3 + c1 * (12.0 * d2 + 10.0 * c1 * c1))
+  quintic =
+    0.2 * (3.0 * d4 + 12.0 * c1 * d3 + 6.0 * d2 * d2 + 15.0 * c1 * c1 * (2.0 * d2 + c1 * c1))
+  quadratic + (cubic + (quartic + quintic * t) * t) * (t * t * t)
+}
+
+// Returns how far the Earth's shape and drag turn each angle in `t` minutes. That depends on the
+// orbit's size, shape and tilt, and not on the three angles themselves.
+pub fn steady_drift<T: Elementary>(elements: Classical<T>, b_star: F64, t: F64) -> Angles<T> {
+  mean = Classical { ..elements, mean_motion: brouwer_mean_motion(elements) }
+  rates = secular_rates(mean)
+  drag = drag_terms(mean, b_star)
+  Angles {
+    mean_anomaly: rates.mean_anomaly * t + mean.mean_motion * drag.lead(t),
+    perigee: rates.perigee * t,
+    node: rates.node * t + drag.node_acceleration * (t * t),
+  }
+}
+
 // Returns the position in kilometers, in the frame of the true equator and the mean equinox.
 // Returns none if the theory has no answer, which usually means that the satellite has come down.
 //
@@ -182,8 +206,7 @@ fn Orbit.drifted<T: Elementary>(self, t: F64) -> Classical<T> {
 }
 
 fn Orbit.with_drag<T: Elementary>(self, take drifted: Classical<T>, t: F64) -> Classical<T>? {
-  c1 = @drag.c1
-  var mean = drifted, shrinkage = 1.0 - c1 * t, lead = 1.5 * c1 * (t * t)
+  var mean = drifted, shrinkage = 1.0 - @drag.c1 * t
   mean.eccentricity -= @drag.eccentricity_rate * t
 
   if @drag.higher_order is some(terms) {
@@ -195,12 +218,6 @@ fn Orbit.with_drag<T: Elementary>(self, take drifted: Classical<T>, t: F64) -> C
     mean.perigee -= shift
     mean.eccentricity -= terms.eccentricity_swing * (mean.mean_anomaly.sin() - start.sin())
     shrinkage -= (d2 + (d3 + d4 * t) * t) * (t * t)
-
-    cubic = d2 + 2.0 * c1 * c1
-    quartic = 0.25 * (3.0 * d3 + c1 * (12.0 * d2 + 10.0 * c1 * c1))
-    quintic =
-      0.2 * (3.0 * d4 + 12.0 * c1 * d3 + 6.0 * d2 * d2 + 15.0 * c1 * c1 * (2.0 * d2 + c1 * c1))
-    lead += (cubic + (quartic + quintic * t) * t) * (t * t * t)
   }
 
   // The report squares the shrinkage, which would raise a fallen satellite again once it's
@@ -208,7 +225,7 @@ fn Orbit.with_drag<T: Elementary>(self, take drifted: Classical<T>, t: F64) -> C
   if not (shrinkage.real() > 0.0 and -0.001 <= mean.eccentricity.real() < 1.0) { return none }
 
   mean.eccentricity = mean.eccentricity.max(T(1e-6))
-  mean.mean_anomaly += @at_epoch.mean_motion * lead
+  mean.mean_anomaly += @at_epoch.mean_motion * @drag.lead(t)
   mean.mean_motion /= shrinkage.powi(3)
   mean
 }

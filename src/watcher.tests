@@ -10,17 +10,20 @@ import ./tle { Tle }
 pub const accuracy = 0.05
 
 pub fn model_for(set: Tle) -> Model {
-  Model { site: Site(35.0, -1.5, 90.0), epoch: set.epoch, drag: set.drag }
+  Model { site: Site(35.0, -80.0, 90.0), epoch: set.epoch, drag: set.drag }
+}
+
+fn true_direction(truth: Tle, moment: Moment) -> Direction<F64> {
+  position_km = Orbit(truth.epoch, truth.drag, truth.elements.values).position_km(moment)
+  model_for(truth).site.direction_to(position_km else panic("it fell"), moment)
 }
 
 // Returns exact sightings, spread over the three days after the epoch.
 pub fn exact_sightings(truth: Tle, count: Int) -> List<Sighting> {
-  site = model_for(truth).site
-  var orbit = Orbit(truth.epoch, truth.drag, truth.elements.values)
   var in_view = List<(Moment, Direction<F64>)>()
   for minute in 0..3 * 1440 {
     moment = Moment.from_ms(truth.epoch.ms()) + 1m * minute
-    seen = site.direction_to(orbit.position_km(moment) else panic("it fell"), moment)
+    seen = true_direction(truth, moment)
     if seen.elevation > 10.0 { in_view.push((moment, seen)) }
   }
 
@@ -28,6 +31,28 @@ pub fn exact_sightings(truth: Tle, count: Int) -> List<Sighting> {
     (moment, seen) = in_view[index * in_view.size / count]
     Sighting { line_number: index + 1, moment, seen, accuracy }
   })
+}
+
+// Returns six exact sightings from each of some passes about a day apart, from this day on.
+pub fn sightings_of_passes(truth: Tle, first_day: Int, pass_count: Int) -> List<Sighting> {
+  var sightings = List<Sighting>(), moment = Moment.from_ms(truth.epoch.ms()) + 24h * first_day
+  for _ in 0..pass_count {
+    while true_direction(truth, moment).elevation < 20.0 { moment += 30s }
+    for _ in 0..6 {
+      sightings.push(Sighting {
+        line_number: sightings.size + 1,
+        moment,
+        seen: true_direction(truth, moment),
+        accuracy,
+      })
+
+      moment += 20s
+    }
+
+    moment += 20h
+  }
+
+  sightings
 }
 
 pub fn with_noise(sightings: [Sighting], seed: u64) -> List<Sighting> {
