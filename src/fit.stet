@@ -67,6 +67,17 @@ fn Linearized.has_little_to_gain(self, total: F64) -> Bool {
   @equations.expected_gain(min_damping) is some(gain) and gain < 1e-8 * (1.0 + total)
 }
 
+// Returns the standard deviation of the mean motion that the sightings leave, as a fraction of it.
+// Returns none if they don't settle it at all.
+pub fn Problem.mean_motion_uncertainty(self, elements: Elements) -> F64? {
+  variance = try @linearize(elements).equations.variance(equinoctial.mean_motion_index)
+
+  // Sightings that scatter more than they claim to leave more doubt.
+  spare_numbers = 2 * @sightings.size - 6
+  excess = if spare_numbers > 0 { max(@total(elements) / F64(spare_numbers), 1.0) } else { 1.0 }
+  (variance * excess).sqrt() / elements.values.mean_motion
+}
+
 pub type Fit {
   pub readonly problem: Problem,
   pub readonly elements: Elements,

@@ -47,6 +47,17 @@ test "the true elements are found, and each residual is printed beside its time"
   })
 }
 
+test "one pass, or one moment, gets a warning, and two passes don't" with scenarios {
+  two_passes = watcher.sightings_of_passes(tle.parse(samples.delta_debris), 0, 2)
+  seen = each(two_passes, copy two_passes[..6], List.filled(3, two_passes[0]))
+  with_tool(() => {
+    write_file("seen", file_of(seen))
+    output = run_command("start.tle seen {site} --days 0").stdout
+    expect output.contains("Timing is good to about") == (seen.size == 12)
+    expect output.contains("Warning: these sightings don't pin down the orbit") == (seen.size < 12)
+  })
+}
+
 test "a mistake in a file is reported with its name" with scenarios {
   with_tool(() => {
     write_file("seen", "\n2006-06-25T20:00:00.050Z 400 20\n")

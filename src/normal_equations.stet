@@ -31,6 +31,13 @@ pub fn NormalEquations.expected_gain(self, damping: F64) -> F64? {
   gain
 }
 
+// Returns the variance of one unknown, if each weight is one over the variance of its error.
+pub fn NormalEquations.variance(self, unknown: Int) -> F64? {
+  var unit = [0.0; 6]
+  unit[unknown] = 1.0
+  (try @solve(0.0, unit))[unknown]
+}
+
 // This is Gaussian elimination, which needs no row swaps as the matrix is positive definite.
 fn NormalEquations.solve(self, damping: F64, right_side: [F64; 6]) -> [F64; 6]? {
   var matrix = @matrix, answer = right_side

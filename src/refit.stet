@@ -15,6 +15,16 @@ pub data Refit {
   has_converged: Bool,
 }
 
+// If passes may be further off than this after a day, a watcher could well miss them.
+const max_useful_seconds_per_day = 30.0
+
+// Returns how early or late the satellite may run for each day of prediction, as one standard
+// deviation. Returns none if that's so much that the new elements shouldn't be relied on.
+pub fn Refit.timing_seconds_per_day(self) -> F64? {
+  seconds = (try @kept.mean_motion_uncertainty(@refitted.elements)) * 86_400.0
+  if seconds <= max_useful_seconds_per_day { seconds } else { none }
+}
+
 pub type Refusal = too_few_sightings(Int) | no_position(line_number: Int) | unwritable
 
 pub Refusal is Shown {

@@ -28,6 +28,20 @@ test "two passes are enough, even two months after the epoch" {
   expect refit.kept.total(refit.refitted.elements) <= refit.kept.total(truth.elements)
 }
 
+test "the timing uncertainty is the size of the real errors" {
+  truth = tle.parse(samples.delta_debris)
+  exact = watcher.sightings_of_passes(truth, 0, 3)
+  var squares = 0.0
+  for seed in 0..30 {
+    refit = run(truth, watcher.model_for(truth).site, watcher.with_noise(exact, u64(seed)))
+    ratio = refit.refitted.elements.values.mean_motion / truth.elements.values.mean_motion
+    stated = refit.timing_seconds_per_day() else panic("not pinned down")
+    squares += ((ratio - 1.0) * 86_400.0 / stated).powi(2)
+  }
+
+  expect 0.6 < (squares / 30.0).sqrt() < 1.4
+}
+
 test "too few sightings are refused" {
   truth = tle.parse(samples.vanguard)
   sightings = watcher.exact_sightings(truth, each(0, 2))

@@ -14,6 +14,7 @@ pub fn of_refit(refit: Refit) -> Text {
   sections = [
     "New elements\n{refit.refitted.lines().join("\n")}\n",
     comparison(refit),
+    reliability(refit),
     residual_table(refit),
     outlier_summary(refit),
   ]
@@ -51,6 +52,21 @@ fn comparison_column(title: Str, elements: Elements, refit: Refit) -> List<Text>
     tle.revolutions_per_day(elements).to_fixed(8),
     refit.kept.total(elements).to_fixed(2),
   ]
+}
+
+fn reliability(refit: Refit) -> Text {
+  var text = match refit.timing_seconds_per_day() {
+    some(seconds) => "Timing is good to about {seconds.to_fixed(2)} s for each day ahead, unless the drag changes.\n"
+    none =>
+      "Warning: these sightings don't pin down the orbit, so the new elements may predict worse\n"
+        + "than the old ones. Add sightings from another pass.\n"
+  }
+
+  if not refit.has_converged {
+    text += "Warning: the fit was still improving when it ran out of steps.\n"
+  }
+
+  text
 }
 
 fn residual_table(refit: Refit) -> Text {
