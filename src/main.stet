@@ -16,11 +16,11 @@ data Options {
   sightings: cli.File,  // lines of TIME AZIMUTH ELEVATION [ACCURACY]
   latitude: Latitude,  // of the site, north of the equator
   longitude: Longitude,  // of the site, east of Greenwich
-  height: F64 = 0.0,  // of the site, above the WGS 84 ellipsoid
+  height: Height = 0.0,  // of the site, above the WGS 84 ellipsoid
   accuracy: Accuracy = 0.1,  // of a sighting that doesn't give its own
   from: Moment?,  // when to start looking for passes, such as 2027-01-07T18:00:00Z (now by default)
   days: Days = 3,  // how long to look for
-  min_elevation: Elevation = 10.0,  // that a pass has to reach
+  min_elevation: Elevation = 10.0,  // below which the satellite doesn't count as visible
 }
 
 Options is cli.Cli {
@@ -30,10 +30,15 @@ Options is cli.Cli {
   longitude as "--longitude DEGREES",
   height as "--height METERS",
   accuracy as "--accuracy DEGREES"
+
+  min_elevation as "--min-elevation DEGREES"
 }
 
 type Latitude = F64 where -90.0 <= it <= 90.0, "must be from -90 to 90"
 type Longitude = F64 where -180.0 <= it <= 360.0, "must be from -180 to 360"
+
+// From below the lowest ground up to the edge of space, in meters.
+type Height = F64 where -1000.0 <= it <= 100_000.0, "must be from -1000 to 100000"
 type Elevation = F64 where 0.0 <= it <= 90.0, "must be from 0 to 90"
 type Days = Int where it >= 0, "can't be negative"
 

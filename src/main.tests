@@ -58,6 +58,15 @@ test "one pass, or one moment, gets a warning, and two passes don't" with scenar
   })
 }
 
+test "a name can't send control characters to the terminal" with scenarios {
+  with_tool(() => {
+    write_file("named.tle", "DELTA\u{1b}[2J\n{samples.delta_debris}")
+    write_file("seen", file_of(watcher.exact_sightings(tle.parse(samples.delta_debris), 6)))
+    output = run_command("named.tle seen {site} --days 0").stdout
+    expect output.contains("DELTA") and not output.contains("\u{1b}")
+  })
+}
+
 test "a mistake in a file is reported with its name" with scenarios {
   with_tool(() => {
     write_file("seen", "\n2006-06-25T20:00:00.050Z 400 20\n")
@@ -87,6 +96,7 @@ test "a number that's out of range is refused" with scenarios {
   (options, message) = each(
     ("--latitude 91 --longitude 0", "must be from -90 to 90"),
     ("--latitude 0 --longitude -181", "must be from -180 to 360"),
+    ("--latitude 0 --longitude 0 --height 1e300", "must be from -1000 to 100000"),
     ("{site} --accuracy 0", "must be from 0.000001 to 180 degrees"),
     ("{site} --min-elevation 91", "must be from 0 to 90"),
     ("{site} --days -1", "can't be negative"),

@@ -1,4 +1,5 @@
 // The text that the command prints.
+import printf
 import time
 import unicode { Align }
 import ./elements { Elements }
@@ -11,8 +12,9 @@ import ./timestamp
 import ./tle
 
 pub fn of_refit(refit: Refit) -> Text {
+  lines = refit.refitted.lines().map(line => printf.replace_control_chars(line))
   sections = [
-    "New elements\n{refit.refitted.lines().join("\n")}\n",
+    "New elements\n{lines.join("\n")}\n",
     comparison(refit),
     reliability(refit),
     residual_table(refit),
