@@ -18,6 +18,22 @@ expect_text() {
   grep -qF -- "$2" "$1" || { echo "expected '$2' in $1, but got: $(cat "$1")"; exit 1; }
 }
 
+# The sightings were simulated with a mean motion of 14.1482, an inclination of 71.012 degrees and
+# one blunder, on line 9.
+example=$(dirname "$0")/../example
+expect_exit 0 "$PROGRAM" "$example/start.tle" "$example/sightings.txt" \
+  --latitude 52.2 --longitude 0.12 --height 20 --accuracy 0.05 --from 2027-01-07T12:00:00Z --days 1
+diff "$example/report.txt" out
+
+# The new elements can be read back, and there's nothing left to improve in them.
+sed -n 2,4p out > new.tle
+expect_exit 0 "$PROGRAM" new.tle "$example/sightings.txt" \
+  --latitude 52.2 --longitude 0.12 --height 20 --accuracy 0.05 --days 0
+sed -n 2,4p out | diff new.tle -
+
+expect_exit 1 "$PROGRAM" new.tle /dev/null --latitude 0 --longitude 0
+expect_text err 'at least 3 sightings'
+
 expect_exit 2 "$PROGRAM" missing missing --latitude 0 --longitude 0
 expect_text err 'no such file or folder'
 

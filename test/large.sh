@@ -1,0 +1,15 @@
+#!/bin/sh
+# Fits 11,000 sightings, which is far more than a watcher makes, and predicts a month of passes.
+set -eu
+
+example=$(dirname "$0")/../example
+awk '{ for (copy = 0; copy < 1000; copy++) print }' "$example/sightings.txt" > sightings
+"$PROGRAM" "$example/start.tle" sightings --latitude 52.2 --longitude 0.12 --height 20 \
+  --accuracy 0.05 --from 2027-01-07T12:00:00Z --days 30 > out
+
+# Repeating every sighting changes neither the best fit nor which of them is the blunder.
+sed -n 1,4p "$example/report.txt" > expected
+sed -n 1,4p out | diff expected -
+test "$(grep -c 'outlier$' out)" = 1000
+test "$(grep -c '05:34:39.877Z.*outlier$' out)" = 1000
+grep -q 'appears   2027-02-' out
