@@ -6,6 +6,8 @@
 - **Should the epoch or the drag term move?** SPEC.md refines six elements, so both stay as given.
 - **May a timestamp have fewer than three decimals?** `04.5Z` and `04.500Z` are the same millisecond,
   and only one can print back as the same text. So only `2027-01-05T17:42:04.500Z` is accepted.
+- **Should one pass be fitted at all?** All six elements are refined as SPEC.md says, though one pass
+  can then give an orbit that predicts worse than the old one. The report warns of it.
 
 ## Rules that must always hold
 1. My azimuth error is in whole milli-degrees, from -180° up to but not including +180°, and differs
@@ -16,3 +18,24 @@
 5. Eccentricity stays at or above zero and below one, and mean motion stays positive, throughout
    the fit.
 6. The elements that I'm given never fit the sightings that were kept worse than those I began with.
+
+## Other rules
+- A residual is what was seen minus what was predicted. The total weighted residual is the sum of
+  ((azimuth error × cos(seen elevation))² + elevation error²) / accuracy². It includes the part of
+  a milli-degree that the printed errors round away.
+- The search for outliers makes several fits, each with fixed weights, and rule 3 holds within each.
+  They start from the place along the given orbit that best matches most of the sightings. Both
+  totals in the report are over the sightings that were kept.
+- A sighting is an outlier if it misses by more than four times its accuracy, or proportionately more
+  if most sightings are worse than they say. More than half, and at least three, are always kept.
+- A sighting at a time when the elements give no position is an outlier, with dashes for a residual.
+  If such a sighting can't be left out, the run is refused, naming its line.
+- If the new elements, once rounded, are no better than the starting ones, those are printed again.
+- Only the six elements and the checksum change in the printed set. A wrong checksum is refused.
+- The report warns if passes could be off by more than 30 s for each day ahead, or if the last fit
+  was still improving after 500 steps. The exit code is still 0.
+- A pass is visible while the satellite is high enough and sunlit, and the Sun is at least 6° below
+  the horizon. Brightness isn't considered. Passes are found to the second, and are cut off at the
+  ends of the search, which stops early if the elements give no position.
+- A leap second (23:59:60) is refused. UTC stands in for UT1, and light time and polar motion are
+  ignored, which can shift a low satellite by a few hundredths of a degree.
