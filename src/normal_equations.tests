@@ -1,4 +1,3 @@
-import arrays
 import random
 
 const wanted = [3.0, -1.0, 0.5, 0.0, 20.0, -7.0]
@@ -7,7 +6,8 @@ const wanted = [3.0, -1.0, 0.5, 0.0, 20.0, -7.0]
 fn equations_for(seed: u64) -> (NormalEquations, F64) {
   var rng = random.new(seed), equations = NormalEquations(), total = 0.0
   for _ in 0..20 {
-    slopes = arrays.map(wanted, _ => rng.normal())
+    var slopes = [0.0; 6]
+    for edit slope in slopes { slope = rng.normal() }
     weight = 1.0 + rng.float()
     var error = 0.0
     for i in 0..6 { error -= slopes[i] * wanted[i] }

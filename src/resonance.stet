@@ -1,7 +1,6 @@
 // An orbit of one day or half a day passes over the same lumps in the Earth's gravity again and
 // again, so their effect builds up. SGP4 integrates that in steps from the epoch. The coefficients
 // are those of the report that src/sgp4.stet follows.
-import arrays
 import extra/dual { Elementary }
 import ./earth
 import ./elements { Classical }
@@ -143,9 +142,8 @@ fn half_day_terms<T: Elementary>(mean: Classical<T>) -> List<Term<T>> {
 
   e = mean.eccentricity
   g201 = -0.306 - (e - 0.64) * 0.440
-  [g211, g310, g322, g410, g422] =
-    arrays.map(if e.real() <= 0.65 { low_g } else { high_g }, g => cubic(g, e))
-  [g521, g532, g533] = arrays.map(if e.real() < 0.7 { low_g5 } else { high_g5 }, g => cubic(g, e))
+  [g211, g310, g322, g410, g422] = cubics(if e.real() <= 0.65 { low_g } else { high_g }, e)
+  [g521, g532, g533] = cubics(if e.real() < 0.7 { low_g5 } else { high_g5 }, e)
   g520 = cubic(g520_curve(e.real()), e)
 
   j22 = strength(mean.mean_motion, 2.0) * 1.7891679e-6
@@ -170,6 +168,12 @@ fn half_day_terms<T: Elementary>(mean: Classical<T>) -> List<Term<T>> {
 fn cubic<T: Float>(coefficients: [F64; 4], x: T) -> T {
   [constant, linear, square, cube] = coefficients
   constant + x * (linear + x * (square + x * cube))
+}
+
+fn cubics<T: Float, n>(curves: [[F64; 4]; n], x: T) -> [T; n] {
+  var values = [T(0.0); n]
+  for index, coefficients in curves { values[index] = cubic(coefficients, x) }
+  values
 }
 
 const low_g = [
