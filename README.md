@@ -38,6 +38,7 @@ fitted, 2 for a wrong option or an unreadable file, and 3 if the output was lost
 
 - Wrapping an azimuth error gives whole milli-degrees from -180° up to but not including +180°,
   congruent to the raw difference modulo 360°. Every residual's azimuth error is wrapped that way.
+  Rounding the raw difference to milli-degrees is only tested.
 - A step is accepted exactly when it leads to an ellipse with a lower total weighted residual. A
   rejected step increases the damping and leaves the elements untouched.
 - The elements that a fit holds always have an eccentricity from zero up to but not including one,
