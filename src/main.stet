@@ -69,7 +69,9 @@ fn run(options: Options, search: Search) {
 
   forecast = passes.predict(outcome.refitted, site, search)
   output = "{report.of_refit(outcome)}\n{report.of_forecast(search, forecast)}"
-  io.with_stdout(printer => printer(output)) catch e {
+
+  // Buffered output would end the program with another exit code if the reader had gone.
+  io.write_stdout(output) catch e {
     fail Failure.write_failed("the output is incomplete: {e.text()}")
   }
 }

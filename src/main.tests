@@ -1,5 +1,5 @@
 // These tests run the real main on a simulated machine.
-import server/scenarios { CommandResult, run_command, write_file }
+import server/scenarios { CommandResult, run_command, start_command, write_file }
 import ./samples
 import ./sightings { Sighting }
 import ./timestamp
@@ -106,5 +106,15 @@ test "a number that's out of range is refused" with scenarios {
   with_tool(() => {
     result = run_command("start.tle seen {options}")
     expect result.exit_code == 2 and result.stderr.contains(message)
+  })
+}
+
+test "output that nobody is left to read gives exit code 3" with scenarios {
+  with_tool(() => {
+    write_file("seen", file_of(watcher.exact_sightings(tle.parse(samples.delta_debris), 6)))
+    tool = start_command("start.tle seen {site} --days 0", has_piped_output: true)
+    tool.close_output()
+    expect tool.wait_for_exit(1m) == 3
+    expect tool.stderr().starts_with("refit: the output is incomplete: ")
   })
 }

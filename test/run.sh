@@ -37,5 +37,12 @@ expect_text err 'at least 3 sightings'
 expect_exit 2 "$PROGRAM" missing missing --latitude 0 --longitude 0
 expect_text err 'no such file or folder'
 
+# Output that's lost to a full disk is reported.
+if [ -c /dev/full ]; then
+  expect_exit 3 sh -c '"$@" > /dev/full' sh \
+    "$PROGRAM" new.tle "$example/sightings.txt" --latitude 52.2 --longitude 0.12 --days 0
+  expect_text err 'the output is incomplete'
+fi
+
 expect_exit 0 "$PROGRAM" --help
 expect_text out usage
