@@ -19,6 +19,9 @@ fn file_of(seen: [Sighting]) -> Text {
   seen.map(it => "{timestamp.print(it.moment)} {it.seen.azimuth} {it.seen.elevation}\n").join("")
 }
 
+// Returns the lines of a report, with one space between columns.
+fn rows_of(output: Str) -> List<Text> { output.lines().map(line => line.words().list().join(" ")) }
+
 test "the true elements are found, and each residual is printed beside its time" with scenarios {
   truth = tle.parse(samples.delta_debris)
   var seen = watcher.exact_sightings(truth, 12)
@@ -78,6 +81,69 @@ test "a mistake in a file is reported with its name" with scenarios {
   })
 }
 
+test "sightings that can't be fitted are refused, with the reason" with scenarios {
+  var seen = watcher.exact_sightings(tle.parse(samples.low_perigee), 3)
+  seen[1].moment += 24h * 3650
+  with_tool(() => {
+    write_file("low.tle", samples.low_perigee)
+    write_file("two", file_of(seen[..2]))
+    expect run_command("low.tle two {site}")
+      == refusal(1, "two: six elements need at least 3 sightings, but there are 2")
+
+    write_file("three", "# A comment counts as a line.\n{file_of(seen)}")
+    expect run_command("low.tle three {site}") == refusal(
+      1,
+      "three: line 3: the starting elements give no position then, as if it had come down",
+    )
+  })
+}
+
+test "a sighting that has no position is an outlier, with dashes for a residual" with scenarios {
+  var seen = watcher.exact_sightings(tle.parse(samples.low_perigee), 12)
+  seen[3].moment += 24h * 3650
+  with_tool(() => {
+    write_file("low.tle", samples.low_perigee)
+    write_file("seen", file_of(seen))
+    output = run_command("low.tle seen {site} --days 0").stdout
+    expect rows_of(output).has("4 {timestamp.print(seen[3].moment)} - - - outlier")
+    expect output.contains("\nOutliers, left out of the fit: line 4\n")
+  })
+}
+
+test "the report warns if the fit ran out of steps" with scenarios {
+  // No orbit is overhead at these three times, so the fit crawls.
+  crawling = """
+    2006-06-26T13:07:38.000Z 360 90
+    2006-06-26T14:03:33.000Z 153 90
+    2006-06-26T13:00:56.000Z 360 90 1e-6
+    """
+  sound = file_of(watcher.exact_sightings(tle.parse(samples.delta_debris), 6))
+  seen = each(copy crawling, sound)
+  with_tool(() => {
+    write_file("seen", seen)
+    result = run_command("start.tle seen {site} --days 0")
+    expect result.exit_code == 0
+    expect result.stdout.contains(
+      "\nWarning: the fit was still improving when it ran out of steps.\n"
+    ) == (seen == crawling)
+  })
+}
+
+test "the report says when the search for passes stopped early" with scenarios {
+  with_tool(() => {
+    write_file("low.tle", samples.low_perigee)
+    write_file("seen", file_of(watcher.exact_sightings(tle.parse(samples.low_perigee), 6)))
+
+    // It's night at the site, ten years after the epoch.
+    result = run_command("low.tle seen {site} --from 1990-10-01T05:00:00Z")
+    expect result.exit_code == 0
+    expect result.stdout.ends_with(
+      "\nnone\nThe search stopped at 1990-10-01T05:00:00Z, when the elements give no position. "
+        + "The satellite may have come down.\n"
+    )
+  })
+}
+
 test "passes are looked for from now, unless a time is given" with scenarios {
   with_tool(() => {
     write_file("seen", file_of(watcher.exact_sightings(tle.parse(samples.delta_debris), 6)))
@@ -89,6 +155,20 @@ test "passes are looked for from now, unless a time is given" with scenarios {
     expect given.stdout.ends_with(
       "above 90 degrees, from 2006-06-29T00:00:00Z to 2006-06-30T00:00:00Z\nnone\n"
     )
+  })
+}
+
+test "an option that's left out has the default that README.md gives" with scenarios {
+  seen = watcher.with_noise(watcher.exact_sightings(tle.parse(samples.delta_debris), 6), 1)
+  command = "start.tle seen --latitude 35 --longitude -80 --from 2006-06-29T00:00:00Z"
+  with_tool(() => {
+    write_file("seen", file_of(seen))
+    by_default = run_command(command)
+    expect by_default.stdout.contains(
+      "above 10 degrees, from 2006-06-29T00:00:00Z to 2006-07-02T00:00:00Z\n"
+    )
+    expect by_default
+      == run_command("{command} --height 0 --accuracy 0.1 --days 3 --min-elevation 10")
   })
 }
 
