@@ -59,6 +59,25 @@ test "a worse step, an equal one and one to nowhere are rejected" {
   expect fit.consider(truth.elements) and fit.total < 1e-12
 }
 
+test "the uncertainty grows with the scatter, once that's more than the sightings state" {
+  truth = tle.parse(samples.delta_debris)
+  exact = watcher.exact_sightings(truth, 11)
+  as_stated = problem_for(truth, exact).mean_motion_uncertainty(truth.elements) else panic("loose")
+
+  // Eleven sightings have 16 numbers to spare, so a total of 16 is just what they state.
+  (miss, growth) = each((2.0, 1.0), (4.0, 1.0), (6.0, 1.5), (40.0, 10.0))
+  var scattered = exact
+  scattered[5].seen.elevation += miss * watcher.accuracy
+  found = problem_for(truth, scattered).mean_motion_uncertainty(truth.elements) else panic("loose")
+  expect (found / as_stated).is_near(growth, 0.01 * growth)
+}
+
+test "three sightings, which have no number to spare, still have an uncertainty" {
+  truth = tle.parse(samples.delta_debris)
+  problem = problem_for(truth, watcher.exact_sightings(truth, 3))
+  expect problem.mean_motion_uncertainty(truth.elements) is some(fraction) and 0.0 < fraction < 1e-4
+}
+
 test "the derivatives match finite differences" {
   truth = tle.parse(each(samples.vanguard, samples.delta_debris, samples.flat_transfer))
   problem = exact_problem(truth)

@@ -28,9 +28,10 @@ test "two passes are enough, even two months after the epoch" {
   expect refit.kept.total(refit.refitted.elements) <= refit.kept.total(truth.elements)
 }
 
-test "the timing uncertainty is the size of the real errors" {
+test "the timing uncertainty is the size of the real errors, even if the watcher overstates" {
   truth = tle.parse(samples.delta_debris)
-  exact = watcher.sightings_of_passes(truth, 0, 3)
+  stated_accuracy = each(watcher.accuracy, watcher.accuracy / 10.0)
+  exact = watcher.with_accuracy(watcher.sightings_of_passes(truth, 0, 3), stated_accuracy)
   var squares = 0.0
   for seed in 0..30 {
     refit = run(truth, watcher.model_for(truth).site, watcher.with_noise(exact, u64(seed)))
@@ -40,6 +41,19 @@ test "the timing uncertainty is the size of the real errors" {
   }
 
   expect 0.6 < (squares / 30.0).sqrt() < 1.4
+}
+
+test "the timing is given up to 30 s a day, and no further" {
+  truth = tle.parse(samples.delta_debris)
+  site = watcher.model_for(truth).site
+  exact = watcher.sightings_of_passes(truth, 0, 2)
+  usual = run(truth, site, exact).timing_seconds_per_day() else panic("not pinned down")
+
+  // For exact sightings, the uncertainty is in proportion to their stated accuracy.
+  just_under = run(truth, site, watcher.with_accuracy(exact, watcher.accuracy * 29.99 / usual))
+  just_over = run(truth, site, watcher.with_accuracy(exact, watcher.accuracy * 30.01 / usual))
+  expect just_under.timing_seconds_per_day() is some(seconds) and seconds.is_near(29.99, 1e-3)
+  expect just_over.timing_seconds_per_day() is none
 }
 
 test "too few sightings are refused" {

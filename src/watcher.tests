@@ -69,6 +69,11 @@ pub fn with_noise(sightings: [Sighting], seed: u64) -> List<Sighting> {
   })
 }
 
+// Changes only the accuracy that the sightings state.
+pub fn with_accuracy(sightings: [Sighting], stated: F64) -> List<Sighting> {
+  sightings.map(sighting => Sighting { ..sighting, accuracy: stated })
+}
+
 pub fn with_values(set: Tle, values: Classical<F64>) -> Tle {
   set.with_elements(Elements.of(values) else panic("not an ellipse")) else panic("can't be written")
 }
