@@ -42,6 +42,41 @@ test "the passes cover the times when it's plainly visible, and none when it pla
   }
 }
 
+// The Earth is as round as `margin` has it along the equator, so there the two agree closely.
+fn expect_sharp_ends(set: Tle, pass: Pass) {
+  expect margin(set, 0.0, pass.first.moment) > -0.005
+    and margin(set, 0.0, pass.last.moment) > -0.005
+  expect margin(set, 0.0, pass.first.moment - 1s) < 0.005
+  expect margin(set, 0.0, pass.last.moment + 1s) < 0.005
+}
+
+fn passes_at_the_equator(set: Tle, from: Moment) -> List<Pass> {
+  predict(set, Site(0.0, 0.0, 0.0), Search { from, until: from + 24h, min_elevation: 10.0 }).passes
+}
+
+test "a satellite that's always up is visible just while the Sun is 6 degrees below the horizon" {
+  over_america = tle.parse(samples.geostationary)
+  set = over_america.with_elements(over_america.elements.advanced(1.5)) else panic("unwritable")
+  [night] = passes_at_the_equator(set, set.epoch) else panic("expected one pass")
+  expect 11h < night.last.moment - night.first.moment < 12h
+  expect_sharp_ends(set, night)
+}
+
+test "a pass begins and ends at the very second that it clears the height or the shadow" {
+  set = tle.parse(samples.vanguard)
+  passes = passes_at_the_equator(set, set.epoch - 6h)
+  expect not passes.is_empty()
+  for pass in passes { expect_sharp_ends(set, pass) }
+}
+
+test "a pass is cut off at the ends of the search" {
+  set = tle.parse(samples.vanguard)
+  from = passes_at_the_equator(set, set.epoch - 6h)[0].first.moment + 5s
+  search = Search { from, until: from + 10s, min_elevation: 10.0 }
+  [pass] = predict(set, Site(0.0, 0.0, 0.0), search).passes else panic("expected one pass")
+  expect pass.first.moment == from and pass.last.moment == from + 9s
+}
+
 fn point(second: Int, elevation: F64) -> Point {
   Point { moment: Moment.from_seconds(second), direction: Direction { azimuth: 0.0, elevation } }
 }
