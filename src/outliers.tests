@@ -64,6 +64,44 @@ test "a sighting from after the satellite came down is an outlier" {
   expect outlier_lines(judge(watcher.model_for(truth), truth.elements, sightings)) == [4]
 }
 
+test "blunders that hide behind larger ones are found by judging again" {
+  truth = tle.parse(samples.delta_debris)
+  var sightings = watcher.with_noise(watcher.exact_sightings(truth, 18), 1)
+  sightings[2].seen.elevation += 25.0
+  sightings[9].seen.elevation += 5.0
+  sightings[14].seen.elevation += 0.5
+
+  // Each of three more fits uncovers one of them.
+  judgment = settle(watcher.model_for(truth), watcher.drifted(truth, 5.0).elements, sightings)
+  expect outlier_lines(judgment) == [3, 10, 15]
+}
+
+test "a good sighting that was set aside at first returns" {
+  truth = tle.parse(samples.delta_debris)
+  model = watcher.model_for(truth)
+  start = watcher.drifted(truth, 1.0).elements
+
+  // The drifted elements miss this one by far the most times its accuracy.
+  var sightings = watcher.exact_sightings(truth, 12)
+  sightings[5].accuracy = 0.001
+  expect find_outliers(misses(model, start, sightings))[5]
+  expect outlier_lines(settle(model, start, sightings)).is_empty()
+}
+
+test "the outliers are those that the last fit misses, even when it's a close call" {
+  truth = tle.parse(samples.delta_debris)
+  model = watcher.model_for(truth)
+
+  // With seeds 1 and 17, the first fit of the kept sightings overturns a verdict.
+  (pass_count, index, degrees) = each((2, 0, 0.2), (3, 2, 0.3))
+  var sightings =
+    watcher.with_noise(watcher.sightings_of_passes(truth, 0, pass_count), u64(each(0..20)))
+  sightings[index].seen.elevation += degrees
+
+  judgment = judge(model, watcher.drifted(truth, 5.0).elements, sightings)
+  expect judgment.is_outlier == find_outliers(misses(model, judgment.fit.elements, sightings))
+}
+
 test "the limit is four times the scatter" {
   expect find_outliers([0.0, 0.1, 0.1, 0.2, 0.2, 3.99, 4.01]).count(it => it) == 1
   expect find_outliers([11.774, 11.774, 11.774, 11.774, 11.774, 39.9, 40.1]).count(it => it) == 1
