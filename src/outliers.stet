@@ -27,9 +27,16 @@ pub data Judgment {
   has_converged: Bool,
 }
 
+// More than half of the sightings are kept, and at least three.
+pub spec fn keeps_enough(is_outlier: [Bool]) -> Bool {
+  kept = is_outlier.count(it => not it)
+  kept >= 3 and 2 * kept > is_outlier.size
+}
+
 // Fits the sightings that agree, and marks the rest.
 pub fn judge(model: Model, start: Elements, sightings: [Sighting]) -> Judgment {
   require sightings.size >= min_sightings
+  claim result.is_outlier.size == sightings.size and keeps_enough(result.is_outlier)
 
   // Neither opening always works. Screening can be trapped by a sighting with the wrong date, and
   // judging at once can shut out a good pass that the drifted elements miss widely.
@@ -68,11 +75,15 @@ fn align(model: Model, start: Elements, sightings: [Sighting]) -> Elements {
 }
 
 fn settle(model: Model, start: Elements, sightings: [Sighting]) -> Judgment {
+  claim result.is_outlier.size == sightings.size and keeps_enough(result.is_outlier)
+
   is_first_outlier = find_outliers(misses(model, start, sightings))
   var judgment = fit_without(is_first_outlier, model, start, sightings)
 
   // Every sighting is judged again by each new fit, so one that was wrongly set aside can return.
   for _ in 0..max_judging_rounds {
+    invariant judgment.is_outlier.size == sightings.size and keeps_enough(judgment.is_outlier)
+
     is_outlier = find_outliers(misses(model, judgment.fit.elements, sightings))
     if is_outlier == judgment.is_outlier { break }
     judgment = fit_without(is_outlier, model, judgment.fit.elements, sightings)
@@ -138,18 +149,37 @@ fn misses(model: Model, elements: Elements, sightings: [Sighting]) -> List<F64> 
 }
 
 fn find_outliers(misses: [F64]) -> List<Bool> {
+  require misses.size >= min_sightings
+  claim result.size == misses.size
+  claim keeps_enough(result)
+
   limit = outlier_limit * scatter(misses)
+  spec usual = typical(misses)
+  prove misses.count(miss => not (miss > usual)) <= misses.count(miss => not (miss > limit))
   misses.map(miss => miss > limit)
 }
 
 // Returns how many times worse than their stated accuracy most of the sightings are, and at
 // least 1.
-fn scatter(misses: [F64]) -> F64 { max(typical(misses) / expected_median_miss, 1.0) }
+fn scatter(misses: [F64]) -> F64 {
+  // The typical miss is within the limit, even if it's infinite.
+  claim not (typical(misses) > outlier_limit * result)
+  claim result.is_nan() == typical(misses).is_nan()
+
+  max(typical(misses) / expected_median_miss, 1.0)
+}
 
 // Any three sightings can be fitted exactly, so this is the median of the misses after the best
 // three.
 fn typical(misses: [F64]) -> F64 {
   require misses.size >= min_sightings
+  claim 2 * misses.count(miss => not (miss > result)) >= misses.size + 3
 
-  misses.sorted_by(miss => miss)[(misses.size + min_sightings - 1) / 2]
+  sorted = misses.sorted_by(miss => miss)
+  middle = (misses.size + min_sightings - 1) / 2
+  prove is_permutation(sorted, misses)
+  prove every i in 0..=middle { not (sorted[i] > sorted[middle]) }
+  prove sorted[..middle + 1].count(miss => not (miss > sorted[middle])) == middle + 1
+  prove sorted.count(miss => not (miss > sorted[middle])) >= middle + 1
+  sorted[middle]
 }

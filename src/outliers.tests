@@ -107,8 +107,18 @@ test "the limit is four times the scatter" {
   expect find_outliers([11.774, 11.774, 11.774, 11.774, 11.774, 39.9, 40.1]).count(it => it) == 1
 }
 
-test "most sightings, and never fewer than three, are kept" (sizes: List<u16>) {
+// A miss of none stands for a sighting that has no position.
+test "most sightings, and never fewer than three, are kept" (sizes: List<u16?>) {
   if sizes.size < 3 { return }
-  kept = find_outliers(sizes.map(size => F64(size))).count(is_outlier => not is_outlier)
+  drawn = sizes.map(size => size.map(it => F64(it)) else F64.infinity())
+  kept = find_outliers(drawn).count(is_outlier => not is_outlier)
   expect kept >= 3 and 2 * kept > sizes.size
+}
+
+test "infinite misses are outliers, unless there are too many to leave out" {
+  (size, most_left_out) = each((3, 0), (4, 0), (5, 1), (6, 1), (7, 2), (12, 4), (13, 5))
+  lost = each(0..=size)
+  verdicts =
+    find_outliers(List.filled_by(size, index => if index < lost { F64.infinity() } else { 1.0 }))
+  expect verdicts == List.filled_by(size, index => index < lost and lost <= most_left_out)
 }

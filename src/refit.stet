@@ -44,6 +44,10 @@ pub fn run(start: Tle, site: Site, sightings: [Sighting]) -> Refit {
     result.kept.total(result.refitted.elements) <= result.kept.total(start.elements)
   }
 
+  claim if succeeds {
+    result.is_outlier.size == sightings.size and outliers.keeps_enough(result.is_outlier)
+  }
+
   if sightings.size < min_sightings { fail Refusal.too_few_sightings(sightings.size) }
 
   model = Model { site, epoch: start.epoch, drag: start.drag }
