@@ -33,10 +33,31 @@ pub spec fn keeps_enough(is_outlier: [Bool]) -> Bool {
   kept >= 3 and 2 * kept > is_outlier.size
 }
 
+// Returns the sightings that aren't marked, in their order.
+pub spec fn unmarked(sightings: [Sighting], is_outlier: [Bool]) -> [Sighting] {
+  claim if is_outlier.size == sightings.size { result.size == is_outlier.count(it => not it) }
+
+  last = sightings.size - 1
+  if last < 0 or is_outlier.size != sightings.size { return [] }
+  earlier = unmarked(sightings[..last], is_outlier[..last])
+  if is_outlier[last] { earlier } else { earlier + [sightings[last]] }
+}
+
+// The problem has exactly the sightings that aren't marked, each weighted by its own accuracy.
+pub spec fn has_the_unmarked(kept: Problem, sightings: [Sighting], is_outlier: [Bool]) -> Bool {
+  is_outlier.size == sightings.size
+    and identical(kept.sightings[..], unmarked(sightings, is_outlier))
+    and kept.weights.size == kept.sightings.size
+    and every index, sighting in kept.sightings {
+      identical(kept.weights[index], 1.0 / sighting.accuracy.powi(2))
+    }
+}
+
 // Fits the sightings that agree, and marks the rest.
 pub fn judge(model: Model, start: Elements, sightings: [Sighting]) -> Judgment {
   require sightings.size >= min_sightings
-  claim result.is_outlier.size == sightings.size and keeps_enough(result.is_outlier)
+  claim keeps_enough(result.is_outlier) and identical(result.fit.problem.model, model)
+  claim has_the_unmarked(result.fit.problem, sightings, result.is_outlier)
 
   // Neither opening always works. Screening can be trapped by a sighting with the wrong date, and
   // judging at once can shut out a good pass that the drifted elements miss widely.
@@ -75,14 +96,16 @@ fn align(model: Model, start: Elements, sightings: [Sighting]) -> Elements {
 }
 
 fn settle(model: Model, start: Elements, sightings: [Sighting]) -> Judgment {
-  claim result.is_outlier.size == sightings.size and keeps_enough(result.is_outlier)
+  claim keeps_enough(result.is_outlier) and identical(result.fit.problem.model, model)
+  claim has_the_unmarked(result.fit.problem, sightings, result.is_outlier)
 
   is_first_outlier = find_outliers(misses(model, start, sightings))
   var judgment = fit_without(is_first_outlier, model, start, sightings)
 
   // Every sighting is judged again by each new fit, so one that was wrongly set aside can return.
   for _ in 0..max_judging_rounds {
-    invariant judgment.is_outlier.size == sightings.size and keeps_enough(judgment.is_outlier)
+    invariant keeps_enough(judgment.is_outlier) and identical(judgment.fit.problem.model, model)
+    invariant has_the_unmarked(judgment.fit.problem, sightings, judgment.is_outlier)
 
     is_outlier = find_outliers(misses(model, judgment.fit.elements, sightings))
     if is_outlier == judgment.is_outlier { break }
@@ -121,8 +144,19 @@ fn fit_without(
   start: Elements,
   sightings: [Sighting],
 ) -> Judgment {
+  proved require is_outlier.size == sightings.size
+
+  claim result.is_outlier == old is_outlier and identical(result.fit.problem.model, model)
+  claim has_the_unmarked(result.fit.problem, sightings, result.is_outlier)
+
   var terms = List<(Sighting, F64)>()
   for index, sighting in sightings {
+    invariant identical(
+      terms.map(term => term.0)[..],
+      unmarked(sightings[..index], is_outlier[..index]),
+    )
+    invariant every term in terms { identical(term.1, 1.0) }
+
     if not is_outlier[index] { terms.push((sighting, 1.0)) }
   }
 

@@ -6,14 +6,26 @@ import ./sightings { Sighting }
 import ./sky { Site }
 import ./tle { Tle }
 
-pub data Refit {
-  start: Tle,
-  refitted: Tle,
-  sightings: List<Sighting>,
-  is_outlier: List<Bool>,  // for each sighting
-  kept: Problem,           // the sightings that aren't outliers
-  has_converged: Bool,
+// The report is made from this, so what's claimed here holds of every report.
+pub type Refit {
+  pub readonly start: Tle,
+  pub readonly refitted: Tle,
+  pub readonly sightings: List<Sighting>,
+  pub readonly is_outlier: List<Bool>,  // for each sighting
+  pub readonly kept: Problem,           // the sightings that aren't outliers
+  pub readonly has_converged: Bool,
 }
+  claim outliers.has_the_unmarked(@kept, @sightings, @is_outlier)
+  claim @kept.sightings.size >= 3 and 2 * @kept.sightings.size > @sightings.size
+
+  // The totals are for the epoch and the drag term of both sets.
+  claim @kept.model.epoch == @start.epoch and identical(@kept.model.drag, @start.drag)
+  claim @refitted.epoch == @start.epoch and identical(@refitted.drag, @start.drag)
+
+  // The watcher is never handed worse elements than they brought, even after rounding.
+  claim @kept.total(@refitted.elements) <= @kept.total(@start.elements)
+  claim identical(@refitted, @start)
+    or @kept.total(@refitted.elements) < @kept.total(@start.elements)
 
 // If passes may be further off than this after a day, a watcher could well miss them.
 const max_useful_seconds_per_day = 30.0
@@ -39,14 +51,13 @@ pub Refusal is Shown {
 }
 
 pub fn run(start: Tle, site: Site, sightings: [Sighting]) -> Refit {
-  // The watcher is never handed worse elements than they brought, even after rounding.
   claim if succeeds {
-    result.kept.total(result.refitted.elements) <= result.kept.total(start.elements)
+    identical(result.start, start)
+      and identical(result.sightings[..], sightings)
+      and identical(result.kept.model.site, site)
   }
 
-  claim if succeeds {
-    result.is_outlier.size == sightings.size and outliers.keeps_enough(result.is_outlier)
-  }
+  claim (fails :too_few_sightings(_)) == (sightings.size < 3)
 
   if sightings.size < min_sightings { fail Refusal.too_few_sightings(sightings.size) }
 
