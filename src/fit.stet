@@ -4,7 +4,7 @@ import extra/dual { Dual }
 import ./elements { Elements }
 import ./equinoctial { Anchor, Equinoctial }
 import ./normal_equations { NormalEquations }
-import ./residuals { Model }
+import ./residuals { Model, Residual }
 import ./sightings { Sighting }
 
 const first_damping = 1e-3
@@ -19,12 +19,28 @@ const max_steps = 500
 pub data Problem { model: Model, sightings: List<Sighting>, weights: List<F64> }
   where sightings.size == weights.size
 
+// Adds up each residual's weight times its squared angle on the sky, in order.
+spec fn sum_of_squares(residuals: [Residual<F64>?], weights: [F64]) -> F64 {
+  last = residuals.size - 1
+  if last < 0 or weights.size != residuals.size { return 0.0 }
+  residual = residuals[last] else return F64.infinity()
+  (across, up) = (residual.offset.x, residual.offset.y)
+  sum_of_squares(residuals[..last], weights[..last]) + weights[last] * (across * across + up * up)
+}
+
 // Returns the total weighted residual, a sum of squares. It's infinite if a sighting has none.
 pub fn Problem.total(self, elements: Elements) -> F64 {
+  spec found_residuals = @model.residuals(elements.values, @sightings)
+  spec sum = sum_of_squares(found_residuals, @weights)
   claim not result.is_nan()
+  claim result
+    == if found_residuals.any(it => it is none) or sum.is_nan() { F64.infinity() } else { sum }
 
   var total = 0.0
   for index, residual in @model.residuals(elements.values, @sightings) {
+    invariant identical(total, sum_of_squares(found_residuals[..index], @weights[..index]))
+    invariant every earlier in found_residuals[..index] { earlier is not none }
+
     found = residual else return F64.infinity()
     total += @weights[index] * found.offset.length_squared()
   }
@@ -87,6 +103,12 @@ pub type Fit {
   claim @total == @problem.total(@elements)
   claim @damping >= min_damping
 
+  // This covers any method that's added later, too.
+  claim every method {
+    identical(@problem, old @problem)
+      and (@total < old @total or identical(@elements, old @elements))
+  }
+
 pub fn Fit.new(take problem: Problem, start: Elements) -> Fit {
   claim identical(result.problem, old problem) and identical(result.elements, start)
   claim result.damping <= max_damping
@@ -128,6 +150,9 @@ pub fn Fit.consider(edit self, candidate: Elements?) -> Bool {
 pub fn Fit.refine(edit self) -> Bool {
   claim identical(@problem, old @problem)
   claim @total <= old @total
+
+  // It gives up only after 500 steps, and never takes more.
+  claim Fit.consider.calls.size <= 500 and (result or Fit.consider.calls.size == 500)
 
   var linearized = @problem.linearize(@elements)
   for _ in 0..max_steps {

@@ -57,4 +57,11 @@ fn Residual.between<T: Elementary>(seen: Direction<F64>, predicted: Direction<T>
   }
 }
 
-fn millidegrees(degrees: F64) -> Int? { (degrees * 1000.0).round().to_int() }
+fn millidegrees(degrees: F64) -> Int? {
+  // Any difference of two directions is rounded to the nearest milli-degree.
+  claim if -720.0 <= degrees <= 720.0 {
+    result is some(whole) and (F64(whole) - degrees * 1000.0).abs() <= 0.500001
+  }
+
+  (degrees * 1000.0).round().to_int()
+}
