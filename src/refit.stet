@@ -21,6 +21,7 @@ pub type Refit {
   // The totals are for the epoch and the drag term of both sets.
   claim @kept.model.epoch == @start.epoch and identical(@kept.model.drag, @start.drag)
   claim @refitted.epoch == @start.epoch and identical(@refitted.drag, @start.drag)
+  claim @refitted.differs_only_in_elements(@start)
 
   // The watcher is never handed worse elements than they brought, even after rounding.
   claim @kept.total(@refitted.elements) <= @kept.total(@start.elements)

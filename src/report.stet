@@ -9,18 +9,27 @@ import ./residuals { Residual }
 import ./sightings { Sighting }
 import ./sky { Direction }
 import ./timestamp
-import ./tle
+import ./tle { Tle }
 
 pub fn of_refit(refit: Refit) -> Text {
-  lines = refit.refitted.lines().map(line => printf.replace_control_chars(line))
+  claim result.starts_with(new_elements(refit.refitted))
+
   sections = [
-    "New elements\n{lines.join("\n")}\n",
+    new_elements(refit.refitted),
     comparison(refit),
     reliability(refit),
     residual_table(refit),
     outlier_summary(refit),
   ]
   sections.join("\n")
+}
+
+fn new_elements(set: Tle) -> Text {
+  // Making the text safe to show never changes the two lines.
+  claim result.ends_with("\n{set.first_line}\n{set.second_line}\n")
+
+  lines = set.lines().map(line => printf.replace_control_chars(line))
+  "New elements\n{lines.join("\n")}\n"
 }
 
 const comparison_labels = [

@@ -11,9 +11,16 @@ pub type Tle {
   pub readonly drag: F64,  // B*, for each Earth radius
   pub readonly elements: Elements,
   name: Text?,
-  first_line: Text,
-  second_line: Text,
+  pub readonly first_line: Text,
+  pub readonly second_line: Text,
 }
+  claim @first_line.size == 69 and @second_line.size == 69
+  claim every byte in @first_line.bytes + @second_line.bytes { byte is ' '..='~' }
+
+  // The numbers that a set holds are those that its lines are read as.
+  claim parse_elements(@second_line) returns found and identical(found, @elements)
+  claim parse_epoch(@first_line[18..32]) == @epoch
+  claim parse_drag(@first_line[53..61]) is some(found) and identical(found, @drag)
 
 pub type Problem =
   | not_one_set
@@ -115,9 +122,19 @@ fn parse_decimal(field: Str, places: Int) -> F64? {
   F64.from_decimal(try "{whole}{fraction}".parse_digits(10), -places)
 }
 
+// All is the same but the columns of the six elements, and the second line's checksum.
+pub spec fn Tle.differs_only_in_elements(self, other: Tle) -> Bool {
+  @name == other.name
+    and @first_line == other.first_line
+    and @second_line.bytes[..8] == other.second_line.bytes[..8]
+    and @second_line.bytes[63..68] == other.second_line.bytes[63..68]
+}
+
 // Returns the set with other elements, rounded to the digits that it has room for. Returns none if
 // they can't be written, as when the eccentricity would round up to one.
 pub fn Tle.with_elements(self, elements: Elements) -> Tle? {
+  claim if result is some(set) { set.differs_only_in_elements(self) }
+
   values = elements.values
   fields = [
     format_angle(values.inclination),
@@ -128,9 +145,9 @@ pub fn Tle.with_elements(self, elements: Elements) -> Tle? {
     revolutions_per_day(elements).to_fixed(8).pad_start(11),
   ]
   second_line = with_checksum("{@second_line[..8]}{fields.join(" ")}{@second_line[63..68]}")
-  if second_line.size != line_size { return none }
 
   // Reading the line back gives exactly the elements that another program would find in it.
+  check_line(second_line, 2) catch _ { return none }
   rounded = parse_elements(second_line) catch _ { return none }
   Tle { ..self, elements: rounded, second_line }
 }
@@ -146,5 +163,7 @@ fn format_angle(radians: F64) -> Text {
 }
 
 pub fn Tle.lines(self) -> List<Text> {
+  claim result.size is 2..=3 and result[result.size - 2..] == [@first_line, @second_line]
+
   if @name is some(name) { [name, @first_line, @second_line] } else { [@first_line, @second_line] }
 }

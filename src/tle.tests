@@ -70,3 +70,46 @@ test "elements that would round to something other than an ellipse aren't writte
   expect with_values(Classical { ..values, eccentricity: 0.99999996 }) is none
   expect with_values(Classical { ..values, mean_motion: each(1e-12, 1.0) }) is none
 }
+
+// Each is a count of the last digit that its columns have room for.
+type Tilt = Int where 0 <= it <= 1_800_000
+type Angle = Int where 0 <= it < 3_600_000
+type Shape = Int where 0 <= it <= 9_999_999
+type Motion = Int where 1 <= it <= 9_999_999_999
+
+fn with_point(digits: Int, places: Int) -> Text {
+  "{digits / 10.pow(places)}.{(digits % 10.pow(places)).zero_pad(places)}"
+}
+
+test "each element is rounded to the nearest digit, in its own columns, and read from there" (
+  tilt: Tilt,
+  angles: [Angle; 3],
+  shape: Shape,
+  motion: Motion,
+) {
+  off = each(-0.49, 0.0, 0.49)
+  set = with_values(Classical {
+    inclination: ((F64(tilt) + off) / 1e4).to_radians(),
+    node: ((F64(angles[0]) + off) / 1e4).to_radians(),
+    eccentricity: (F64(shape) + off).abs() / 1e7,
+    perigee: ((F64(angles[1]) + off) / 1e4).to_radians(),
+    mean_anomaly: ((F64(angles[2]) + off) / 1e4).to_radians(),
+    mean_motion: (F64(motion) + off) / 1e8 * tau / 1440.0,
+  }) else panic("it wasn't written")
+
+  line = set.lines()[1]
+  values = set.elements.values
+  for (from, digits, radians) in [
+    (8, Int(tilt), values.inclination),
+    (17, Int(angles[0]), values.node),
+    (34, Int(angles[1]), values.perigee),
+    (43, Int(angles[2]), values.mean_anomaly),
+  ] {
+    expect line[from..from + 9] == "{with_point(digits, 4)} ".pad_start(9)
+    expect radians.to_degrees().is_near(F64(digits) / 1e4, 1e-10)
+  }
+
+  expect line[26..34] == "{shape.zero_pad(7)} " and values.eccentricity == F64(shape) / 1e7
+  expect line[52..63] == with_point(motion, 8).pad_start(11)
+  expect (values.mean_motion * 1440.0 / tau).is_near(F64(motion) / 1e8, 1e-12)
+}
