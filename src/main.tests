@@ -50,6 +50,49 @@ test "the true elements are found, and each residual is printed beside its time"
   })
 }
 
+// Works a total out from the printed lines, by NOTES.md's formula and without the fit's own code.
+fn total_by_hand(element_lines: Str, kept: [Sighting]) -> F64 {
+  set = tle.parse(element_lines)
+  var total = 0.0
+  for sighting in kept {
+    predicted = watcher.true_direction(set, sighting.moment)
+    around = (sighting.seen.azimuth - predicted.azimuth + 180.0).floor_mod(360.0) - 180.0
+    across = around * sighting.seen.elevation.to_radians().cos()
+    up = sighting.seen.elevation - predicted.elevation
+    total += (across * across + up * up) / (sighting.accuracy * sighting.accuracy)
+  }
+
+  total
+}
+
+test "the printed totals are those of the printed sets, over the unmarked rows" with scenarios {
+  truth = tle.parse(each(samples.vanguard, samples.delta_debris))
+  start = watcher.drifted(truth, 2.0).lines().join("\n")
+
+  // They're out of order, and of three accuracies. Two are blunders.
+  var seen = watcher.with_noise(watcher.exact_sightings(truth, 14), 1).reversed()
+  for index in 0..seen.size { seen[index].accuracy = [0.05, 0.1, 0.3][index % 3] }
+  for index in [0, 8] { seen[index].seen.elevation -= 5.0 }
+  lines = seen.map(it => "{file_of([it]).trim_end()} {it.accuracy}\n")
+
+  with_tool(() => {
+    write_file("drifted.tle", start)
+    write_file("seen", lines.join(""))
+    output = run_command("drifted.tle seen {site} --days 0").stdout
+    rows = rows_of(output)
+    kept = seen.filter(
+      it => rows.any(
+        row => row.contains(timestamp.print(it.moment)) and not row.ends_with("outlier")
+      )
+    )
+    expect kept == seen[1..8] + seen[9..]
+
+    before = total_by_hand(start, kept).to_fixed(2)
+    after = total_by_hand(output.lines()[1..3].join("\n"), kept).to_fixed(2)
+    expect rows.has("total weighted residual {before} {after}")
+  })
+}
+
 test "one pass, or one moment, gets a warning, and two passes don't" with scenarios {
   two_passes = watcher.sightings_of_passes(tle.parse(samples.delta_debris), 0, 2)
   seen = each(two_passes, copy two_passes[..6], List.filled(3, two_passes[0]))

@@ -94,6 +94,8 @@ fn residual_table(refit: Refit) -> Text {
 }
 
 fn residual_row(sighting: Sighting, residual: Residual<F64>?) -> List<Text> {
+  claim result.size == 5 and result[1] == timestamp.print(sighting.moment)
+
   var row: List<Text> = ["{sighting.line_number}", timestamp.print(sighting.moment)]
   row.extend(match residual {
     some(found) => [

@@ -23,11 +23,26 @@ pub BadLine is Shown {
   fn text(self) -> Text { "line {@line_number}: {@mistake.message}" }
 }
 
+fn fields_of(line: Str) -> List<Str> { line.cut('#').0.words().list() }
+
+// The sighting's time prints back as the first field of the line that it names.
+spec fn prints_back(sighting: Sighting, lines: [Str]) -> Bool {
+  1 <= sighting.line_number <= lines.size
+    and fields_of(lines[sighting.line_number - 1]).first() is some(written)
+    and timestamp.print(sighting.moment) == written
+}
+
 pub fn parse(text: Str, default_accuracy: Accuracy) -> List<Sighting> {
+  claim if succeeds {
+    every sighting in result { prints_back(sighting, text.lines()) }
+  }
+
   var sightings = List<Sighting>()
   for index, line in text.lines() {
+    invariant every sighting in sightings { prints_back(sighting, text.lines()) }
+
     line_number = index + 1
-    fields = line.cut('#').0.words().list()
+    fields = fields_of(line)
     if fields.is_empty() { continue }
 
     sighting = parse_fields(fields, line_number, default_accuracy) catch mistake {
@@ -42,6 +57,7 @@ pub fn parse(text: Str, default_accuracy: Accuracy) -> List<Sighting> {
 
 fn parse_fields(fields: [Str], line_number: Int, default_accuracy: Accuracy) -> Sighting {
   claim if succeeds { timestamp.print(result.moment) == fields[0] }
+  claim if succeeds { result.line_number == line_number }
 
   if fields.size is not 3..=4 { fail Mistake.fields }
   moment = timestamp.parse(fields[0]) else fail Mistake.time

@@ -13,7 +13,7 @@ pub fn model_for(set: Tle) -> Model {
   Model { site: Site(35.0, -80.0, 90.0), epoch: set.epoch, drag: set.drag }
 }
 
-fn true_direction(truth: Tle, moment: Moment) -> Direction<F64> {
+pub fn true_direction(truth: Tle, moment: Moment) -> Direction<F64> {
   position_km = Orbit(truth.epoch, truth.drag, truth.elements.values).position_km(moment)
   model_for(truth).site.direction_to(position_km else panic("it fell"), moment)
 }
