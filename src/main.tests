@@ -99,6 +99,7 @@ test "one pass, or one moment, gets a warning, and two passes don't" with scenar
   with_tool(() => {
     write_file("seen", file_of(seen))
     output = run_command("start.tle seen {site} --days 0").stdout
+    expect output.contains("\nOutliers: none\n")
     expect output.contains("Timing is good to about") == (seen.size == 12)
     expect output.contains("Warning: these sightings don't pin down the orbit") == (seen.size < 12)
   })
@@ -190,8 +191,9 @@ test "the report says when the search for passes stopped early" with scenarios {
 test "passes are looked for from now, unless a time is given" with scenarios {
   with_tool(() => {
     write_file("seen", file_of(watcher.exact_sightings(tle.parse(samples.delta_debris), 6)))
-    today = time.date(Clock.now())
-    expect run_command("start.tle seen {site} --days 0").stdout.contains("degrees, from {today}T")
+    this_minute = timestamp.print(Clock.now())[..17]
+    expect run_command("start.tle seen {site} --days 0").stdout
+      .contains("degrees, from {this_minute}")
 
     given =
       run_command("start.tle seen {site} --days 1 --from 2006-06-29T00:00:00Z --min-elevation 90")

@@ -18,6 +18,12 @@ test "sightings are read, with comments, blank lines and an optional accuracy" {
   ]
 }
 
+test "the ends of each range are accepted" {
+  (azimuth, elevation, accuracy) = (each(0.0, 360.0), each(-90.0, 90.0), each(1e-6, 180.0))
+  [sighting] = parse("{noon} {azimuth} {elevation} {accuracy}", 0.1) else panic("expected one")
+  expect sighting.seen == Direction { azimuth, elevation } and sighting.accuracy == accuracy
+}
+
 fn expect_mistake(line: Str, mistake: Mistake) {
   expect parse("{noon} 1 2\n{line}", 0.1) fails BadLine { line_number: 2, mistake: found }
     and found == mistake

@@ -27,6 +27,10 @@ test "a drag term can be negative, and an epoch can be in the last century" {
   expect time.date(parse(edited("00179.", "57365.")).epoch) == time.Date.of(1957, 12, 31)
 }
 
+test "an epoch can be as late as 2056" {
+  expect time.date(parse(edited("00179.", "56366.")).epoch) == time.Date.of(2056, 12, 31)
+}
+
 test "a name is kept, and blank lines and CR LF are ignored" {
   set = parse("\nVANGUARD 1  \r\n{vanguard.replace("\n", "\r\n")}\r\n\r\n")
   expect set.lines().join("\n") == "VANGUARD 1\n{vanguard}"
@@ -41,8 +45,18 @@ test "a damaged set is refused" {
   expect parse(edited("00179.", each("00000.", "01366."))) fails :bad_field("epoch")
   expect parse(edited(" 28098-4", "x28098-4")) fails :bad_field("drag term")
   expect parse(edited(" 34.2682", each("180.0001", "-34.2682"))) fails :bad_field("inclination")
+  expect parse(edited("348.7242", each("360.0001", " 348.724"))) fails :bad_field("ascending node")
+  expect parse(edited("331.7664", "360.0001")) fails :bad_field("argument of perigee")
+  expect parse(edited(" 19.3264", "360.0001")) fails :bad_field("mean anomaly")
   expect parse(edited("1859667", "-859667")) fails :bad_field("eccentricity")
   expect parse(edited("10.82419157", " 0.00000000")) fails :bad_field("mean motion")
+}
+
+test "each kind of damage has its own message" {
+  expect Problem.bad_line(2).text() == "element line 2 must begin with 2 and have 69 characters"
+  expect Problem.bad_checksum(1).text() == "element line 1 has the wrong checksum"
+  expect Problem.different_satellites.text() == "the two lines have different catalog numbers"
+  expect Problem.bad_field("epoch").text() == "the epoch isn't valid"
 }
 
 test "a set with any one character changed is refused, or else kept as it is" {
