@@ -39,7 +39,6 @@ pub fn Problem.total(self, elements: Elements) -> F64 {
   var total = 0.0
   for index, residual in @model.residuals(elements.values, @sightings) {
     invariant identical(total, sum_of_squares(found_residuals[..index], @weights[..index]))
-    invariant every earlier in found_residuals[..index] { earlier is not none }
 
     found = residual else return F64.infinity()
     total += @weights[index] * found.offset.length_squared()

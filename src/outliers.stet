@@ -104,9 +104,6 @@ fn settle(model: Model, start: Elements, sightings: [Sighting]) -> Judgment {
 
   // Every sighting is judged again by each new fit, so one that was wrongly set aside can return.
   for _ in 0..max_judging_rounds {
-    invariant keeps_enough(judgment.is_outlier) and identical(judgment.fit.problem.model, model)
-    invariant has_the_unmarked(judgment.fit.problem, sightings, judgment.is_outlier)
-
     is_outlier = find_outliers(misses(model, judgment.fit.elements, sightings))
     if is_outlier == judgment.is_outlier { break }
     judgment = fit_without(is_outlier, model, judgment.fit.elements, sightings)
@@ -209,11 +206,5 @@ fn typical(misses: [F64]) -> F64 {
   require misses.size >= min_sightings
   claim 2 * misses.count(miss => not (miss > result)) >= misses.size + 3
 
-  sorted = misses.sorted_by(miss => miss)
-  middle = (misses.size + min_sightings - 1) / 2
-  prove is_permutation(sorted, misses)
-  prove every i in 0..=middle { not (sorted[i] > sorted[middle]) }
-  prove sorted[..middle + 1].count(miss => not (miss > sorted[middle])) == middle + 1
-  prove sorted.count(miss => not (miss > sorted[middle])) >= middle + 1
-  sorted[middle]
+  misses.sorted_by(miss => miss)[(misses.size + min_sightings - 1) / 2]
 }

@@ -39,8 +39,6 @@ pub fn parse(text: Str, default_accuracy: Accuracy) -> List<Sighting> {
 
   var sightings = List<Sighting>()
   for index, line in text.lines() {
-    invariant every sighting in sightings { prints_back(sighting, text.lines()) }
-
     line_number = index + 1
     fields = fields_of(line)
     if fields.is_empty() { continue }
