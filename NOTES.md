@@ -27,15 +27,19 @@
   They start from the place along the given orbit that best matches most of the sightings. Both
   totals in the report are over the sightings that were kept.
 - A sighting is an outlier if it misses by more than four times its accuracy, or proportionately more
-  if most sightings are worse than they say. More than half, and at least three, are always kept.
+  if most sightings are worse than they say. The best three don't count toward that "most", as any
+  three can be fitted exactly. So at most (n - 3) / 2 of n are outliers: none of four, and one of
+  five or six. More than half, and at least three, are always kept.
+- Sightings are judged again after each fit, up to ten times, and then the last verdicts stand.
 - A sighting at a time when the elements give no position is an outlier, with dashes for a residual.
-  If such a sighting can't be left out, the run is refused, naming its line.
+  If there are too many to leave out, the run is refused, naming the line of the first.
 - If the new elements, once rounded, are no better than the starting ones, those are printed again.
 - Only the six elements and the checksum change in the printed set. A wrong checksum is refused.
 - The report warns if passes could be off by more than 30 s for each day ahead, or if the last fit
   was still improving after 500 steps. The exit code is still 0.
 - A pass is visible while the satellite is high enough and sunlit, and the Sun is at least 6° below
   the horizon. Brightness isn't considered. Passes are found to the second, and are cut off at the
-  ends of the search, which stops early if the elements give no position.
+  ends of the search, which stops early if the elements give no position while the sky is dark.
+- Output counts as lost if a pipe's reader has gone before it's written, as well as on a full disk.
 - A leap second (23:59:60) is refused. UTC stands in for UT1, and light time and polar motion are
   ignored, which can shift a low satellite by a few hundredths of a degree.

@@ -36,27 +36,52 @@ fitted, 2 for a wrong option or an unreadable file, and 3 if the output was lost
 
 ## What's proved
 
+Apart from the wrapping itself, these speak of runs that finish. Nothing is proved about panics or
+running time, or that good sightings are never refused.
+
 - Wrapping an azimuth error gives whole milli-degrees from -180° up to but not including +180°,
-  congruent to the raw difference modulo 360°. Every residual's azimuth error is wrapped that way.
-  Rounding the raw difference to milli-degrees is only tested.
-- A step is accepted exactly when it leads to an ellipse with a lower total weighted residual. A
-  rejected step increases the damping and leaves the elements untouched.
+  congruent to the raw difference modulo 360°. Every residual's azimuth error is wrapped that way,
+  after the raw difference is rounded to the nearest milli-degree.
+- Every millisecond of the years 0 to 9999, written as above, is read as that millisecond.
+- A step is accepted exactly when it leads to an ellipse with a lower total weighted residual, and
+  nothing else changes a fit's elements. A rejected step increases the damping and leaves the
+  elements untouched. A fit runs out of steps only after 500.
 - The elements that a fit holds always have an eccentricity from zero up to but not including one,
   and a positive mean motion.
-- The new elements, after rounding to a TLE's digits, have no higher a total than the starting ones,
-  over the same sightings and weights. That the total is the right sum, over the sightings that
-  aren't outliers, is only tested.
-- Every millisecond of the years 0 to 9999, written as above, is read as that millisecond.
+- A total is the sum of each residual's squared angle on the sky times its weight, or is infinite if
+  a residual is missing. Working out those angles is only tested.
+- The sightings that are kept for the totals are exactly those that aren't marked as outliers, each
+  weighted by one over the square of its own accuracy. They're more than half of all, and at least
+  three, however widely the sightings miss. That the right ones are marked is only tested.
+- The new elements, after rounding to a TLE's digits, have a lower total over those sightings than
+  the starting ones, or else the starting set is given back. That the fit finds better elements when
+  there are some is only tested.
+- The report begins with the new set's lines, and the elements, epoch and drag term that these
+  proofs speak of are exactly what the program's reader finds in those lines. They differ from the
+  starting lines only in the columns of the six elements and the checksum. That the reader and the
+  writer use the standard columns, units and checksum is only tested.
 
 ## What's checked on every call
 
-- A timestamp is accepted only if its milliseconds print back as the same text.
+- A timestamp is accepted only if its milliseconds print back as the same text. From that, it's
+  proved that each sighting's time prints as it was written on the line that the sighting names.
+- A new element line is used only if it has 69 printable characters and can be read back.
 
 ## What's only tested
 
 - SGP4, against published positions for low, eccentric, half-day and geostationary orbits, to a
-  centimeter. Sidereal time, look angles and the Sun, against published examples.
-- That the fit finds the true orbit and the blunders in simulated sightings, and that the timing
-  uncertainty is the right size. It hasn't been tried on real sightings.
-- The derivatives, against finite differences, and the passes, against a second, simpler geometry.
-- Reading the files, and that the report prints the right elements, times and residuals.
+  centimeter. For half-day orbits with an eccentricity up to 0.65 there's no such position, only a
+  test that most of their curves meet the next ones. Sidereal time, look angles and the Sun, against
+  published examples.
+- That the fit finds the true orbit and the blunders in simulated sightings, and judges them again
+  after each fit. It hasn't been tried on real sightings.
+- That the timing uncertainty is the right size, grows with the scatter, and gives way to a warning
+  above 30 s a day.
+- The derivatives, against finite differences, and the passes, against a second, simpler geometry
+  that checks their ends to the second.
+- Reading the files, the options' defaults and the exit codes.
+- The report below the new set: its rows, outlier marks and warnings, and its totals, which a test
+  works out again from the printed lines.
+
+The refusal of a best fit that a TLE can't hold isn't tested from end to end, as no known input
+reaches it.
