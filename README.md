@@ -56,7 +56,7 @@ running time, or that good sightings are never refused.
 - The new elements, after rounding to a TLE's digits, have a lower total over those sightings than
   the starting ones, or else the starting set is given back. That the fit finds better elements when
   there are some is only tested.
-- The report begins with the new set's lines, and the elements, epoch and drag term that these
+- The report holds the new set's two lines, and the elements, epoch and drag term that these
   proofs speak of are exactly what the program's reader finds in those lines. They differ from the
   starting lines only in the columns of the six elements and the checksum. That the reader and the
   writer use the standard columns, units and checksum is only tested.
@@ -80,8 +80,8 @@ running time, or that good sightings are never refused.
 - The derivatives, against finite differences, and the passes, against a second, simpler geometry
   that checks their ends to the second.
 - Reading the files, the options' defaults and the exit codes.
-- The report below the new set: its rows, outlier marks and warnings, and its totals, which a test
-  works out again from the printed lines.
+- That the command prints the report, and the rest of what's in it: its rows, outlier marks and
+  warnings, and its totals, which a test works out again from the printed lines.
 
 The refusal of a best fit that a TLE can't hold isn't tested from end to end, as no known input
 reaches it.
