@@ -243,3 +243,32 @@ test "output that nobody is left to read gives exit code 3" with scenarios {
     expect tool.stderr().starts_with("refit: the output is incomplete: ")
   })
 }
+
+test "two morning passes don't vouch for the time of an evening one" with scenarios {
+  start = """
+    1 99001U 85999B   26355.50000000  .00000210  00000-0  84000-4 0  9994
+    2 99001  70.9948  48.3873 0018400 112.4000 248.4430 14.14735111 12345
+    """
+  mornings = """
+    2027-01-04T04:05:54.346Z  117.24  29.89
+    2027-01-04T04:06:56.257Z  124.30  21.08
+    2027-01-05T05:34:16.740Z  217.95  26.53
+    2027-01-05T05:35:17.151Z  205.61  20.74
+    """
+  with_tool(() => {
+    write_file("example.tle", start)
+    write_file("seen", mornings)
+    rows = rows_of(
+      run_command(
+        "example.tle seen --latitude 52.2 --longitude 0.12 --height 20 --accuracy 0.05 "
+          + "--from 2027-01-06T12:00:00Z --days 1"
+      ).stdout
+    )
+
+    // The whole example, which has sightings of this pass, puts it at 18:26:09. So this is 13 s
+    // late, a day and a half after the last sighting.
+    expect rows.any(row => row.starts_with("1 appears 2027-01-06T18:26:22Z"))
+    timing = rows.first_where(row => row.starts_with("Timing is good")) else panic("no timing")
+    expect timing.words().get(5)?.to_float() is some(seconds) and 3.0 * 1.5 * seconds > 13.0
+  })
+}
