@@ -43,6 +43,19 @@ test "the timing uncertainty is the size of the real errors, even if the watcher
   expect 0.6 < (squares / 30.0).sqrt() < 1.4
 }
 
+test "no pass of the next day is much further off than the stated timing" {
+  truth = tle.parse(each(samples.delta_debris, samples.vanguard, samples.molniya))
+  passes = watcher.sightings_of_passes(truth, each(0, 9, 20), each(2, 3, 5))
+  stated_accuracy = each(watcher.accuracy, watcher.accuracy / 10.0)
+  for seed in 0..3 {
+    noisy = watcher.with_noise(watcher.with_accuracy(passes, stated_accuracy), u64(seed))
+    sightings = if seed == 0 { noisy.reversed() } else { noisy }
+    refit = run(watcher.drifted(truth, 1.0), watcher.model_for(truth).site, sightings)
+    stated = refit.timing_seconds_per_day() else continue
+    expect watcher.worst_timing_error(truth, refit.refitted.elements, sightings) < 5.0 * stated
+  }
+}
+
 test "the timing is given up to 30 s a day, and no further" {
   truth = tle.parse(samples.delta_debris)
   site = watcher.model_for(truth).site

@@ -105,3 +105,23 @@ pub fn worst_error_km(truth: Tle, elements: Elements) -> F64 {
 
   worst
 }
+
+// Returns by how many seconds the elements are early or late at worst, while the satellite is
+// really in view in the day after the last sighting.
+pub fn worst_timing_error(truth: Tle, elements: Elements, sightings: [Sighting]) -> F64 {
+  last = sightings.map(sighting => sighting.moment).max() else panic("no sightings")
+  var true_orbit = Orbit(truth.epoch, truth.drag, truth.elements.values)
+  var orbit = Orbit(truth.epoch, truth.drag, elements.values)
+  var worst = 0.0
+  for step in 0..=720 {
+    moment = last + 2m * step
+    true_position = true_orbit.position_km(moment) else panic("it fell")
+    if model_for(truth).site.direction_to(true_position, moment).elevation < 0.0 { continue }
+
+    one_second = (true_orbit.position_km(moment + 1s) else panic("it fell")) - true_position
+    error = (orbit.position_km(moment) else return F64.infinity()) - true_position
+    worst = max(worst, error.dot(one_second).abs() / one_second.length_squared())
+  }
+
+  worst
+}
