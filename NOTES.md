@@ -35,8 +35,12 @@
   If there are too many to leave out, the run is refused, naming the line of the first.
 - If the new elements, once rounded, are no better than the starting ones, those are printed again.
 - Only the six elements and the checksum change in the printed set. A wrong checksum is refused.
-- The report warns if passes could be off by more than 30 s for each day ahead, or if the last fit
-  was still improving after 500 steps. The exit code is still 0.
+- The stated timing is one standard deviation of how early or late the satellite is, at the worst
+  moment when it's above the horizon, by day or night, in the day after the last kept sighting. It's
+  never less than a day's drift from the doubt in the mean motion.
+- The report warns in its place if that's over 30 s, or if the new elements bring the satellite down
+  within that day. It also warns if the last fit was still improving after 500 steps. The exit code
+  is still 0.
 - A pass is visible while the satellite is high enough and sunlit, and the Sun is at least 6° below
   the horizon. Brightness isn't considered. Passes are found to the second, and are cut off at the
   ends of the search, which stops early if the elements give no position while the sky is dark.

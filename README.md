@@ -30,9 +30,10 @@ moves up to a degree a second.
 | `--from`, `--days` | when to look for passes | now, 3 |
 | `--min-elevation` | the lowest that counts as visible | 10 |
 
-It needs three sightings, but **use two or more passes**. One pass seldom settles an orbit, and the
-report warns you when the sightings don't. The exit code is 1 for files that are invalid or can't be
-fitted, 2 for a wrong option or an unreadable file, and 3 if the output was lost.
+It needs three sightings, but **use two or more passes**, best on different parts of the orbit, such
+as an evening and a morning one. One pass seldom settles an orbit, and the report warns you when the
+sightings don't. The exit code is 1 for files that are invalid or can't be fitted, 2 for a wrong
+option or an unreadable file, and 3 if the output was lost.
 
 ## What's proved
 
@@ -75,8 +76,8 @@ running time, or that good sightings are never refused.
   published examples.
 - That the fit finds the true orbit and the blunders in simulated sightings, and judges them again
   after each fit. It hasn't been tried on real sightings.
-- That the timing uncertainty is the right size, grows with the scatter, and gives way to a warning
-  above 30 s a day.
+- That the timing uncertainty is the size of the real errors in the next day's passes, grows with
+  the scatter, and gives way to a warning above 30 s a day.
 - The derivatives, against finite differences, and the passes, against a second, simpler geometry
   that checks their ends to the second.
 - Reading the files, the options' defaults and the exit codes.

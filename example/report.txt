@@ -12,7 +12,7 @@ mean anomaly (deg)            248.4430     254.6612
 mean motion (rev/day)      14.14735111  14.14822830
 total weighted residual      806662.61        12.71
 
-Timing is good to about 0.12 s for each day ahead, unless the drag changes.
+Timing is good to about 0.39 s for each day ahead, unless the drag changes.
 
 Residuals (seen minus predicted, in degrees)
 line  time                      azimuth  elevation  on the sky

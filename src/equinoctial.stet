@@ -80,8 +80,6 @@ pub fn Equinoctial.from_array<T: Float>(parts: [T; 6]) -> Equinoctial<T> {
   Equinoctial { mean_motion, mean_longitude, perigee_x, perigee_y, node_x, node_y }
 }
 
-pub const mean_motion_index = 0
-
 pub fn Equinoctial.array<T: Float>(self) -> [T; 6] {
   [@mean_motion, @mean_longitude, @perigee_x, @perigee_y, @node_x, @node_y]
 }

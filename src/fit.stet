@@ -1,10 +1,12 @@
 // Damped least squares (Levenberg-Marquardt). The derivatives only propose steps. `Fit.consider`
 // decides on each one, and is the only code that changes a fit.
+import vectors { vec3 }
 import extra/dual { Dual }
 import ./elements { Elements }
 import ./equinoctial { Anchor, Equinoctial }
 import ./normal_equations { NormalEquations }
 import ./residuals { Model, Residual }
+import ./sgp4 { Orbit }
 import ./sightings { Sighting }
 
 const first_damping = 1e-3
@@ -56,13 +58,17 @@ fn Problem.anchor(self) -> Anchor {
 // The problem as it would be if the residuals kept the slopes that they have at some elements.
 data Linearized { anchor: Anchor, around: Equinoctial<F64>, equations: NormalEquations }
 
+// Returns the same elements as dual numbers, so that what's made from them has a slope by each.
+fn variables(around: Equinoctial<F64>) -> Equinoctial<Dual<F64, 6>> {
+  Equinoctial.from_array(Dual.variables(around.array()))
+}
+
 // A sighting that has no residual here gives no hint of which way to step, so it's left out.
 fn Problem.linearize(self, elements: Elements) -> Linearized {
   anchor = @anchor()
   around = anchor.equinoctial(elements)
-  variables = Equinoctial.from_array(Dual.variables(around.array()))
   var equations = NormalEquations()
-  for index, residual in @model.residuals(anchor.classical(variables), @sightings) {
+  for index, residual in @model.residuals(anchor.classical(variables(around)), @sightings) {
     found = residual else continue
     for error in [found.offset.x, found.offset.y] {
       equations.add(error.v, error.d, @weights[index])
@@ -85,12 +91,40 @@ fn Linearized.has_little_to_gain(self, total: F64) -> Bool {
 // Returns the standard deviation of the mean motion that the sightings leave, as a fraction of it.
 // Returns none if they don't settle it at all.
 pub fn Problem.mean_motion_uncertainty(self, elements: Elements) -> F64? {
-  variance = try @linearize(elements).equations.variance(equinoctial.mean_motion_index)
+  linearized = @linearize(elements)
+  variance = try linearized.equations.variance(variables(linearized.around).mean_motion.d)
+  (variance * @excess_variance(elements)).sqrt() / elements.values.mean_motion
+}
 
-  // Sightings that scatter more than they claim to leave more doubt.
+// Returns the standard deviation of how early or late the satellite is, in seconds. It's the worst
+// at any minute in the day after the last sighting when the satellite is above the horizon. Returns
+// none if the sightings don't settle that at all, or if the satellite comes down in that day.
+pub fn Problem.pass_time_uncertainty(self, elements: Elements) -> F64? {
+  last = try @sightings.map(sighting => sighting.moment).max()
+  linearized = @linearize(elements)
+  var orbit =
+    Orbit(@model.epoch, @model.drag, linearized.anchor.classical(variables(linearized.around)))
+  var worst = 0.0
+  for minute in 0..=24 * 60 {
+    moment = last + 1m * minute
+    position_km = try orbit.position_km(moment)
+    if @model.site.direction_to(position_km, moment).elevation.v < 0.0 { continue }
+
+    // Only the position varies with the elements here. Its velocity just says which way is ahead.
+    moved_km = (try orbit.position_km(moment + 1s)) - position_km
+    velocity = vec3(moved_km.x.v, moved_km.y.v, moved_km.z.v)
+    lead = position_km.x * velocity.x + position_km.y * velocity.y + position_km.z * velocity.z
+    seconds_ahead = lead / velocity.length_squared()
+    worst = max(worst, (try linearized.equations.variance(seconds_ahead.d)).sqrt())
+  }
+
+  worst * @excess_variance(elements).sqrt()
+}
+
+// Sightings that scatter more than they claim to leave this many times more variance.
+fn Problem.excess_variance(self, elements: Elements) -> F64 {
   spare_numbers = 2 * @sightings.size - 6
-  excess = if spare_numbers > 0 { max(@total(elements) / F64(spare_numbers), 1.0) } else { 1.0 }
-  (variance * excess).sqrt() / elements.values.mean_motion
+  if spare_numbers > 0 { max(@total(elements) / F64(spare_numbers), 1.0) } else { 1.0 }
 }
 
 pub type Fit {

@@ -83,8 +83,7 @@ test "the derivatives match finite differences" {
   problem = exact_problem(truth)
   anchor = problem.anchor()
   around = anchor.equinoctial(watcher.drifted(truth, 0.1).elements)
-  variables = Equinoctial.from_array(Dual.variables(around.array()))
-  with_slopes = problem.model.residuals(anchor.classical(variables), problem.sightings)
+  with_slopes = problem.model.residuals(anchor.classical(variables(around)), problem.sightings)
 
   for element in 0..6 {
     var parts = [0.0; 6]

@@ -244,11 +244,14 @@ test "output that nobody is left to read gives exit code 3" with scenarios {
   })
 }
 
+// The starting set and the site of the worked example.
+const example_set = """
+  1 99001U 85999B   26355.50000000  .00000210  00000-0  84000-4 0  9994
+  2 99001  70.9948  48.3873 0018400 112.4000 248.4430 14.14735111 12345
+  """
+const example_site = "--latitude 52.2 --longitude 0.12 --height 20 --accuracy 0.05"
+
 test "two morning passes don't vouch for the time of an evening one" with scenarios {
-  start = """
-    1 99001U 85999B   26355.50000000  .00000210  00000-0  84000-4 0  9994
-    2 99001  70.9948  48.3873 0018400 112.4000 248.4430 14.14735111 12345
-    """
   mornings = """
     2027-01-04T04:05:54.346Z  117.24  29.89
     2027-01-04T04:06:56.257Z  124.30  21.08
@@ -256,19 +259,31 @@ test "two morning passes don't vouch for the time of an evening one" with scenar
     2027-01-05T05:35:17.151Z  205.61  20.74
     """
   with_tool(() => {
-    write_file("example.tle", start)
+    write_file("example.tle", example_set)
     write_file("seen", mornings)
-    rows = rows_of(
-      run_command(
-        "example.tle seen --latitude 52.2 --longitude 0.12 --height 20 --accuracy 0.05 "
-          + "--from 2027-01-06T12:00:00Z --days 1"
-      ).stdout
-    )
+    result = run_command("example.tle seen {example_site} --from 2027-01-06T12:00:00Z --days 1")
+    rows = rows_of(result.stdout)
 
     // The whole example, which has sightings of this pass, puts it at 18:26:09. So this is 13 s
     // late, a day and a half after the last sighting.
     expect rows.any(row => row.starts_with("1 appears 2027-01-06T18:26:22Z"))
     timing = rows.first_where(row => row.starts_with("Timing is good")) else panic("no timing")
     expect timing.words().get(5)?.to_float() is some(seconds) and 3.0 * 1.5 * seconds > 13.0
+  })
+}
+
+test "an orbit that passes through the Earth gets a warning, however well it fits" with scenarios {
+  // The last time is an hour late. Three sightings can still be fitted exactly.
+  mistimed = """
+    2027-01-03T06:01:39.673Z  257.01  30.55
+    2027-01-03T06:04:10.834Z  214.27  22.22
+    2027-01-06T19:29:28.783Z  139.08  28.14
+    """
+  with_tool(() => {
+    write_file("example.tle", example_set)
+    write_file("seen", mistimed)
+    output = run_command("example.tle seen {example_site} --days 0").stdout
+    expect rows_of(output).any(row => row.starts_with("eccentricity 0.0018400 0.41"))
+    expect output.contains("Warning: these sightings don't pin down the orbit")
   })
 }

@@ -31,11 +31,13 @@ pub fn NormalEquations.expected_gain(self, damping: F64) -> F64? {
   gain
 }
 
-// Returns the variance of one unknown, if each weight is one over the variance of its error.
-pub fn NormalEquations.variance(self, unknown: Int) -> F64? {
-  var unit = [0.0; 6]
-  unit[unknown] = 1.0
-  (try @solve(0.0, unit))[unknown]
+// Returns the variance of a quantity that has these slopes by the unknowns, if each weight is one
+// over the variance of its error.
+pub fn NormalEquations.variance(self, slopes: [F64; 6]) -> F64? {
+  solved = try @solve(0.0, slopes)
+  var variance = 0.0
+  for i in 0..6 { variance += slopes[i] * solved[i] }
+  variance
 }
 
 // This is Gaussian elimination, which needs no row swaps as the matrix is positive definite.

@@ -34,7 +34,11 @@ const max_useful_seconds_per_day = 30.0
 // Returns how early or late the satellite may run for each day of prediction, as one standard
 // deviation. Returns none if that's so much that the new elements shouldn't be relied on.
 pub fn Refit.timing_seconds_per_day(self) -> F64? {
-  seconds = (try @kept.mean_motion_uncertainty(@refitted.elements)) * 86_400.0
+  drift = (try @kept.mean_motion_uncertainty(@refitted.elements)) * 86_400.0
+
+  // Passes on one part of an orbit can settle its period and still leave its shape loose, and then
+  // a pass on another part is much further off than the drift alone would make it.
+  seconds = max(drift, try @kept.pass_time_uncertainty(@refitted.elements))
   if seconds <= max_useful_seconds_per_day { seconds } else { none }
 }
 

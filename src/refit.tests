@@ -32,15 +32,20 @@ test "the timing uncertainty is the size of the real errors, even if the watcher
   truth = tle.parse(samples.delta_debris)
   stated_accuracy = each(watcher.accuracy, watcher.accuracy / 10.0)
   exact = watcher.with_accuracy(watcher.sightings_of_passes(truth, 0, 3), stated_accuracy)
-  var squares = 0.0
+  var motion_squares = 0.0, timing_squares = 0.0
   for seed in 0..30 {
     refit = run(truth, watcher.model_for(truth).site, watcher.with_noise(exact, u64(seed)))
-    ratio = refit.refitted.elements.values.mean_motion / truth.elements.values.mean_motion
+    elements = refit.refitted.elements
+    ratio = elements.values.mean_motion / truth.elements.values.mean_motion
+    fraction = refit.kept.mean_motion_uncertainty(elements) else panic("not pinned down")
+    motion_squares += ((ratio - 1.0) / fraction).powi(2)
+
     stated = refit.timing_seconds_per_day() else panic("not pinned down")
-    squares += ((ratio - 1.0) * 86_400.0 / stated).powi(2)
+    timing_squares += (watcher.worst_timing_error(truth, elements, exact) / stated).powi(2)
   }
 
-  expect 0.6 < (squares / 30.0).sqrt() < 1.4
+  expect 0.6 < (motion_squares / 30.0).sqrt() < 1.4
+  expect 0.6 < (timing_squares / 30.0).sqrt() < 1.4
 }
 
 test "no pass of the next day is much further off than the stated timing" {
