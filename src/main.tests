@@ -287,3 +287,18 @@ test "an orbit that passes through the Earth gets a warning, however well it fit
     expect output.contains("Warning: these sightings don't pin down the orbit")
   })
 }
+
+test "three sightings that no orbit fits get a warning" with scenarios {
+  // The second azimuth is half a turn off.
+  backwards = """
+    2027-01-03T06:01:39.673Z  257.01  30.55
+    2027-01-03T06:02:30.060Z   60.43  29.64
+    2027-01-05T05:34:16.740Z  217.95  26.53
+    """
+  with_tool(() => {
+    write_file("example.tle", example_set)
+    write_file("seen", backwards)
+    output = run_command("example.tle seen {example_site} --days 0").stdout
+    expect output.contains("Warning: these sightings don't pin down the orbit")
+  })
+}
