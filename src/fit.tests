@@ -72,6 +72,21 @@ test "the uncertainty grows with the scatter, once that's more than the sighting
   expect (found / as_stated).is_near(growth, 0.01 * growth)
 }
 
+test "however few the sightings, the uncertainty grows at least as their average miss does" {
+  truth = tle.parse(samples.delta_debris)
+  count = each(3..=8)
+  exact = problem_for(truth, watcher.exact_sightings(truth, count))
+  miss = each(10.0, 300.0)
+  var scattered = copy exact
+  scattered.sightings[each(0, count - 1)].seen.elevation -= miss * watcher.accuracy
+
+  // Each sighting gives two numbers.
+  average_miss = miss / F64(2 * count).sqrt()
+  as_stated = exact.pass_time_uncertainty(truth.elements) else panic("loose")
+  found = scattered.pass_time_uncertainty(truth.elements) else panic("loose")
+  expect found >= average_miss * as_stated
+}
+
 test "three sightings, which have no number to spare, still have an uncertainty" {
   truth = tle.parse(samples.delta_debris)
   problem = problem_for(truth, watcher.exact_sightings(truth, 3))
