@@ -121,10 +121,11 @@ pub fn Problem.pass_time_uncertainty(self, elements: Elements) -> F64? {
   worst * @excess_variance(elements).sqrt()
 }
 
-// Sightings that scatter more than they claim to leave this many times more variance.
+// Sightings that scatter more than they claim to leave this many times more variance. Three
+// have no number to spare, but what's left of their total is still a miss.
 fn Problem.excess_variance(self, elements: Elements) -> F64 {
-  spare_numbers = 2 * @sightings.size - 6
-  if spare_numbers > 0 { max(@total(elements) / F64(spare_numbers), 1.0) } else { 1.0 }
+  spare_numbers = max(2 * @sightings.size - 6, 1)
+  max(@total(elements) / F64(spare_numbers), 1.0)
 }
 
 pub type Fit {
