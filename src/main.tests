@@ -302,3 +302,19 @@ test "three sightings that no orbit fits get a warning" with scenarios {
     expect output.contains("Warning: these sightings don't pin down the orbit")
   })
 }
+
+test "a satellite that was raised is fitted past the end of its old elements" with scenarios {
+  truth = tle.parse(watcher.sinking)
+
+  // The old elements come down between the second pass and the third.
+  seen = watcher.sightings_of_passes(truth, 0, 2) + watcher.sightings_of_passes(truth, 5, 1)
+  with_tool(() => {
+    write_file("old.tle", watcher.before_raising(truth, 0.06).lines().join("\n"))
+    write_file("seen", file_of(seen))
+    result = run_command("old.tle seen {site} --days 0")
+    expect result.stderr == ""
+    expect result.stdout.starts_with("New elements\n{watcher.sinking}\n")
+    expect result.stdout.contains("\nOutliers: none\n")
+    expect rows_of(result.stdout).has("total weighted residual - 0.00")
+  })
+}

@@ -1,4 +1,5 @@
 // A simulated watcher, who makes sightings of a known orbit for the tests to recover.
+import math { tau }
 import random
 import ./elements { Classical, Elements }
 import ./residuals { Model }
@@ -124,4 +125,17 @@ pub fn worst_timing_error(truth: Tle, elements: Elements, sightings: [Sighting])
   }
 
   worst
+}
+
+// A made-up satellite that's about a week from coming down.
+pub const sinking = """
+  1 99001U 85999B   27001.50000000  .00000000  00000-0  10000-2 0  9997
+  2 99001  51.6000 163.0000 0005000  10.0000 200.0000 16.24000000 12344
+  """
+
+// Returns the set that a satellite had before it was raised, which comes down sooner.
+pub fn before_raising(truth: Tle, extra_revolutions_per_day: F64) -> Tle {
+  values = truth.elements.values
+  mean_motion = values.mean_motion + extra_revolutions_per_day * tau / 1440.0
+  with_values(truth, Classical { ..values, mean_motion })
 }
