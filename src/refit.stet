@@ -64,6 +64,13 @@ pub fn run(start: Tle, site: Site, sightings: [Sighting]) -> Refit {
 
   claim (fails :too_few_sightings(_)) == (sightings.size < 3)
 
+  // Elements that have come down before too many of the sightings are refused, and those that last
+  // through all of them never are.
+  spec model_at_start = Model { site, epoch: start.epoch, drag: start.drag }
+  spec lost = model_at_start.residuals(start.elements.values, sightings).count(it => it is none)
+  claim if sightings.size >= 3 and 2 * lost > sightings.size - 3 { fails :no_position(_) }
+  claim if fails :no_position(_) { lost > 0 }
+
   if sightings.size < min_sightings { fail Refusal.too_few_sightings(sightings.size) }
 
   model = Model { site, epoch: start.epoch, drag: start.drag }
