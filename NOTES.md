@@ -32,7 +32,11 @@
   five or six. More than half, and at least three, are always kept.
 - Sightings are judged again after each fit, up to ten times, and then the last verdicts stand.
 - A sighting at a time when the elements give no position is an outlier, with dashes for a residual.
-  If there are too many to leave out, the run is refused, naming the line of the first.
+  If the starting elements give none for too many to leave out, the run is refused, naming the line
+  of the first.
+- If the fit keeps a sighting for which the starting elements give no position, as after a satellite
+  was raised, their total is shown as a dash. But the run is refused, naming that line, unless the
+  kept sightings' root-mean-square miss is within four times their accuracy.
 - If the new elements, once rounded, are no better than the starting ones, those are printed again.
 - Only the six elements and the checksum change in the printed set. A wrong checksum is refused.
 - The stated timing is one standard deviation of how early or late the satellite is, at the worst

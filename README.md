@@ -38,7 +38,7 @@ option or an unreadable file, and 3 if the output was lost.
 ## What's proved
 
 Apart from the wrapping itself, these speak of runs that finish. Nothing is proved about panics or
-running time, or that good sightings are never refused.
+running time.
 
 - Wrapping an azimuth error gives whole milli-degrees from -180° up to but not including +180°,
   congruent to the raw difference modulo 360°. Every residual's azimuth error is wrapped that way,
@@ -57,6 +57,11 @@ running time, or that good sightings are never refused.
 - The new elements, after rounding to a TLE's digits, have a lower total over those sightings than
   the starting ones, or else the starting set is given back. That the fit finds better elements when
   there are some is only tested.
+- Sightings that were read are refused as too few just if there are under three. They're refused for
+  lack of a position if the starting elements give none for more than (n - 3) / 2 of n, and never if
+  they give one for all. The cases between are only tested. The new elements give a position for
+  every sighting that's kept. Nothing is proved about when a fit is refused as one that a TLE can't
+  hold.
 - The report holds the new set's two lines, and the elements, epoch and drag term that these
   proofs speak of are exactly what the program's reader finds in those lines. They differ from the
   starting lines only in the columns of the six elements and the checksum. That the reader and the

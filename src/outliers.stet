@@ -27,6 +27,11 @@ pub data Judgment {
   has_converged: Bool,
 }
 
+// On average, the kept sightings are within the limit for their stated accuracy.
+pub fn Judgment.is_close(self) -> Bool {
+  @fit.total <= outlier_limit * outlier_limit * F64(@fit.problem.sightings.size)
+}
+
 // More than half of the sightings are kept, and at least three.
 pub spec fn keeps_enough(is_outlier: [Bool]) -> Bool {
   kept = is_outlier.count(it => not it)

@@ -23,6 +23,9 @@ pub type Refit {
   claim @refitted.epoch == @start.epoch and identical(@refitted.drag, @start.drag)
   claim @refitted.differs_only_in_elements(@start)
 
+  // The new elements give a position for every sighting that's kept. The starting ones may not.
+  claim @kept.total(@refitted.elements) < F64.infinity()
+
   // The watcher is never handed worse elements than they brought, even after rounding.
   claim @kept.total(@refitted.elements) <= @kept.total(@start.elements)
   claim identical(@refitted, @start)
@@ -74,10 +77,21 @@ pub fn run(start: Tle, site: Site, sightings: [Sighting]) -> Refit {
   if sightings.size < min_sightings { fail Refusal.too_few_sightings(sightings.size) }
 
   model = Model { site, epoch: start.epoch, drag: start.drag }
+  at_start = model.residuals(start.elements.values, sightings)
+  if 2 * at_start.count(it => it is none) > sightings.size - min_sightings {
+    first = at_start.find_where(it => it is none) else panic("some were counted")
+    fail Refusal.no_position(sightings[first].line_number)
+  }
+
+  // A satellite that was raised outlasts its old elements, but only a close fit shows that it was.
   judgment = outliers.judge(model, start.elements, sightings)
   kept = judgment.fit.problem
-  for index, residual in model.residuals(start.elements.values, kept.sightings) {
-    if residual is none { fail Refusal.no_position(kept.sightings[index].line_number) }
+  if not judgment.is_close() {
+    for index, residual in at_start {
+      if residual is none and not judgment.is_outlier[index] {
+        fail Refusal.no_position(sightings[index].line_number)
+      }
+    }
   }
 
   // The search changed its weights as it went. So its whole way, to the elements as they'll be
@@ -85,6 +99,9 @@ pub fn run(start: Tle, site: Site, sightings: [Sighting]) -> Refit {
   rounded = start.with_elements(judgment.fit.elements) else fail Refusal.unwritable
   var whole_way = Fit(kept, start.elements)
   refitted = if whole_way.consider(rounded.elements) { rounded } else { start }
+
+  // Rounding can bring down an orbit that only just lasts until a sighting.
+  if whole_way.total == F64.infinity() { fail Refusal.unwritable }
 
   Refit {
     start,

@@ -53,6 +53,7 @@ fn comparison(refit: Refit) -> Text {
 
 fn comparison_column(title: Str, elements: Elements, refit: Refit) -> List<Text> {
   values = elements.values
+  total = refit.kept.total(elements)
   [
     title,
     values.inclination.to_degrees().to_fixed(4),
@@ -61,7 +62,7 @@ fn comparison_column(title: Str, elements: Elements, refit: Refit) -> List<Text>
     values.perigee.to_degrees().to_fixed(4),
     values.mean_anomaly.to_degrees().to_fixed(4),
     tle.revolutions_per_day(elements).to_fixed(8),
-    refit.kept.total(elements).to_fixed(2),
+    if total.is_finite() { total.to_fixed(2) } else { "-" },
   ]
 }
 
