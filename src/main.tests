@@ -318,3 +318,13 @@ test "a satellite that was raised is fitted past the end of its old elements" wi
     expect rows_of(result.stdout).has("total weighted residual - 0.00")
   })
 }
+
+test "a year that's mistyped by millennia doesn't hold up a geostationary fit" with scenarios {
+  seen = file_of(watcher.exact_sightings(tle.parse(samples.geostationary), 12))
+  with_tool(() => {
+    write_file("high.tle", samples.geostationary)
+    write_file("seen", "9{seen[1..]}")
+    output = run_command("high.tle seen {site} --days 0").stdout
+    expect output.contains("\nOutliers, left out of the fit: line 1\n")
+  })
+}
