@@ -6,6 +6,11 @@ import ./earth
 import ./elements { Classical }
 
 const step_minutes = 720.0
+
+// The work grows with the time from the epoch. This is a century, the span of all the epochs that
+// an element set can hold.
+pub const max_minutes = 36_525.0 * 1440.0
+
 const earth_spin = 4.37526908801129966e-3  // radians a minute
 
 // The resonant angle is the mean anomaly, plus multiples of the perigee and the node's longitude.
@@ -72,6 +77,8 @@ fn resonant_angle<T: Float>(kind: Kind, mean: Classical<T>, sidereal_angle: F64)
 
 // Corrects the mean anomaly and the mean motion of `t` minutes after the epoch.
 pub fn Resonance.apply<T: Elementary>(edit self, edit mean: Classical<T>, t: F64) {
+  proved require not (t.abs() > max_minutes)
+
   is_on_the_way = 0.0 <= @latest.t <= t or t <= @latest.t <= 0.0
   if not is_on_the_way { @latest = @at_epoch }
   while (t - @latest.t).abs() >= step_minutes {
