@@ -34,6 +34,7 @@
 - A sighting at a time when the elements give no position is an outlier, with dashes for a residual.
   If the starting elements give none for too many to leave out, the run is refused, naming the line
   of the first.
+- A one-day or half-day orbit gives no position more than a century from its epoch.
 - If the fit keeps a sighting for which the starting elements give no position, as after a satellite
   was raised, their total is shown as a dash. But the run is refused, naming that line, unless the
   kept sightings' root-mean-square miss is within four times their accuracy.

@@ -190,7 +190,11 @@ pub fn steady_drift<T: Elementary>(elements: Classical<T>, b_star: F64, t: F64) 
 pub fn Orbit.position_km<T: Elementary>(edit self, moment: Moment) -> Vec3<T>? {
   t = (moment - @epoch).float_seconds() / 60.0
   var mean = @drifted(t)
-  if edit @resonance is some(resonant) { resonant.apply(edit mean, t) }
+  if edit @resonance is some(resonant) {
+    if t.abs() > resonance.max_minutes { return none }
+    resonant.apply(edit mean, t)
+  }
+
   mean = try @with_drag(mean, t)
   if @pull is some(pull) { mean = try pull.with_swings(mean, t) }
   (try osculating_position(mean)).scale(T(radius_km))

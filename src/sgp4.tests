@@ -63,3 +63,9 @@ test "a satellite that has come down stays down" {
   years = each(3, 10, 30, 100, 1000)
   expect position(samples.low_perigee, years * 365 * 1440) is none
 }
+
+test "a resonant orbit is followed for a century each way, and no further" {
+  century = each(-1, 1) * 36_525 * 1440
+  expect position(samples.geostationary, century) is not none
+  expect position(samples.geostationary, century + century.sign()) is none
+}
