@@ -98,3 +98,17 @@ test "the search stops once the satellite has come down" {
     predict(set, Site(0.0, 0.0, 0.0), Search { from, until: from + 24h, min_elevation: 10.0 })
   expect forecast.passes.is_empty() and forecast.stopped_at is not none
 }
+
+// The Moon and the Sun lower this made-up orbit until it meets the ground, five days on.
+const falling_transfer = """
+  1 99001U 85999B   27001.50000000  .00000000  00000-0  00000-0 0  9994
+  2 99001  27.0000   0.0000 7400000 135.0000 180.0000  2.25000000 12348
+  """
+
+test "no pass is listed for the night after a fall by day" {
+  set = tle.parse(falling_transfer)
+  from = set.epoch + 5 * 24h + 1h
+  forecast =
+    predict(set, Site(35.0, -80.0, 0.0), Search { from, until: from + 24h, min_elevation: 10.0 })
+  expect forecast.passes.is_empty()
+}
