@@ -112,3 +112,15 @@ test "no pass is listed for the night after a fall by day" {
     predict(set, Site(35.0, -80.0, 0.0), Search { from, until: from + 24h, min_elevation: 10.0 })
   expect forecast.passes.is_empty()
 }
+
+test "wherever the watcher is, the search ends at the very second of the fall" {
+  set = tle.parse(falling_transfer)
+  from = set.epoch + 5 * 24h - 6h
+  var orbit = Orbit(set.epoch, set.drag, set.elements.values), fall = from
+  while orbit.position_km(fall) is not none { fall += 1s }
+
+  site = Site(each(-80.0, 0.0, 35.0), each(-90.0, 0.0, 90.0, 180.0), 0.0)
+  forecast = predict(set, site, Search { from, until: from + 24h, min_elevation: 10.0 })
+  expect forecast.stopped_at == fall
+  expect forecast.passes.all(pass => pass.last.moment < fall)
+}
