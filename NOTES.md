@@ -48,7 +48,8 @@
   is still 0.
 - A pass is visible while the satellite is high enough and sunlit, and the Sun is at least 6° below
   the horizon. Brightness isn't considered. Passes are found to the second, and are cut off at the
-  ends of the search, which stops early if the elements give no position while the sky is dark.
+  ends of the search, which stops early at the first second when the elements give no position. A
+  fall before the search begins isn't noticed until the orbit next meets the ground.
 - Output counts as lost if a pipe's reader has gone before it's written, as well as on a full disk.
 - A leap second (23:59:60) is refused. UTC stands in for UT1, and light time and polar motion are
   ignored, which can shift a low satellite by a few hundredths of a degree.

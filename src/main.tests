@@ -178,7 +178,7 @@ test "the report says when the search for passes stopped early" with scenarios {
     write_file("low.tle", samples.low_perigee)
     write_file("seen", file_of(watcher.exact_sightings(tle.parse(samples.low_perigee), 6)))
 
-    // It's night at the site, ten years after the epoch.
+    // This is ten years after the epoch.
     result = run_command("low.tle seen {site} --from 1990-10-01T05:00:00Z")
     expect result.exit_code == 0
     expect result.stdout.ends_with(

@@ -23,10 +23,12 @@ pub fn predict(set: Tle, site: Site, search: Search) -> Forecast {
   var passes = List<Pass>()
   for second in search.from.seconds()..search.until.seconds() {
     moment = Moment.from_seconds(second)
+
+    // A fall by day counts too, since SGP4 may give positions again after one.
+    position_km = orbit.position_km(moment) else return Forecast { passes, stopped_at: moment }
     sun_km = sun.position_km(moment)
     if site.direction_to(sun_km, moment).elevation > dusk_elevation { continue }
 
-    position_km = orbit.position_km(moment) else return Forecast { passes, stopped_at: moment }
     direction = site.direction_to(position_km, moment)
     if direction.elevation >= search.min_elevation and sun.lights(sun_km, position_km) {
       add_point(edit passes, Point { moment, direction })
