@@ -226,6 +226,8 @@ test "a number that's out of range is refused" with scenarios {
     ("{site} --min-elevation 91", "must be from 0 to 90"),
     ("{site} --days -1", "can't be negative"),
     ("{site} --days 9223372036854775807", "--days reaches past the year 9999"),
+    ("{site} --from 0000-01-01T00:00:00+05:00", "--from must be in the years 0 to 9999"),
+    ("{site} --from 9999-12-31T23:00:00-05:00 --days 0", "--from must be in the years 0 to 9999"),
   )
 
   with_tool(() => {
