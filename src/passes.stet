@@ -1,5 +1,6 @@
 // Predicts when a satellite can be seen: it's high enough and sunlit, and the watcher's sky is
 // dark.
+import time
 import ./sgp4 { Orbit }
 import ./sky { Direction, Site }
 import ./sun
@@ -8,7 +9,10 @@ import ./tle { Tle }
 // The Sun's elevation at the end of civil twilight, in degrees.
 const dusk_elevation = -6.0
 
+// The report can only print the times of the years 0 to 9999.
 pub data Search { from: Moment, until: Moment, min_elevation: F64 }
+  where time.min_millis <= from.ms() and until.ms() <= time.max_millis
+
 pub data Point { moment: Moment, direction: Direction<F64> }
 pub data Pass { first: Point, highest: Point, last: Point }
 
