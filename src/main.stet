@@ -84,11 +84,16 @@ fn report_error(exit_code: u8, message: Str) -> u8 {
 fn main() -> u8 {
   options = cli.read<Options>("refit") catch e { return cli.report(e) }
   from = options.from else Clock.now()
-  search = Search { from, until: from + 24h * options.days, min_elevation: options.min_elevation }
-  if search.until.ms() > time.max_millis {
+  if not (time.min_millis <= from.ms() <= time.max_millis) {
+    return cli.report(cli.invalid("refit", "--from must be in the years 0 to 9999"))
+  }
+
+  until = from + 24h * options.days
+  if until.ms() > time.max_millis {
     return cli.report(cli.invalid("refit", "--days reaches past the year 9999"))
   }
 
+  search = Search { from, until, min_elevation: options.min_elevation }
   run(options, search) catch failure {
     return match failure {
       :bad_input(message) => report_error(1, message)
