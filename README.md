@@ -89,5 +89,5 @@ running time.
 - That the command prints the report, and the rest of what's in it: its rows, outlier marks and
   warnings, and its totals, which a test works out again from the printed lines.
 
-The refusal of a best fit that a TLE can't hold isn't tested from end to end, as no known input
-reaches it.
+The refusal of a best fit that a TLE can't hold is tested for one that loses a position when it's
+rounded. No known input gives a fit whose numbers don't go in the columns.

@@ -330,3 +330,25 @@ test "a year that's mistyped by millennia doesn't hold up a geostationary fit" w
     expect output.contains("\nOutliers, left out of the fit: line 1\n")
   })
 }
+
+test "a fit that has no position once it's rounded is refused" with scenarios {
+  // This orbit is partly underground, and any fit is close to sightings as rough as these.
+  underground = """
+    1 99001U 85999B   27001.50000000  .00000000  00000-0  00000-0 0  9994
+    2 99001   0.0000 119.6156 9000000   2.7063 267.9542 16.40000000 12343
+    """
+  motionless = """
+    2027-01-28T14:42:17.000Z 180 40
+    2027-01-13T19:52:31.000Z 180 40
+    2027-01-05T22:08:20.000Z 180 40
+    2027-01-30T09:00:56.000Z 180 40
+    2027-01-03T15:10:47.000Z 180 40
+    2027-01-22T19:53:18.000Z 180 40
+    """
+  with_tool(() => {
+    write_file("odd.tle", underground)
+    write_file("seen", motionless)
+    expect run_command("odd.tle seen --latitude 45 --longitude 0 --accuracy 180")
+      == refusal(1, "seen: the best fit is an orbit that a two-line element set can't hold")
+  })
+}
