@@ -76,9 +76,7 @@ running time.
 ## What's only tested
 
 - SGP4, against published positions for low, eccentric, half-day and geostationary orbits, to a
-  centimeter. For half-day orbits with an eccentricity up to 0.65 there's no such position, only a
-  test that most of their curves meet the next ones. Sidereal time, look angles and the Sun, against
-  published examples.
+  centimeter. Sidereal time, look angles and the Sun, against published examples.
 - That the fit finds the true orbit and the blunders in simulated sightings, and judges them again
   after each fit. It hasn't been tried on real sightings.
 - That the timing uncertainty is the size of the real errors in the next day's passes, grows with

@@ -1,5 +1,4 @@
-// No published position that the tests have uses the curves for an eccentricity up to 0.65. But
-// neighboring curves approximate one function, so a mistyped coefficient shows as a jump.
+// Neighboring curves approximate one function, so a mistyped coefficient shows as a jump.
 test "the curves for a half-day orbit meet where one takes over from another" {
   for index, low in cubics(low_g, 0.65) { expect low.is_near(cubics(high_g, 0.65)[index], 0.01) }
   expect cubic(g520_curve(0.65), 0.65).is_near(cubic(g520_curve(0.66), 0.65), 0.01)

@@ -41,6 +41,18 @@ pub const longer_molniya = """
   2 09880  64.5968 349.3786 7069051 270.0229  16.3320  2.00813614112380
   """
 
+// Half a day too, with an eccentricity below 0.65.
+pub const rounder_molniya = """
+  1 26975U 78066F   06174.85818871  .00000620  00000-0  10000-3 0  6809
+  2 26975  68.4714 236.1303 5602877 123.7484 302.5767  2.05657553 67521
+  """
+
+// Its eccentricity is just below 0.0001, where SGP4 leaves out two terms of the drag.
+pub const round_orbit = """
+  1 28057U 03049A   06177.78615833  .00000060  00000-0  35940-4 0  1836
+  2 28057  98.4283 247.6961 0000884  88.1964 271.9322 14.35478080140550
+  """
+
 pub const geostationary = """
   1 28626U 05008A   06176.46683397 -.00000205  00000-0  10000-3 0  2190
   2 28626   0.0019 286.9433 0000335  13.7918  55.6504  1.00270176  4891

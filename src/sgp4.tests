@@ -24,6 +24,18 @@ test "a low orbit matches the report" {
   expect_position(samples.delta_debris, 120, -3935.69800083, 409.10980837, 5471.33577327)
 }
 
+test "orbits on either side of the limit for a round one have the right drag" {
+  expect_position(samples.round_orbit, 120, -1816.87920942, -1835.78762132, 6661.07926465)
+  expect_position(samples.round_orbit, 240, 1483.17364291, 5395.21248786, 4448.65907172)
+
+  // This set is made up, and its position is from a second implementation of the theory.
+  nearly_round = """
+    1 99001U 85999B   27001.50000000  .00000000  00000-0  10000-2 0  9997
+    2 99001  51.6000 163.0000 0002000  10.0000 200.0000 15.90000000 12343
+    """
+  expect_position(nearly_round, 1440, 6158.51953579, -2587.83672926, 77.22506007)
+}
+
 test "an orbit with a very low perigee matches the report" {
   expect_position(samples.low_perigee, 0, 2328.96975262, -5995.22051338, 1719.97297192)
   expect_position(samples.low_perigee, 360, 2456.10706533, -6071.93855503, 1222.89768554)
@@ -46,6 +58,8 @@ test "resonant orbits match the report" {
   expect_position(samples.longer_molniya, 0, 13020.06750784, -2449.07193500, 1.15896030)
   expect_position(samples.longer_molniya, 120, 19190.32482476, 9249.01266902, 26596.71345328)
   expect_position(samples.longer_molniya, 1440, 14369.90303735, -1903.85601062, 1722.15319852)
+  expect_position(samples.rounder_molniya, 120, 7309.62197950, 6076.00713664, 6800.08705263)
+  expect_position(samples.rounder_molniya, 480, -23524.16689356, -13629.45124622, -30246.27899200)
   expect_position(samples.geostationary, 0, 42080.71852213, -2646.86387436, 0.81851294)
   expect_position(samples.geostationary, 120, 37740.00085593, 18802.76872802, 3.45512584)
   expect_position(samples.geostationary, 1440, 42119.96263499, -1925.77567263, -0.19827433)
