@@ -44,6 +44,8 @@ running time.
   congruent to the raw difference modulo 360°. Every residual's azimuth error is wrapped that way,
   after the raw difference is rounded to the nearest milli-degree.
 - Every millisecond of the years 0 to 9999, written as above, is read as that millisecond.
+- Each line that has a field gives exactly one sighting, in order, or else the file is refused.
+  Splitting a line into fields and reading its angles are only tested.
 - A step is accepted exactly when it leads to an ellipse with a lower total weighted residual, and
   nothing else changes a fit's elements. A rejected step increases the damping and leaves the
   elements untouched. A fit runs out of steps only after 500.

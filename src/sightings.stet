@@ -37,6 +37,14 @@ pub fn parse(text: Str, default_accuracy: Accuracy) -> List<Sighting> {
     every sighting in result { prints_back(sighting, text.lines()) }
   }
 
+  // No line is dropped or read twice.
+  claim if succeeds {
+    result.size == text.lines().count(line => not fields_of(line).is_empty())
+      and every index in 1..result.size {
+        result[index - 1].line_number < result[index].line_number
+      }
+  }
+
   var sightings = List<Sighting>()
   for index, line in text.lines() {
     line_number = index + 1
