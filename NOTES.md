@@ -7,7 +7,19 @@
 - **May a timestamp have fewer than three decimals?** `04.5Z` and `04.500Z` are the same millisecond,
   and only one can print back as the same text. So only `2027-01-05T17:42:04.500Z` is accepted.
 - **Should one pass be fitted at all?** All six elements are refined as SPEC.md says, though one pass
-  can then give an orbit that predicts worse than the old one. The report warns of it.
+  can then give an orbit that predicts worse than the old one. The report warns of it. So can two or
+  three passes on the same part of the orbit. The fit could be held near the old elements instead.
+- **Should the report warn when the kept sightings miss by far more than their accuracy?** Now that
+  only widens the stated timing. Among few sightings a blunder is sometimes kept, or a good one is
+  marked in its place, and two among six can't both be marked. The report can then say that there
+  are no outliers, below misses of a degree or two.
+- **Should the fit search for a mean motion that's far off?** It only searches along the orbit. If
+  the mean motion is off by 0.02 revolutions a day, about one fit in ten of a week's sightings ends
+  on a wrong orbit, and at 0.05 about four in ten. The report nearly always warns, but its advice
+  to add a pass doesn't help then. A half-day orbit can also stick at an eccentricity of 0.5, where
+  SGP4 jumps.
+- **Should three good sightings be fitted when a fourth has no position?** None of four can be an
+  outlier, so the run is refused, naming the line. It could be left out instead.
 
 ## Rules that must always hold
 1. My azimuth error is in whole milli-degrees, from -180° up to but not including +180°, and differs
@@ -22,7 +34,8 @@
 ## Other rules
 - A residual is what was seen minus what was predicted. The total weighted residual is the sum of
   ((azimuth error × cos(seen elevation))² + elevation error²) / accuracy². It includes the part of
-  a milli-degree that the printed errors round away.
+  a milli-degree that the printed errors round away. "On the sky" is the square root of that
+  numerator, which is the true angle only for a small miss.
 - The search for outliers makes several fits, each with fixed weights, and rule 3 holds within each.
   They start from the place along the given orbit that best matches most of the sightings. Both
   totals in the report are over the sightings that were kept.
@@ -34,10 +47,10 @@
 - A sighting at a time when the elements give no position is an outlier, with dashes for a residual.
   If the starting elements give none for too many to leave out, the run is refused, naming the line
   of the first.
-- A one-day or half-day orbit gives no position more than a century from its epoch.
 - If the fit keeps a sighting for which the starting elements give no position, as after a satellite
   was raised, their total is shown as a dash. But the run is refused, naming that line, unless the
   kept sightings' root-mean-square miss is within four times their accuracy.
+- A one-day or half-day orbit gives no position more than a century from its epoch.
 - If the new elements, once rounded, are no better than the starting ones, those are printed again.
 - Only the six elements and the checksum change in the printed set. A wrong checksum is refused.
 - The stated timing is one standard deviation of how early or late the satellite is, at the worst

@@ -84,7 +84,7 @@ running time.
 - That the timing uncertainty is the size of the real errors in the next day's passes, grows with
   the scatter, and gives way to a warning above 30 s a day.
 - The derivatives, against finite differences, and the passes, against a second, simpler geometry
-  that checks their ends to the second.
+  that checks their ends to the second. That the search for them ends when the satellite comes down.
 - Reading the files, the options' defaults and the exit codes.
 - That the command prints the report, and the rest of what's in it: its rows, outlier marks and
   warnings, and its totals, which a test works out again from the printed lines.
