@@ -352,3 +352,33 @@ test "a fit that has no position once it's rounded is refused" with scenarios {
       == refusal(1, "seen: the best fit is an orbit that a two-line element set can't hold")
   })
 }
+
+// The owner's cases. Each has a starting set, sightings and, unless it's refused, a report.
+const case_files = embed "cases/"
+
+fn case_file(name: Str) -> Text {
+  (_, contents) = case_files.first_where(file => file.0 == name) else panic("no {name}")
+  contents.utf8_lossy()
+}
+
+fn run_case(name: Str, accuracy: F64) -> CommandResult {
+  write_file("start.tle", case_file("{name}.tle"))
+  write_file("seen", case_file("{name}.seen"))
+  run_command(
+    "start.tle seen --latitude 52.2 --longitude 0.12 --height 20 --accuracy {accuracy} "
+      + "--from 2027-01-12T00:00:00Z --days 0"
+  )
+}
+
+test "a miss of over four times the accuracy gets a warning, and no timing" with scenarios {
+  (name, accuracy) = each(
+    ("missed_on_four_passes", 0.02),
+    ("missed_on_two_passes", 0.02),
+    ("miss_just_under", 0.006),
+    ("miss_just_over", 0.0059),
+  )
+
+  with_tool(() => {
+    expect run_case(name, accuracy) == CommandResult { stdout: case_file("{name}.report") }
+  })
+}
