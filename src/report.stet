@@ -67,6 +67,12 @@ fn comparison_column(title: Str, elements: Elements, refit: Refit) -> List<Text>
 }
 
 fn reliability(refit: Refit) -> Text {
+  // The timing is never called good when the kept sightings miss by over four times their accuracy,
+  // and the warning of that is given just then.
+  spec miss = (refit.kept.total(refit.refitted.elements) / F64(refit.kept.sightings.size)).sqrt()
+  claim if result.starts_with("Timing is good") { miss <= 4.0 }
+  claim result.starts_with("Warning: the kept sightings miss by ") == (miss > 4.0)
+
   var text = match refit.timing_seconds_per_day() {
     some(seconds) => "Timing is good to about {seconds.to_fixed(2)} s for each day ahead, unless the drag changes.\n"
     none =>
