@@ -1,25 +1,11 @@
 # Notes
 
 ## Open questions
-- **Which mean elements?** SPEC.md doesn't name a theory. Published elements are two-line element
-  sets (TLEs), which only have a meaning under SGP4, so that's what is read, fitted and printed.
-- **Should the epoch or the drag term move?** SPEC.md refines six elements, so both stay as given.
-- **May a timestamp have fewer than three decimals?** `04.5Z` and `04.500Z` are the same millisecond,
-  and only one can print back as the same text. So only `2027-01-05T17:42:04.500Z` is accepted.
-- **Should one pass be fitted at all?** All six elements are refined as SPEC.md says, though one pass
-  can then give an orbit that predicts worse than the old one. The report warns of it. So can two or
-  three passes on the same part of the orbit. The fit could be held near the old elements instead.
-- **Should the report warn when the kept sightings miss by far more than their accuracy?** Now that
-  only widens the stated timing. Among few sightings a blunder is sometimes kept, or a good one is
-  marked in its place, and two among six can't both be marked. The report can then say that there
-  are no outliers, below misses of a degree or two.
 - **Should the fit search for a mean motion that's far off?** It only searches along the orbit. If
   the mean motion is off by 0.02 revolutions a day, about one fit in ten of a week's sightings ends
   on a wrong orbit, and at 0.05 about four in ten. The report nearly always warns, but its advice
   to add a pass doesn't help then. A half-day orbit can also stick at an eccentricity of 0.5, where
   SGP4 jumps.
-- **Should three good sightings be fitted when a fourth has no position?** None of four can be an
-  outlier, so the run is refused, naming the line. It could be left out instead.
 
 ## Rules that must always hold
 1. My azimuth error is in whole milli-degrees, from -180° up to but not including +180°, and differs
@@ -30,6 +16,8 @@
 5. Eccentricity stays at or above zero and below one, and mean motion stays positive, throughout
    the fit.
 6. The elements that I'm given never fit the sightings that were kept worse than those I began with.
+7. I'm never told that the timing is good when the kept sightings miss by more than four times their
+   accuracy. The miss is the square root of the new total divided by the number of kept sightings.
 
 ## Other rules
 - A residual is what was seen minus what was predicted. The total weighted residual is the sum of
@@ -52,13 +40,16 @@
   kept sightings' root-mean-square miss is within four times their accuracy.
 - A one-day or half-day orbit gives no position more than a century from its epoch.
 - If the new elements, once rounded, are no better than the starting ones, those are printed again.
-- Only the six elements and the checksum change in the printed set. A wrong checksum is refused.
+- Only the six elements and the checksum change in the printed set, so the epoch and the drag term
+  stay as given. A wrong checksum is refused.
 - The stated timing is one standard deviation of how early or late the satellite is, at the worst
   moment when it's above the horizon, by day or night, in the day after the last kept sighting. It's
   never less than a day's drift from the doubt in the mean motion.
 - The report warns in its place if that's over 30 s, or if the new elements bring the satellite down
-  within that day. It also warns if the last fit was still improving after 500 steps. The exit code
-  is still 0.
+  within that day.
+- A miss of over 4, before rounding, gets its own warning in place of the timing or that warning,
+  even if the starting set is given back. Another warning follows any of the three if the last fit
+  was still improving after 500 steps. The exit code is still 0.
 - A pass is visible while the satellite is high enough and sunlit, and the Sun is at least 6° below
   the horizon. Brightness isn't considered. Passes are found to the second, and are cut off at the
   ends of the search, which stops early at the first second when the elements give no position. A

@@ -32,8 +32,12 @@ moves up to a degree a second.
 
 It needs three sightings, but **use two or more passes**, best on different parts of the orbit, such
 as an evening and a morning one. One pass seldom settles an orbit, and the report warns you when the
-sightings don't. The exit code is 1 for files that are invalid or can't be fitted, 2 for a wrong
-option or an unreadable file, and 3 if the output was lost.
+sightings don't. It also warns, and gives no timing, when the kept sightings miss by more than four
+times their accuracy. That *miss* is the square root of the new total weighted residual divided by
+the number of kept sightings.
+
+The exit code is 1 for files that are invalid or can't be fitted, 2 for a wrong option or an
+unreadable file, and 3 if the output was lost.
 
 ## What's proved
 
@@ -64,6 +68,8 @@ running time.
   they give one for all. The cases between are only tested. The new elements give a position for
   every sighting that's kept. Nothing is proved about when a fit is refused as one that a TLE can't
   hold.
+- When the miss is over four, the report's lines on reliability begin with the warning of it, and
+  not with "Timing is good". Their wording, and the miss that they print, are only tested.
 - The report holds the new set's two lines, and the elements, epoch and drag term that these
   proofs speak of are exactly what the program's reader finds in those lines. They differ from the
   starting lines only in the columns of the six elements and the checksum. That the reader and the

@@ -170,6 +170,8 @@ test "the report warns if the fit ran out of steps" with scenarios {
     expect result.stdout.contains(
       "\nWarning: the fit was still improving when it ran out of steps.\n"
     ) == (seen == crawling)
+    expect result.stdout.contains("the site and the accuracy.\nWarning: the fit was still")
+      == (seen == crawling)
   })
 }
 
@@ -301,7 +303,7 @@ test "three sightings that no orbit fits get a warning" with scenarios {
     write_file("example.tle", example_set)
     write_file("seen", backwards)
     output = run_command("example.tle seen {example_site} --days 0").stdout
-    expect output.contains("Warning: these sightings don't pin down the orbit")
+    expect output.contains("Warning: the kept sightings miss by 1643.7 times their accuracy")
   })
 }
 

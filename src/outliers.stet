@@ -13,7 +13,7 @@ pub const min_sightings = 3
 const expected_median_miss = 1.1774
 
 // About one honest sighting in 3,000 misses by more than this many times the scatter.
-const outlier_limit = 4.0
+pub const outlier_limit = 4.0
 
 // A sighting that misses by this many times the scatter has half of its weight while screening.
 const half_weight_miss = 2.5

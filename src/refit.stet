@@ -31,6 +31,16 @@ pub type Refit {
   claim identical(@refitted, @start)
     or @kept.total(@refitted.elements) < @kept.total(@start.elements)
 
+// Returns how many times their accuracy the kept sightings miss by, as a root mean square, if
+// that's so much that the new elements shouldn't be relied on.
+pub fn Refit.excessive_miss(self) -> F64? {
+  claim (result is not none)
+    == ((@kept.total(@refitted.elements) / F64(@kept.sightings.size)).sqrt() > 4.0)
+
+  miss = (@kept.total(@refitted.elements) / F64(@kept.sightings.size)).sqrt()
+  if miss > outliers.outlier_limit { miss } else { none }
+}
+
 // If passes may be further off than this after a day, a watcher could well miss them.
 const max_useful_seconds_per_day = 30.0
 

@@ -67,17 +67,20 @@ fn comparison_column(title: Str, elements: Elements, refit: Refit) -> List<Text>
 }
 
 fn reliability(refit: Refit) -> Text {
-  // The timing is never called good when the kept sightings miss by over four times their accuracy,
-  // and the warning of that is given just then.
+  // The timing is never called good when the kept sightings miss by over four times their accuracy.
   spec miss = (refit.kept.total(refit.refitted.elements) / F64(refit.kept.sightings.size)).sqrt()
-  claim if result.starts_with("Timing is good") { miss <= 4.0 }
-  claim result.starts_with("Warning: the kept sightings miss by ") == (miss > 4.0)
+  claim if miss > 4.0 { not result.starts_with("Timing is good") }
+  claim if miss > 4.0 { result.starts_with("Warning: the kept sightings miss by ") }
 
-  var text = match refit.timing_seconds_per_day() {
-    some(seconds) => "Timing is good to about {seconds.to_fixed(2)} s for each day ahead, unless the drag changes.\n"
-    none =>
-      "Warning: these sightings don't pin down the orbit, so the new elements may predict worse\n"
-        + "than the old ones. Add sightings from another pass.\n"
+  var text = if refit.excessive_miss() is some(times) {
+    "Warning: the kept sightings miss by {times.to_fixed(1)} times their accuracy, "
+      + "so don't rely on the new elements.\n"
+      + "Check the times, the angles, the site and the accuracy.\n"
+  } else if refit.timing_seconds_per_day() is some(seconds) {
+    "Timing is good to about {seconds.to_fixed(2)} s for each day ahead, unless the drag changes.\n"
+  } else {
+    "Warning: these sightings don't pin down the orbit, so the new elements may predict worse\n"
+      + "than the old ones. Add sightings from another pass.\n"
   }
 
   if not refit.has_converged {
