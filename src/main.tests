@@ -384,3 +384,19 @@ test "a miss of over four times the accuracy gets a warning, and no timing" with
     expect run_case(name, accuracy) == CommandResult { stdout: case_file("{name}.report") }
   })
 }
+
+test "elements that came down before a kept sighting need a miss within four" with scenarios {
+  // The fit misses by 4.9 at the first accuracy, 4.004 at the second and 3.994 at the third.
+  (accuracy, is_refused) = each((0.031, true), (0.0383, true), (0.0384, false))
+  with_tool(() => {
+    result = run_case("sinking", accuracy)
+    if is_refused {
+      expect result == refusal(
+        1,
+        "seen: line 9: the starting elements give no position then, as if it had come down",
+      )
+    } else {
+      expect result.exit_code == 0 and result.stdout.contains("\nOutliers: none\n")
+    }
+  })
+}

@@ -29,6 +29,8 @@ pub data Judgment {
 
 // On average, the kept sightings are within the limit for their stated accuracy.
 pub fn Judgment.is_close(self) -> Bool {
+  claim result == (@fit.total <= 16.0 * F64(@fit.problem.sightings.size))
+
   @fit.total <= outlier_limit * outlier_limit * F64(@fit.problem.sightings.size)
 }
 
