@@ -400,3 +400,16 @@ test "elements that came down before a kept sighting need a miss within four" wi
     }
   })
 }
+
+test "the orbit is found after a burn that raised or lowered it" with scenarios {
+  name = each("raised", "lowered")
+  with_tool(() => {
+    expect run_case(name, 0.02) == CommandResult { stdout: case_file("{name}.report") }
+  })
+}
+
+test "of the mean motions that fit two passes, the starting one is kept" with scenarios {
+  with_tool(() => {
+    expect run_case("weeks_apart", 0.1) == CommandResult { stdout: case_file("weeks_apart.report") }
+  })
+}
