@@ -1,3 +1,5 @@
+import math { tau }
+import random
 import ./samples
 import ./sky { Direction }
 import ./tle
@@ -133,4 +135,33 @@ test "sightings that fit no orbit still give a valid set that's no worse" (
   refit = run(start, watcher.model_for(start).site, sightings)
   printed = tle.parse(refit.refitted.lines().join("\n"))
   expect refit.kept.total(printed.elements) <= refit.kept.total(start.elements)
+}
+
+// Expects the same outliers as from the true set, and a total that differs only by rounding.
+fn expect_as_good_as_from_truth(truth: Tle, start: Tle, sightings: [Sighting]) {
+  site = watcher.model_for(truth).site
+  wanted = run(truth, site, sightings)
+  found = run(start, site, sightings)
+  expect found.is_outlier == wanted.is_outlier
+  expect found.kept.total(found.refitted.elements)
+    < wanted.kept.total(wanted.refitted.elements) + 0.1
+}
+
+test "a mean motion up to 0.1 off fits three passes in a week as well as the right one" {
+  var rng = random.new(u64(each(0..40)))
+  truth = watcher.draw_low_orbit(edit rng)
+  first_day = [0.0, 3.0, 40.0][rng.below(3)]
+  days = List.filled_by(rng.between(3, 5), _ => first_day + 6.0 * rng.float()).sorted_by(day => day)
+  exact = watcher.sightings_after(truth, days.map(day => (day, rng.between(3, 5))))
+  var sightings = watcher.with_noise(exact, rng.next())
+  rng.shuffle(edit sightings)
+  if rng.chance(0.3) { sightings[0].seen.elevation += 3.0 }
+  if rng.chance(0.3) { sightings[1].moment += 24h * [1, 30, 365][rng.below(3)] }
+
+  error = [-0.1, 0.1, 0.2 * rng.float() - 0.1][rng.below(3)]
+  expect_as_good_as_from_truth(
+    truth,
+    watcher.before_burn(truth, error, tau * rng.float()),
+    sightings,
+  )
 }

@@ -3,6 +3,7 @@ import math { tau }
 import random
 import ./elements { Classical, Elements }
 import ./residuals { Model }
+import ./samples
 import ./sgp4 { Orbit }
 import ./sightings { Sighting }
 import ./sky { Direction, Site }
@@ -138,4 +139,44 @@ pub fn before_raising(truth: Tle, extra_revolutions_per_day: F64) -> Tle {
   values = truth.elements.values
   mean_motion = values.mean_motion + extra_revolutions_per_day * tau / 1440.0
   with_values(truth, Classical { ..values, mean_motion })
+}
+
+// Returns a low orbit of any tilt that the watcher can see, whose perigee is over 300 km up.
+pub fn draw_low_orbit(edit rng: random.Rng) -> Tle {
+  revolutions_per_day = 12.0 + 3.6 * rng.float()
+  radius_km = 42_241.0 / revolutions_per_day.pow(2.0 / 3.0)
+  with_values(tle.parse(samples.round_orbit), Classical {
+    inclination: (40.0 + 70.0 * rng.float()).to_radians(),
+    node: tau * rng.float(),
+    eccentricity: (1.0 - 6700.0 / radius_km) * rng.float().powi(2),
+    perigee: tau * rng.float(),
+    mean_anomaly: tau * rng.float(),
+    mean_motion: revolutions_per_day * tau / 1440.0,
+  })
+}
+
+// Returns exact sightings of the first pass after each of these days, so many of each.
+pub fn sightings_after(truth: Tle, days_and_counts: [(F64, Int)]) -> List<Sighting> {
+  var sightings = List<Sighting>(), moment = Moment.from_ms(truth.epoch.ms())
+  for (day, count) in days_and_counts {
+    moment =
+      max(moment, Moment.from_ms(truth.epoch.ms() + (day * 86_400e3).to_int_clamped(0, 1 << 50)))
+    while true_direction(truth, moment).elevation < 15.0 { moment += 1m }
+    for _ in 0..count {
+      seen = true_direction(truth, moment)
+      sightings.push(Sighting { line_number: sightings.size + 1, moment, seen, accuracy })
+      moment += 1ms * (120_000 / count)
+    }
+
+    moment += 1h
+  }
+
+  sightings
+}
+
+// Returns the set with a mean motion that's this many revolutions a day too high, and with the
+// satellite this many radians too far along its orbit at the epoch.
+pub fn before_burn(truth: Tle, revolutions_per_day: F64, radians_ahead: F64) -> Tle {
+  raised = before_raising(truth, revolutions_per_day)
+  with_values(raised, raised.elements.advanced(radians_ahead).values)
 }
