@@ -72,7 +72,7 @@ fn is_in_deep_space<T: Elementary>(mean: Classical<T>) -> Bool {
   tau / mean.mean_motion.real() >= min_deep_space_period
 }
 
-fn semi_major_axis<T: Elementary>(mean_motion: T) -> T {
+pub fn semi_major_axis<T: Elementary>(mean_motion: T) -> T {
   (surface_motion / mean_motion).pow(2.0 / 3.0)
 }
 
@@ -286,7 +286,7 @@ fn solve_kepler<T: Elementary>(mean_latitude: T, e_x: T, e_y: T) -> T {
 }
 
 // Returns the unit vector at this argument of latitude, in the plane of an orbit.
-fn direction<T: Elementary>(latitude: T, node: T, inclination: T) -> Vec3<T> {
+pub fn direction<T: Elementary>(latitude: T, node: T, inclination: T) -> Vec3<T> {
   (sin_u, cos_u) = latitude.sin_cos()
   (sin_node, cos_node) = node.sin_cos()
   (sin_i, cos_i) = inclination.sin_cos()

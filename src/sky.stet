@@ -47,4 +47,23 @@ pub fn Site.direction_to<T: Elementary>(
   }
 }
 
+// Returns the position that appears in this direction, and is this far from the Earth's center.
+// Returns none if that's no higher than the site.
+pub fn Site.position_seen(
+  self,
+  seen: Direction<F64>,
+  moment: Moment,
+  radius_km: F64,
+) -> Vec3<F64>? {
+  if not (radius_km > @position_km.length()) { return none }
+
+  (sin_azimuth, cos_azimuth) = seen.azimuth.to_radians().sin_cos()
+  (sin_elevation, cos_elevation) = seen.elevation.to_radians().sin_cos()
+  sight = (@north * cos_azimuth + @east * sin_azimuth) * cos_elevation + @up * sin_elevation
+  along = @position_km.dot(sight)
+  range_km = (along * along + radius_km * radius_km - @position_km.length_squared()).sqrt() - along
+  from_earth_frame = Quat.from_rotation_vector(vec3(0.0, 0.0, earth.sidereal_angle(moment)))
+  from_earth_frame.rotate(@position_km + sight * range_km)
+}
+
 fn constant<T: Float>(v: Vec3<F64>) -> Vec3<T> { vec3(T(v.x), T(v.y), T(v.z)) }

@@ -25,3 +25,13 @@ test "a satellite in the west has an azimuth of 270 degrees" {
   position_km = vec3(angle.cos(), angle.sin(), 0.0) * 7000.0
   expect Site(0.0, 0.0, 0.0).direction_to(position_km, Moment.epoch()).azimuth.is_near(270.0, 1e-9)
 }
+
+test "a position is found again from its direction and its distance from the Earth's center" {
+  site = Site(each(-33.9, 52.2), each(-120.0, 18.4), 100.0)
+  moment = Moment.epoch() + each(0h, 7h)
+  position_km = each(vec3(-4400.0, 1900.0, 4800.0), vec3(30_000.0, -29_000.0, 10.0))
+  seen = site.direction_to(position_km, moment)
+  found = site.position_seen(seen, moment, position_km.length()) else panic("too low")
+  expect (found - position_km).length() < 1e-6
+  expect site.position_seen(seen, moment, 6300.0) is none
+}
