@@ -1,11 +1,11 @@
 # Notes
 
 ## Open questions
-- **Should the fit search for a mean motion that's far off?** It only searches along the orbit. If
-  the mean motion is off by 0.02 revolutions a day, about one fit in ten of a week's sightings ends
-  on a wrong orbit, and at 0.05 about four in ten. The report nearly always warns, but its advice
-  to add a pass doesn't help then. A half-day orbit can also stick at an eccentricity of 0.5, where
-  SGP4 jumps.
+- **When do two mean motions both "fit within the sightings' accuracy"?** The owner gave no number.
+  README.md gives the one that's used. With two passes weeks apart, the nearest can be the wrong one,
+  and the report still gives a timing, which doesn't allow for that. Should it say so?
+- **Should the fit step over the places where SGP4 jumps?** It can stick at an eccentricity of 0.5 for
+  a half-day orbit, or at 0.0001 for a round one under heavy drag, whatever the starting mean motion.
 
 ## Rules that must always hold
 1. My azimuth error is in whole milli-degrees, from -180° up to but not including +180°, and differs
@@ -25,8 +25,14 @@
   a milli-degree that the printed errors round away. "On the sky" is the square root of that
   numerator, which is the true angle only for a small miss.
 - The search for outliers makes several fits, each with fixed weights, and rule 3 holds within each.
-  They start from the place along the given orbit that best matches most of the sightings. Both
-  totals in the report are over the sightings that were kept.
+  They start from the place along the given orbit that best matches most of the sightings, and from
+  up to 12 other mean motions. Both totals in the report are over the sightings that were kept.
+- Other mean motions are tried only if the sightings within 60 days of the middle one span at least
+  half an orbit. Of over 70 sightings, a sample chooses among them, and then all are fitted. The
+  range of 0.1 limits where fits start, and not where they end.
+- When fits are compared, an outlier counts as if it missed by just the limit for one. Two that differ
+  by under half a turn over the sightings have the same mean motion, and then the fit from the
+  starting set stands unless the other is clearly better.
 - A sighting is an outlier if it misses by more than four times its accuracy, or proportionately more
   if most sightings are worse than they say. The best three don't count toward that "most", as any
   three can be fitted exactly. So at most (n - 3) / 2 of n are outliers: none of four, and one of

@@ -36,6 +36,14 @@ sightings don't. It also warns, and gives no timing, when the kept sightings mis
 times their accuracy. That *miss* is the square root of the new total weighted residual divided by
 the number of kept sightings.
 
+**After a burn,** the starting mean motion may be up to 0.1 revolutions a day too high or too low,
+with the satellite anywhere along its orbit. For a low orbit, make at least three sightings on each
+of three or more passes within a week. Fewer may fit several mean motions, as two passes that are
+weeks apart often do. Then you get the one that's nearest the starting one, which may not be the true
+one, and the stated timing doesn't allow for that. A mean motion counts as fitting if its miss is at
+most 1, or its total is within 9 of the lowest. That 9 is scaled up if most sightings are worse than
+they say.
+
 The exit code is 1 for files that are invalid or can't be fitted, 2 for a wrong option or an
 unreadable file, and 3 if the output was lost.
 
@@ -87,6 +95,8 @@ running time.
   centimeter. Sidereal time, look angles and the Sun, against published examples.
 - That the fit finds the true orbit and the blunders in simulated sightings, and judges them again
   after each fit. It hasn't been tried on real sightings.
+- That it finds the orbit after a burn as well as from the right mean motion, keeps the nearest of
+  several that fit, and takes under ten seconds for 1,000 sightings.
 - That the timing uncertainty is the size of the real errors in the next day's passes, grows with
   the scatter, and gives way to a warning above 30 s a day.
 - The derivatives, against finite differences, and the passes, against a second, simpler geometry

@@ -30,3 +30,13 @@ pub fn Elements.of(values: Classical<F64>) -> Elements? {
 pub fn Elements.advanced(self, radians: F64) -> Elements {
   Elements { values: Classical { ..@values, mean_anomaly: @values.mean_anomaly + radians } }
 }
+
+// Returns the same elements, with this much added to the mean motion, unless that leaves none.
+pub fn Elements.faster(self, radians_per_minute: F64) -> Elements? {
+  Elements.of(Classical { ..@values, mean_motion: @values.mean_motion + radians_per_minute })
+}
+
+// Returns how far apart the two mean motions are, in radians a minute.
+pub fn Elements.motion_gap(self, other: Elements) -> F64 {
+  (@values.mean_motion - other.values.mean_motion).abs()
+}

@@ -18,6 +18,10 @@ pub const outlier_limit = 4.0
 // A sighting that misses by this many times the scatter has half of its weight while screening.
 const half_weight_miss = 2.5
 
+// Chance makes a wrong orbit's total lower than the right one's by the square of this many times
+// the scatter in at most one fit in 700.
+const chance_margin = 3.0
+
 const screening_rounds = 12
 const max_judging_rounds = 10
 
@@ -82,6 +86,17 @@ pub fn judge(model: Model, start: Elements, sightings: [Sighting]) -> Judgment {
   }
 }
 
+// Says of each set of elements whether the sightings can't tell it from the best of them. That's
+// so if its total is only slightly higher, or if on average it misses by no more than the accuracy.
+pub fn find_contenders(model: Model, rivals: [Elements], sightings: [Sighting]) -> List<Bool> {
+  all_misses = rivals.map(elements => misses(model, elements, sightings))
+  least_scatter = all_misses.map(it => scatter(it)).min() else return []
+  totals = all_misses.map(it => capped_total(it, outlier_limit * least_scatter))
+  lowest = totals.min() else return []
+  limit = max(lowest + (chance_margin * least_scatter).powi(2), F64(sightings.size))
+  totals.map(total => total <= limit)
+}
+
 // An outlier counts as if it were at the limit, so that fits of different sightings can be
 // compared.
 fn capped_total(misses: [F64], limit: F64) -> F64 { misses.sum(miss => min(miss, limit).powi(2)) }
@@ -102,7 +117,8 @@ fn align(model: Model, start: Elements, sightings: [Sighting]) -> Elements {
   best
 }
 
-fn settle(model: Model, start: Elements, sightings: [Sighting]) -> Judgment {
+// Fits and judges in turn, from elements that are already near most of the sightings.
+pub fn settle(model: Model, start: Elements, sightings: [Sighting]) -> Judgment {
   claim keeps_enough(result.is_outlier) and identical(result.fit.problem.model, model)
   claim has_the_unmarked(result.fit.problem, sightings, result.is_outlier)
 

@@ -1,4 +1,5 @@
 // From an element set and sightings to a new element set.
+import ./burn
 import ./fit { Fit, Problem }
 import ./outliers { min_sightings }
 import ./residuals { Model }
@@ -94,7 +95,7 @@ pub fn run(start: Tle, site: Site, sightings: [Sighting]) -> Refit {
   }
 
   // A satellite that was raised outlasts its old elements, but only a close fit shows that it was.
-  judgment = outliers.judge(model, start.elements, sightings)
+  judgment = burn.search(model, start.elements, sightings)
   kept = judgment.fit.problem
   if not judgment.is_close() {
     for index, residual in at_start {

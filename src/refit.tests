@@ -92,27 +92,19 @@ test "elements that have come down before the sightings are refused" {
 test "when old elements come down too soon, a good fit is given and a bad one never is" {
   truth = tle.parse(watcher.sinking)
   model = watcher.model_for(truth)
-  var good_fits = 0, refusals = 0
-  for early_passes in 2..=3 {
-    exact =
-      watcher.sightings_of_passes(truth, 0, early_passes) + watcher.sightings_of_passes(truth, 5, 1)
-    sightings = watcher.with_noise(exact, 1)
-    close = 2.0 * F64(2 * sightings.size)  // twice what the noise explains
-    for step in 0..10 {
-      start = watcher.before_raising(truth, 0.05 + 0.005 * F64(step))
-      found = outliers.judge(model, start.elements, sightings).fit
-      if found.total < close {
-        refit = run(start, model.site, sightings)
-        expect refit.kept.total(refit.refitted.elements) < close
-        good_fits += 1
-      } else if found.total > 1e4 and found.problem.total(start.elements) == F64.infinity() {
-        expect run(start, model.site, sightings) fails :no_position(_)
-        refusals += 1
-      }
-    }
-  }
+  exact =
+    watcher.sightings_of_passes(truth, 0, each(2, 3)) + watcher.sightings_of_passes(truth, 5, 1)
+  sightings = watcher.with_noise(exact, 1)
+  close = 2.0 * F64(2 * sightings.size)  // twice what the noise explains
+  start = watcher.before_raising(truth, 0.05 + 0.005 * F64(each(0..10)))
+  refit = run(start, model.site, sightings)
+  expect refit.kept.total(refit.refitted.elements) < close
 
-  expect good_fits > 0 and refusals > 0
+  // No orbit fits these within four times what they state.
+  overstated = watcher.with_accuracy(sightings, watcher.accuracy / 10.0)
+  if refit.kept.total(start.elements) == F64.infinity() {
+    expect run(start, model.site, overstated) fails :no_position(_)
+  }
 }
 
 data Nonsense { minute: i16, azimuth: u8, elevation: i8 }

@@ -1,0 +1,52 @@
+// Fits the sightings even if a burn has changed the mean motion, by trying more than one start.
+import math { pi }
+import ./elements { Elements }
+import ./outliers { Judgment, has_the_unmarked, keeps_enough, min_sightings }
+import ./proposals
+import ./residuals { Model }
+import ./sampling
+import ./sightings { Sighting }
+
+// Returns the fit from the starting elements, unless one from another mean motion is to be
+// preferred.
+pub fn search(model: Model, start: Elements, sightings: [Sighting]) -> Judgment {
+  require sightings.size >= min_sightings
+  claim keeps_enough(result.is_outlier) and identical(result.fit.problem.model, model)
+  claim has_the_unmarked(result.fit.problem, sightings, result.is_outlier)
+
+  sample = sampling.sample(start, sightings) else {
+    starts = [start] + proposals.propose(model, start, sightings)
+    fits = starts.map(elements => outliers.judge(model, elements, sightings))
+    return fits[choose(model, start, fits, sightings)]
+  }
+
+  starts = [start] + proposals.propose(model, start, sample)
+  if starts.size == 1 { return outliers.judge(model, start, sightings) }
+
+  // A fit from a wrong start is slow, so only the sample's choice is fitted to all the sightings.
+  // The start that led to it may not lead there again, so the sample's fit is carried on too.
+  sample_fits = starts.map(elements => outliers.judge(model, elements, sample))
+  chosen = choose(model, start, sample_fits, sample)
+  fits = [
+    outliers.judge(model, starts[chosen], sightings),
+    outliers.settle(model, sample_fits[chosen].fit.elements, sightings),
+  ]
+  fits[choose(model, start, fits, sightings)]
+}
+
+// Of the fits that the sightings can't tell from the best, returns the index of the one whose mean
+// motion is nearest the starting one. Two that have the satellite go around the same number of
+// times between the sightings have found the same mean motion, and then the earlier one stands.
+fn choose(model: Model, start: Elements, fits: [Judgment], sightings: [Sighting]) -> Int {
+  found = fits.map(judgment => judgment.fit.elements)
+  is_contender = outliers.find_contenders(model, found, sightings)
+  minutes = sampling.middle_stretch(sightings).minutes
+  var chosen = is_contender.find(true) else panic("the best is a contender")
+  for index, elements in found {
+    is_nearer = elements.motion_gap(start) < found[chosen].motion_gap(start)
+    is_another = elements.motion_gap(found[chosen]) * minutes > pi
+    if is_contender[index] and is_nearer and is_another { chosen = index }
+  }
+
+  chosen
+}
