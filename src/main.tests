@@ -413,3 +413,15 @@ test "of the mean motions that fit two passes, the starting one is kept" with sc
     expect run_case("weeks_apart", 0.1) == CommandResult { stdout: case_file("weeks_apart.report") }
   })
 }
+
+test "a raised satellite is fitted though its old elements last for just one pass" with scenarios {
+  truth = tle.parse(watcher.sinking)
+  seen = watcher.sightings_after(truth, [(0.0, 3), (4.0, 3), (5.0, 3)])
+  with_tool(() => {
+    write_file("old.tle", watcher.before_raising(truth, 0.1).lines().join("\n"))
+    write_file("seen", file_of(seen))
+    result = run_command("old.tle seen {site} --days 0")
+    expect result.stderr == ""
+    expect result.stdout.starts_with("New elements\n{watcher.sinking}\n")
+  })
+}
