@@ -157,3 +157,12 @@ test "a mean motion up to 0.1 off fits three passes in a week as well as the rig
     sightings,
   )
 }
+
+test "three passes of three are fitted however soon the old elements come down" {
+  var rng = random.new(u64(each(0..12)))
+  truth = tle.parse(watcher.sinking)
+  days = List.filled_by(3, _ => 2.0 + 3.0 * rng.float()).sorted_by(day => day)
+  exact = watcher.sightings_after(truth, days.map(day => (day, 3)))
+  start = watcher.before_burn(truth, 0.06 + 0.04 * rng.float(), tau * rng.float())
+  expect_as_good_as_from_truth(truth, start, watcher.with_noise(exact, rng.next()))
+}
