@@ -7,6 +7,12 @@ import ./residuals { Model }
 import ./sampling
 import ./sightings { Sighting }
 
+// Three passes of three sightings each settle the mean motion, whatever the starting set says of
+// it.
+pub fn is_sure_to_show(start: Elements, sightings: [Sighting]) -> Bool {
+  sampling.by_pass(start, sightings).count(pass => pass.size >= 3) >= 3
+}
+
 // Returns the fit from the starting elements, unless one from another mean motion is to be
 // preferred.
 pub fn search(model: Model, start: Elements, sightings: [Sighting]) -> Judgment {

@@ -78,18 +78,22 @@ pub fn run(start: Tle, site: Site, sightings: [Sighting]) -> Refit {
 
   claim (fails :too_few_sightings(_)) == (sightings.size < 3)
 
-  // Elements that have come down before too many of the sightings are refused, and those that last
-  // through all of them never are.
+  // Elements that have come down before too many of the sightings are refused, unless those are
+  // enough to show a burn. Elements that last through all of them never are.
   spec model_at_start = Model { site, epoch: start.epoch, drag: start.drag }
   spec lost = model_at_start.residuals(start.elements.values, sightings).count(it => it is none)
-  claim if sightings.size >= 3 and 2 * lost > sightings.size - 3 { fails :no_position(_) }
+  claim if sightings.size >= 3 and 2 * lost > sightings.size - 3 {
+    fails :no_position(_) or burn.is_sure_to_show(start.elements, sightings)
+  }
+
   claim if fails :no_position(_) { lost > 0 }
 
   if sightings.size < min_sightings { fail Refusal.too_few_sightings(sightings.size) }
 
   model = Model { site, epoch: start.epoch, drag: start.drag }
   at_start = model.residuals(start.elements.values, sightings)
-  if 2 * at_start.count(it => it is none) > sightings.size - min_sightings {
+  has_lost_too_many = 2 * at_start.count(it => it is none) > sightings.size - min_sightings
+  if has_lost_too_many and not burn.is_sure_to_show(start.elements, sightings) {
     first = at_start.find_where(it => it is none) else panic("some were counted")
     fail Refusal.no_position(sightings[first].line_number)
   }
@@ -99,7 +103,7 @@ pub fn run(start: Tle, site: Site, sightings: [Sighting]) -> Refit {
   kept = judgment.fit.problem
   if not judgment.is_close() {
     for index, residual in at_start {
-      if residual is none and not judgment.is_outlier[index] {
+      if residual is none and (has_lost_too_many or not judgment.is_outlier[index]) {
         fail Refusal.no_position(sightings[index].line_number)
       }
     }

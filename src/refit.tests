@@ -89,6 +89,21 @@ test "elements that have come down before the sightings are refused" {
   expect run(truth, watcher.model_for(truth).site, sightings) fails :no_position(1)
 }
 
+test "elements that lose too many sightings are refused, short of three good passes of three" {
+  truth = tle.parse(watcher.sinking)
+  start = watcher.before_raising(truth, 0.1)
+  (plan, stated_accuracy) = each(
+    (copy [(0.0, 3), (4.0, 1)][..], watcher.accuracy),
+    (copy [(0.0, 3), (4.0, 6)][..], watcher.accuracy),
+    (copy [(0.0, 3), (4.0, 4), (5.0, 2)][..], watcher.accuracy),
+    (copy [(0.0, 3), (4.0, 3), (5.0, 3)][..], watcher.accuracy / 20.0),
+  )
+
+  noisy = watcher.with_noise(watcher.sightings_after(truth, plan), 1)
+  sightings = watcher.with_accuracy(noisy, stated_accuracy)
+  expect run(start, watcher.model_for(truth).site, sightings) fails :no_position(4)
+}
+
 test "when old elements come down too soon, a good fit is given and a bad one never is" {
   truth = tle.parse(watcher.sinking)
   model = watcher.model_for(truth)
