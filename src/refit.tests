@@ -122,6 +122,18 @@ test "when old elements come down too soon, a good fit is given and a bad one ne
   }
 }
 
+test "when old elements come down too soon, it's the rounded fit that has to be close" {
+  truth = tle.parse(watcher.sinking)
+  exact = watcher.sightings_of_passes(truth, 0, 2) + watcher.sightings_of_passes(truth, 5, 1)
+  start = watcher.before_raising(truth, 0.06)
+
+  // An orbit that's a millisecond late fits these exactly, but a TLE has too few digits for it.
+  var sightings = watcher.with_accuracy(exact, 1e-5)
+  for edit sighting in sightings { sighting.moment += 1ms }
+  expect burn.search(watcher.model_for(truth), start.elements, sightings).is_close()
+  expect run(start, watcher.model_for(truth).site, sightings) fails :no_position(13)
+}
+
 data Nonsense { minute: i16, azimuth: u8, elevation: i8 }
 
 test "sightings that fit no orbit still give a valid set that's no worse" (
