@@ -88,6 +88,15 @@ pub fn run(start: Tle, site: Site, sightings: [Sighting]) -> Refit {
 
   claim if fails :no_position(_) { lost > 0 }
 
+  // If they give no position for a sighting that's kept, the new elements miss by at most 4.
+  claim if succeeds {
+    every index, residual in model_at_start.residuals(start.elements.values, sightings) {
+      if residual is none and not result.is_outlier[index] {
+        result.kept.total(result.refitted.elements) <= 16.0 * F64(result.kept.sightings.size)
+      }
+    }
+  }
+
   if sightings.size < min_sightings { fail Refusal.too_few_sightings(sightings.size) }
 
   model = Model { site, epoch: start.epoch, drag: start.drag }
