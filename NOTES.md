@@ -44,7 +44,7 @@
   the next rule has it.
 - If the fit keeps a sighting for which the starting elements give no position, as after a satellite
   was raised, their total is shown as a dash. But the run is refused, naming that line, unless the
-  kept sightings' root-mean-square miss is within four times their accuracy.
+  new elements, as printed, have a miss within 4.
 - A one-day or half-day orbit gives no position more than a century from its epoch.
 - If the new elements, once rounded, are no better than the starting ones, those are printed again.
 - Only the six elements and the checksum change in the printed set, so the epoch and the drag term

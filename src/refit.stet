@@ -1,8 +1,8 @@
 // From an element set and sightings to a new element set.
 import ./burn
 import ./fit { Fit, Problem }
-import ./outliers { min_sightings }
-import ./residuals { Model }
+import ./outliers { Judgment, min_sightings }
+import ./residuals { Model, Residual }
 import ./sightings { Sighting }
 import ./sky { Site }
 import ./tle { Tle }
@@ -110,12 +110,10 @@ pub fn run(start: Tle, site: Site, sightings: [Sighting]) -> Refit {
   // A satellite that was raised outlasts its old elements, but only a close fit shows that it was.
   judgment = burn.search(model, start.elements, sightings)
   kept = judgment.fit.problem
-  if not judgment.is_close() {
-    for index, residual in at_start {
-      if residual is none and (has_lost_too_many or not judgment.is_outlier[index]) {
-        fail Refusal.no_position(sightings[index].line_number)
-      }
-    }
+  is_left_out = judgment.is_outlier.map(is_outlier => is_outlier and not has_lost_too_many)
+  first_lost = first_lost_line(sightings, at_start, is_left_out)
+  if first_lost is some(line_number) and not judgment.is_close() {
+    fail Refusal.no_position(line_number)
   }
 
   // The search changed its weights as it went. So its whole way, to the elements as they'll be
@@ -127,6 +125,12 @@ pub fn run(start: Tle, site: Site, sightings: [Sighting]) -> Refit {
   // Rounding can bring down an orbit that only just lasts until a sighting.
   if whole_way.total == F64.infinity() { fail Refusal.unwritable }
 
+  // It can also spoil a fit that was close.
+  printed = Judgment { ..judgment, fit: whole_way }
+  if first_lost is some(line_number) and not printed.is_close() {
+    fail Refusal.no_position(line_number)
+  }
+
   Refit {
     start,
     refitted,
@@ -135,4 +139,21 @@ pub fn run(start: Tle, site: Site, sightings: [Sighting]) -> Refit {
     kept,
     has_converged: judgment.has_converged,
   }
+}
+
+// Returns the line of the first sighting that has no residual, and isn't left out.
+fn first_lost_line(
+  sightings: [Sighting],
+  residuals: [Residual<F64>?],
+  is_left_out: [Bool],
+) -> Int? {
+  require is_left_out.size == residuals.size
+  claim (result is none)
+    == every index, residual in residuals { residual is not none or is_left_out[index] }
+
+  for index, residual in residuals {
+    if residual is none and not is_left_out[index] { return sightings[index].line_number }
+  }
+
+  none
 }

@@ -124,7 +124,7 @@ test "when old elements come down too soon, a good fit is given and a bad one ne
 
 test "when old elements come down too soon, it's the rounded fit that has to be close" {
   truth = tle.parse(watcher.sinking)
-  exact = watcher.sightings_of_passes(truth, 0, 2) + watcher.sightings_of_passes(truth, 5, 1)
+  exact = watcher.sightings_after(truth, [(0.0, 6), (1.0, 6), (5.0, 6)])
   start = watcher.before_raising(truth, 0.06)
 
   // An orbit that's a millisecond late fits these exactly, but a TLE has too few digits for it.
