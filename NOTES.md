@@ -2,10 +2,12 @@
 
 ## Open questions
 - **When do two mean motions both "fit within the sightings' accuracy"?** The owner gave no number.
-  README.md gives the one that's used. With two passes weeks apart, the nearest can be the wrong one,
-  and the report still gives a timing, which doesn't allow for that. Should it say so?
-- **Should the fit step over the places where SGP4 jumps?** It can stick at an eccentricity of 0.5 for
-  a half-day orbit, or at 0.0001 for a round one under heavy drag, whatever the starting mean motion.
+  README.md gives the one that's used. With two passes weeks apart, the nearest can be the wrong
+  one, and the report still gives a timing, which doesn't allow for that. Should it say so?
+- **Should the fit step over the places where SGP4 jumps?** It can stick at an eccentricity of 0.5
+  for a half-day orbit. Under heavy drag it can stick at one of 0.0001, or at a perigee near 220 km.
+  That happens however little the starting mean motion is off, and leaves a poorer fit than the true
+  set.
 
 ## Rules that must always hold
 1. My azimuth error is in whole milli-degrees, from -180° up to but not including +180°, and differs
@@ -30,13 +32,13 @@
 - Other mean motions are tried only if the sightings within 60 days of the middle one span at least
   half an orbit. Of over 70 sightings, a sample chooses among them, and then all are fitted. The
   range of 0.1 limits where fits start, and not where they end.
-- When fits are compared, an outlier counts as if it missed by just the limit for one. Two that differ
-  by under half a turn over the sightings have the same mean motion, and then the fit from the
-  starting set stands unless the other is clearly better.
-- A sighting is an outlier if it misses by more than four times its accuracy, or proportionately more
-  if most sightings are worse than they say. The best three don't count toward that "most", as any
-  three can be fitted exactly. So at most (n - 3) / 2 of n are outliers: none of four, and one of
-  five or six. More than half, and at least three, are always kept.
+- When fits are compared, an outlier counts as if it missed by just the limit for one. Two that
+  differ by under half a turn over the sightings have the same mean motion, and then the fit from
+  the starting set stands unless the other is clearly better.
+- A sighting is an outlier if it misses by more than four times its accuracy, or proportionately
+  more if most sightings are worse than they say. The best three don't count toward that "most", as
+  any three can be fitted exactly. So at most (n - 3) / 2 of n are outliers: none of four, and one
+  of five or six. More than half, and at least three, are always kept.
 - Sightings are judged again after each fit, up to ten times, and then the last verdicts stand.
 - A sighting at a time when the elements give no position is an outlier, with dashes for a residual.
   If the starting elements give none for too many to leave out, the run is refused, naming the line

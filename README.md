@@ -39,10 +39,10 @@ the number of kept sightings.
 **After a burn,** the starting mean motion may be up to 0.1 revolutions a day too high or too low,
 with the satellite anywhere along its orbit. For a low orbit, make at least three sightings on each
 of three or more passes within a week. Fewer may fit several mean motions, as two passes that are
-weeks apart often do. Then you get the one that's nearest the starting one, which may not be the true
-one, and the stated timing doesn't allow for that. A mean motion counts as fitting if its miss is at
-most 1, or its total is within 9 of the lowest. That 9 is scaled up if most sightings are worse than
-they say.
+weeks apart often do. Then you get the one that's nearest the starting one, which may not be the
+true one, and the stated timing doesn't allow for that. A mean motion counts as fitting if its miss
+is at most 1, or its total is within 9 of the lowest. That 9 is scaled up if most sightings are
+worse than they say.
 
 The exit code is 1 for files that are invalid or can't be fitted, 2 for a wrong option or an
 unreadable file, and 3 if the output was lost.
