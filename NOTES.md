@@ -42,8 +42,8 @@
 - Sightings are judged again after each fit, up to ten times, and then the last verdicts stand.
 - A sighting at a time when the elements give no position is an outlier, with dashes for a residual.
   If the starting elements give none for too many to leave out, the run is refused, naming the line
-  of the first. With three passes of three sightings or more, that's only if the fit isn't close, as
-  the next rule has it.
+  of the first. With three passes of three sightings of a low orbit (under 225 minutes), that's only
+  if the fit isn't close, as the next rule has it.
 - If the fit keeps a sighting for which the starting elements give no position, as after a satellite
   was raised, their total is shown as a dash. But the run is refused, naming that line, unless the
   new elements, as printed, have a miss within 4.

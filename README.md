@@ -73,10 +73,10 @@ running time.
   there are some is only tested.
 - Sightings that were read are refused as too few just if there are under three. They're refused for
   lack of a position if the starting elements give none for more than (n - 3) / 2 of n, unless there
-  are three passes of three, and never if they give one for all. Counting the passes, and the cases
-  between, are only tested. The new elements give a position for every sighting that's kept, and if
-  the starting ones don't, the miss is within four. Nothing is proved about when a fit is refused as
-  one that a TLE can't hold.
+  are three passes of three of a low orbit, and never if they give one for all. That exception, and
+  the cases between, are only tested. The new elements give a position for every sighting that's
+  kept, and if the starting ones don't, the miss is within four. Nothing is proved about when a fit
+  is refused as one that a TLE can't hold.
 - When the miss is over four, the report's lines on reliability begin with the warning of it, and
   not with "Timing is good". Their wording, and the miss that they print, are only tested.
 - The report holds the new set's two lines, and the elements, epoch and drag term that these

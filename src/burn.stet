@@ -5,12 +5,13 @@ import ./outliers { Judgment, has_the_unmarked, keeps_enough, min_sightings }
 import ./proposals
 import ./residuals { Model }
 import ./sampling
+import ./sgp4
 import ./sightings { Sighting }
 
-// Three passes of three sightings each settle the mean motion, whatever the starting set says of
-// it.
+// Three passes of three sightings each settle the mean motion of a low orbit.
 pub fn is_sure_to_show(start: Elements, sightings: [Sighting]) -> Bool {
-  sampling.by_pass(start, sightings).count(pass => pass.size >= 3) >= 3
+  not sgp4.is_in_deep_space(start.values)
+    and sampling.by_pass(start, sightings).count(pass => pass.size >= 3) >= 3
 }
 
 // Returns the fit from the starting elements, unless one from another mean motion is to be

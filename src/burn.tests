@@ -57,3 +57,11 @@ test "a burn is found from high orbits, from single sightings and over a month" 
   found = search(watcher.model_for(truth), start, watcher.sightings_after(truth, plan))
   expect watcher.worst_error_km(truth, found.fit.elements) < 0.1
 }
+
+test "three passes of three are sure to show a burn only in a low orbit" {
+  (set, is_low) = each((samples.vanguard, true), (samples.geostationary, false))
+  truth = tle.parse(set)
+  sightings = watcher.sightings_after(truth, [(0.0, 3), (2.0, 3), (4.0, 3)])
+  expect is_sure_to_show(truth.elements, sightings) == is_low
+  expect not is_sure_to_show(truth.elements, sightings[1..])
+}

@@ -68,7 +68,7 @@ pub fn Orbit.new<T: Elementary>(epoch: Moment, b_star: F64, elements: Classical<
   Orbit { ..orbit, pull, resonance: resonance.find(epoch, at_epoch, all_rates, rates.perigee) }
 }
 
-fn is_in_deep_space<T: Elementary>(mean: Classical<T>) -> Bool {
+pub fn is_in_deep_space<T: Elementary>(mean: Classical<T>) -> Bool {
   tau / mean.mean_motion.real() >= min_deep_space_period
 }
 
