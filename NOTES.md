@@ -1,27 +1,22 @@
 # Notes
 
-## Open questions
-- **When do two mean motions both "fit within the sightings' accuracy"?** The owner gave no number.
-  README.md gives the one that's used. With two passes weeks apart, the nearest can be the wrong
-  one, and the report still gives a timing, which doesn't allow for that. Should it say so?
-- **Should the fit step over the places where SGP4 jumps?** It can stick at an eccentricity of 0.5
-  for a half-day orbit. Under heavy drag it can stick at one of 0.0001, or at a perigee near 220 km.
-  That happens however little the starting mean motion is off, and leaves a poorer fit than the true
-  set.
-
 ## Rules that must always hold
 1. My azimuth error is in whole milli-degrees, from -180° up to but not including +180°, and differs
    from the raw difference only by whole turns.
 2. The time of my sighting prints back exactly as I wrote it.
-3. No accepted step raises the total weighted residual.
+3. Whatever I choose to fit, no accepted step raises the total weighted residual.
 4. A rejected step increases the damping, and leaves the elements untouched.
-5. Eccentricity stays at or above zero and below one, and mean motion stays positive, throughout
-   the fit.
-6. The elements that I'm given never fit the sightings that were kept worse than those I began with.
+5. Whatever I choose, eccentricity stays at or above zero and below one, and mean motion stays
+   positive, throughout the fit.
+6. Whatever I choose, the printed set never fits the kept sightings worse than the one I began with.
 7. I'm never told that the timing is good when the kept sightings miss by more than four times their
    accuracy. The miss is the square root of the new total divided by the number of kept sightings.
+8. An element or drag term that isn't fitted is printed exactly as I gave it, and is what the
+   residuals and passes are worked out from.
 
 ## Other rules
+Here m is half the number of things that are fitted, rounded up, and n is the number of sightings.
+
 - A residual is what was seen minus what was predicted. The total weighted residual is the sum of
   ((azimuth error × cos(seen elevation))² + elevation error²) / accuracy². It includes the part of
   a milli-degree that the printed errors round away. "On the sky" is the square root of that
@@ -36,29 +31,36 @@
   differ by under half a turn over the sightings have the same mean motion, and then the fit from
   the starting set stands unless the other is clearly better.
 - A sighting is an outlier if it misses by more than four times its accuracy, or proportionately
-  more if most sightings are worse than they say. The best three don't count toward that "most", as
-  any three can be fitted exactly. So at most (n - 3) / 2 of n are outliers: none of four, and one
-  of five or six. More than half, and at least three, are always kept.
+  more if most sightings are worse than they say. The best m don't count toward that "most", as any
+  m can be fitted exactly. So at most (n - m) / 2 are outliers. More than half, and at least m, are
+  always kept.
 - Sightings are judged again after each fit, up to ten times, and then the last verdicts stand.
 - A sighting at a time when the elements give no position is an outlier, with dashes for a residual.
   If the starting elements give none for too many to leave out, the run is refused, naming the line
   of the first. With three passes of three sightings of a low orbit (under 225 minutes), that's only
-  if the fit isn't close, as the next rule has it.
+  if the fit isn't close, as the next rule has it. It takes four such passes if both the mean motion
+  and the drag term are fitted.
 - If the fit keeps a sighting for which the starting elements give no position, as after a satellite
   was raised, their total is shown as a dash. But the run is refused, naming that line, unless the
   new elements, as printed, have a miss within 4.
 - A one-day or half-day orbit gives no position more than a century from its epoch.
 - If the new elements, once rounded, are no better than the starting ones, those are printed again.
-- Only the six elements and the checksum change in the printed set, so the epoch and the drag term
-  stay as given. A wrong checksum is refused.
+- Only the columns of what's fitted and the checksums change in the printed set, so the epoch stays
+  as given. A wrong checksum is refused.
+- A fitted drag term is rounded to five digits, the first not zero, as in ` 84000-4`, `-11606-3` or
+  ` 50000+0`. One that's too small for that is ` 00000-0`, and one that's too large is refused.
+  Residuals, the new total and passes use it as printed. Only when it's fitted does the comparison
+  have a row for it, with each set's columns as written.
 - The stated timing is one standard deviation of how early or late the satellite is, at the worst
   moment when it's above the horizon, by day or night, in the day after the last kept sighting. It's
-  never less than a day's drift from the doubt in the mean motion.
-- The report warns in its place if that's over 30 s, or if the new elements bring the satellite down
-  within that day.
-- A miss of over 4, before rounding, gets its own warning in place of the timing or that warning,
-  even if the starting set is given back. Another warning follows any of the three if the last fit
-  was still improving after 500 steps. The exit code is still 0.
+  never less than a day's drift from the doubt in the mean motion, or if the drag term is fitted,
+  than that day's drift from the doubt in both. It allows for the doubt in just what was fitted.
+- If any of the six elements is held, the report lists those that are in place of the timing.
+- The report warns in place of either if the timing would be over 30 s, or if the new elements bring
+  the satellite down within that day.
+- A miss of over 4, before rounding, gets its own warning in place of any of those, even if the
+  starting set is given back. Another warning follows whichever is given if the last fit was still
+  improving after 500 steps. The exit code is still 0.
 - A pass is visible while the satellite is high enough and sunlit, and the Sun is at least 6° below
   the horizon. Brightness isn't considered. Passes are found to the second, and are cut off at the
   ends of the search, which stops early at the first second when the elements give no position. A
