@@ -1,4 +1,4 @@
-// The six mean elements of an orbit.
+// The six mean elements of an orbit, and its drag term.
 
 // Angles are in radians. T is a float, or a dual number when derivatives are wanted too.
 pub data Classical<T: Float> {
@@ -11,16 +11,21 @@ pub data Classical<T: Float> {
 }
 
 // Elements that describe an ellipse. These are the only kind that is read, fitted or printed.
-pub type Elements { pub readonly values: Classical<F64> }
+pub type Elements {
+  pub readonly values: Classical<F64>,
+  pub readonly drag: F64,  // B*, for each Earth radius
+}
   claim 0.0 <= @values.eccentricity < 1.0
   claim @values.mean_motion > 0.0
 
-pub fn Elements.of(values: Classical<F64>) -> Elements? {
+pub fn Elements.of(values: Classical<F64>, drag: F64) -> Elements? {
   claim (result is not none) == (0.0 <= values.eccentricity < 1.0 and values.mean_motion > 0.0)
-  claim if result is some(elements) { identical(elements.values, values) }
+  claim if result is some(elements) {
+    identical(elements.values, values) and identical(elements.drag, drag)
+  }
 
   if 0.0 <= values.eccentricity < 1.0 and values.mean_motion > 0.0 {
-    Elements { values }
+    Elements { values, drag }
   } else {
     none
   }
@@ -28,12 +33,12 @@ pub fn Elements.of(values: Classical<F64>) -> Elements? {
 
 // Returns the same orbit, with the satellite this many radians of mean anomaly further along it.
 pub fn Elements.advanced(self, radians: F64) -> Elements {
-  Elements { values: Classical { ..@values, mean_anomaly: @values.mean_anomaly + radians } }
+  Elements { ..self, values: Classical { ..@values, mean_anomaly: @values.mean_anomaly + radians } }
 }
 
 // Returns the same elements, with this much added to the mean motion, unless that leaves none.
 pub fn Elements.faster(self, radians_per_minute: F64) -> Elements? {
-  Elements.of(Classical { ..@values, mean_motion: @values.mean_motion + radians_per_minute })
+  Elements.of(Classical { ..@values, mean_motion: @values.mean_motion + radians_per_minute }, @drag)
 }
 
 // Returns how far apart the two mean motions are, in radians a minute.

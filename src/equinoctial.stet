@@ -62,7 +62,7 @@ pub fn Anchor.classical<T: Elementary>(self, set: Equinoctial<T>) -> Classical<T
     mean_motion: set.mean_motion,
   }
 
-  drift = sgp4.steady_drift(anchored, @drag, @minutes_after_epoch)
+  drift = sgp4.steady_drift(anchored, T(@drag), @minutes_after_epoch)
   Classical {
     ..anchored,
     node: in_first_turn(anchored.node - drift.node),

@@ -4,10 +4,11 @@ import ./tle
 
 test "the way there and back leaves the satellite where it was" {
   set = tle.parse(each(samples.vanguard, samples.delta_debris, samples.flat_transfer))
-  anchor = Anchor { minutes_after_epoch: each(0.0, -500.0, 90_000.0), drag: set.drag }
+  anchor = Anchor { minutes_after_epoch: each(0.0, -500.0, 90_000.0), drag: set.elements.drag }
   back = anchor.classical(Equinoctial.from_array(anchor.equinoctial(set.elements).array()))
   later = set.epoch + 30h
-  before = Orbit(set.epoch, set.drag, set.elements.values).position_km(later) else panic("it fell")
-  after = Orbit(set.epoch, set.drag, back).position_km(later) else panic("it fell")
+  before = Orbit(set.epoch, set.elements.drag, set.elements.values).position_km(later)
+    else panic("it fell")
+  after = Orbit(set.epoch, set.elements.drag, back).position_km(later) else panic("it fell")
   expect (after - before).length() < 1e-6
 }

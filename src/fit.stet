@@ -1,7 +1,7 @@
 // Damped least squares (Levenberg-Marquardt). The derivatives only propose steps. `Fit.consider`
 // decides on each one, and is the only code that changes a fit.
 import vectors { vec3 }
-import extra/dual { Dual }
+import extra/dual { Dual, Elementary }
 import ./elements { Elements }
 import ./equinoctial { Anchor, Equinoctial }
 import ./normal_equations { NormalEquations }
@@ -32,14 +32,14 @@ spec fn sum_of_squares(residuals: [Residual<F64>?], weights: [F64]) -> F64 {
 
 // Returns the total weighted residual, a sum of squares. It's infinite if a sighting has none.
 pub fn Problem.total(self, elements: Elements) -> F64 {
-  spec found_residuals = @model.residuals(elements.values, @sightings)
+  spec found_residuals = @model.residuals(elements, @sightings)
   spec sum = sum_of_squares(found_residuals, @weights)
   claim not result.is_nan()
   claim result
     == if found_residuals.any(it => it is none) or sum.is_nan() { F64.infinity() } else { sum }
 
   var total = 0.0
-  for index, residual in @model.residuals(elements.values, @sightings) {
+  for index, residual in @model.residuals(elements, @sightings) {
     invariant identical(total, sum_of_squares(found_residuals[..index], @weights[..index]))
 
     found = residual else return F64.infinity()
@@ -49,10 +49,13 @@ pub fn Problem.total(self, elements: Elements) -> F64 {
   if total.is_nan() { F64.infinity() } else { total }
 }
 
-fn Problem.anchor(self) -> Anchor {
+fn Problem.anchor(self, elements: Elements) -> Anchor {
   moments = @sightings.map(sighting => sighting.moment).sorted()
   middle = moments.get(moments.size / 2) else @model.epoch
-  Anchor { minutes_after_epoch: (middle - @model.epoch).float_seconds() / 60.0, drag: @model.drag }
+  Anchor {
+    minutes_after_epoch: (middle - @model.epoch).float_seconds() / 60.0,
+    drag: elements.drag,
+  }
 }
 
 // The problem as it would be if the residuals kept the slopes that they have at some elements.
@@ -63,12 +66,16 @@ fn variables(around: Equinoctial<F64>) -> Equinoctial<Dual<F64, 6>> {
   Equinoctial.from_array(Dual.variables(around.array()))
 }
 
+fn Problem.orbit<T: Elementary>(self, anchor: Anchor, set: Equinoctial<T>) -> Orbit<T> {
+  Orbit(@model.epoch, T(anchor.drag), anchor.classical(set))
+}
+
 // A sighting that has no residual here gives no hint of which way to step, so it's left out.
 fn Problem.linearize(self, elements: Elements) -> Linearized {
-  anchor = @anchor()
+  anchor = @anchor(elements)
   around = anchor.equinoctial(elements)
   var equations = NormalEquations()
-  for index, residual in @model.residuals(anchor.classical(variables(around)), @sightings) {
+  for index, residual in @model.residuals_from(@orbit(anchor, variables(around)), @sightings) {
     found = residual else continue
     for error in [found.offset.x, found.offset.y] {
       equations.add(error.v, error.d, @weights[index])
@@ -80,7 +87,7 @@ fn Problem.linearize(self, elements: Elements) -> Linearized {
 
 fn Linearized.propose(self, damping: F64) -> Elements? {
   step = Equinoctial.from_array(try @equations.step(damping))
-  Elements.of(@anchor.classical(@around + step))
+  Elements.of(@anchor.classical(@around + step), @anchor.drag)
 }
 
 // This asks about an almost undamped step, as a damped one can gain little far from the best fit.
@@ -102,8 +109,7 @@ pub fn Problem.mean_motion_uncertainty(self, elements: Elements) -> F64? {
 pub fn Problem.pass_time_uncertainty(self, elements: Elements) -> F64? {
   last = try @sightings.map(sighting => sighting.moment).max()
   linearized = @linearize(elements)
-  var orbit =
-    Orbit(@model.epoch, @model.drag, linearized.anchor.classical(variables(linearized.around)))
+  var orbit = @orbit(linearized.anchor, variables(linearized.around))
   var worst = 0.0
   for minute in 0..=24 * 60 {
     moment = last + 1m * minute

@@ -50,7 +50,7 @@ test "the fit can start or end on a perfect circle" {
 test "a worse step, an equal one and one to nowhere are rejected" {
   truth = tle.parse(samples.delta_debris)
   start = watcher.drifted(truth, 1.0).elements
-  underground = Elements.of(Classical { ..start.values, eccentricity: 0.9 })
+  underground = Elements.of(Classical { ..start.values, eccentricity: 0.9 }, start.drag)
   var fit = Fit(exact_problem(truth), start)
   expect not fit.consider(
     each(some(watcher.drifted(truth, 2.0).elements), some(start), underground, none)
@@ -96,16 +96,17 @@ test "three sightings, which have no number to spare, still have an uncertainty"
 test "the derivatives match finite differences" {
   truth = tle.parse(each(samples.vanguard, samples.delta_debris, samples.flat_transfer))
   problem = exact_problem(truth)
-  anchor = problem.anchor()
+  anchor = problem.anchor(truth.elements)
   around = anchor.equinoctial(watcher.drifted(truth, 0.1).elements)
-  with_slopes = problem.model.residuals(anchor.classical(variables(around)), problem.sightings)
+  with_slopes =
+    problem.model.residuals_from(problem.orbit(anchor, variables(around)), problem.sightings)
 
   for element in 0..6 {
     var parts = [0.0; 6]
     parts[element] = if element == 0 { 1e-10 } else { 1e-7 }
     nudge = Equinoctial.from_array(parts)
-    above = problem.model.residuals(anchor.classical(around + nudge), problem.sightings)
-    below = problem.model.residuals(anchor.classical(around - nudge), problem.sightings)
+    above = problem.model.residuals_from(problem.orbit(anchor, around + nudge), problem.sightings)
+    below = problem.model.residuals_from(problem.orbit(anchor, around - nudge), problem.sightings)
     for index, residual in with_slopes {
       (some(found), some(high), some(low)) =
         (residual, above[index], below[index]) else panic("it fell")

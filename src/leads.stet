@@ -16,7 +16,7 @@ pub fn lead(model: Model, elements: Elements, sighting: Sighting) -> F64? {
   mean = elements.values
   e = mean.eccentricity
   minutes = (sighting.moment - model.epoch).float_seconds() / 60.0
-  drift = sgp4.steady_drift(mean, model.drag, minutes)
+  drift = sgp4.steady_drift(mean, elements.drag, minutes)
   (perigee, node) = (mean.perigee + drift.perigee, mean.node + drift.node)
   to_perigee = sgp4.direction(perigee, node, mean.inclination)
   sideways = sgp4.direction(perigee + pi / 2.0, node, mean.inclination)

@@ -195,7 +195,7 @@ fn problem(model: Model, terms: [(Sighting, F64)]) -> Problem {
 }
 
 fn misses(model: Model, elements: Elements, sightings: [Sighting]) -> List<F64> {
-  residuals = model.residuals(elements.values, sightings)
+  residuals = model.residuals(elements, sightings)
   List.filled_by(sightings.size, index => match residuals[index] {
     some(residual) => residual.offset.length() / sightings[index].accuracy
     none => F64.infinity()

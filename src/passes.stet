@@ -23,7 +23,7 @@ pub data Forecast {
 
 // Tries every second, so that even a glimpse at the edge of the Earth's shadow is found.
 pub fn predict(set: Tle, site: Site, search: Search) -> Forecast {
-  var orbit = Orbit(set.epoch, set.drag, set.elements.values)
+  var orbit = Orbit(set.epoch, set.elements.drag, set.elements.values)
   var passes = List<Pass>()
   for second in search.from.seconds()..search.until.seconds() {
     moment = Moment.from_seconds(second)

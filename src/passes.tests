@@ -9,8 +9,8 @@ import ./tle
 // Returns by how many degrees the tightest condition for being seen is met, or is missed if
 // negative.
 fn margin(set: Tle, latitude: F64, moment: Moment) -> F64 {
-  satellite =
-    Orbit(set.epoch, set.drag, set.elements.values).position_km(moment) else panic("it fell")
+  satellite = Orbit(set.epoch, set.elements.drag, set.elements.values).position_km(moment)
+    else panic("it fell")
   turn = earth.sidereal_angle(moment)
   (sin, cos) = latitude.to_radians().sin_cos()
   zenith = vectors.vec3(cos * turn.cos(), cos * turn.sin(), sin)
@@ -116,7 +116,7 @@ test "no pass is listed for the night after a fall by day" {
 test "wherever the watcher is, the search ends at the very second of the fall" {
   set = tle.parse(falling_transfer)
   from = set.epoch + 5 * 24h - 6h
-  var orbit = Orbit(set.epoch, set.drag, set.elements.values), fall = from
+  var orbit = Orbit(set.epoch, set.elements.drag, set.elements.values), fall = from
   while orbit.position_km(fall) is not none { fall += 1s }
 
   site = Site(each(-80.0, 0.0, 35.0), each(-90.0, 0.0, 90.0, 180.0), 0.0)

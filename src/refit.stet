@@ -19,9 +19,9 @@ pub type Refit {
   claim outliers.has_the_unmarked(@kept, @sightings, @is_outlier)
   claim @kept.sightings.size >= 3 and 2 * @kept.sightings.size > @sightings.size
 
-  // The totals are for the epoch and the drag term of both sets.
-  claim @kept.model.epoch == @start.epoch and identical(@kept.model.drag, @start.drag)
-  claim @refitted.epoch == @start.epoch and identical(@refitted.drag, @start.drag)
+  // The totals are for the epoch of both sets.
+  claim @kept.model.epoch == @start.epoch and @refitted.epoch == @start.epoch
+  claim identical(@refitted.elements.drag, @start.elements.drag)
   claim @refitted.differs_only_in_elements(@start)
 
   // The new elements give a position for every sighting that's kept. The starting ones may not.
@@ -80,8 +80,8 @@ pub fn run(start: Tle, site: Site, sightings: [Sighting]) -> Refit {
 
   // Elements that have come down before too many of the sightings are refused, unless those are
   // enough to show a burn. Elements that last through all of them never are.
-  spec model_at_start = Model { site, epoch: start.epoch, drag: start.drag }
-  spec lost = model_at_start.residuals(start.elements.values, sightings).count(it => it is none)
+  spec model_at_start = Model { site, epoch: start.epoch }
+  spec lost = model_at_start.residuals(start.elements, sightings).count(it => it is none)
   claim if sightings.size >= 3 and 2 * lost > sightings.size - 3 {
     fails :no_position(_) or burn.is_sure_to_show(start.elements, sightings)
   }
@@ -90,7 +90,7 @@ pub fn run(start: Tle, site: Site, sightings: [Sighting]) -> Refit {
 
   // If they give no position for a sighting that's kept, the new elements miss by at most 4.
   claim if succeeds {
-    every index, residual in model_at_start.residuals(start.elements.values, sightings) {
+    every index, residual in model_at_start.residuals(start.elements, sightings) {
       if residual is none and not result.is_outlier[index] {
         result.kept.total(result.refitted.elements) <= 16.0 * F64(result.kept.sightings.size)
       }
@@ -99,8 +99,8 @@ pub fn run(start: Tle, site: Site, sightings: [Sighting]) -> Refit {
 
   if sightings.size < min_sightings { fail Refusal.too_few_sightings(sightings.size) }
 
-  model = Model { site, epoch: start.epoch, drag: start.drag }
-  at_start = model.residuals(start.elements.values, sightings)
+  model = Model { site, epoch: start.epoch }
+  at_start = model.residuals(start.elements, sightings)
   has_lost_too_many = 2 * at_start.count(it => it is none) > sightings.size - min_sightings
   if has_lost_too_many and not burn.is_sure_to_show(start.elements, sightings) {
     first = at_start.find_where(it => it is none) else panic("some were counted")

@@ -91,7 +91,7 @@ fn reliability(refit: Refit) -> Text {
 }
 
 fn residual_table(refit: Refit) -> Text {
-  residuals = refit.kept.model.residuals(refit.refitted.elements.values, refit.sightings)
+  residuals = refit.kept.model.residuals(refit.refitted.elements, refit.sightings)
   var rows: List<List<Text>> = [["line", "time", "azimuth", "elevation", "on the sky"]]
   for index, sighting in refit.sightings {
     var row = residual_row(sighting, residuals[index])

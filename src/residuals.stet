@@ -2,13 +2,13 @@
 import vectors { Vec2, vec2 }
 import extra/dual { Elementary }
 import ./azimuth
-import ./elements { Classical }
+import ./elements { Elements }
 import ./sgp4 { Orbit }
 import ./sightings { Sighting }
 import ./sky { Direction, Site }
 
-// All that a prediction needs, apart from the six elements.
-pub data Model { site: Site, epoch: Moment, drag: F64 }
+// All that a prediction needs, apart from the elements.
+pub data Model { site: Site, epoch: Moment }
 
 // What was seen minus what was predicted.
 pub type Residual<T: Float> {
@@ -22,14 +22,19 @@ pub type Residual<T: Float> {
   claim -180_000 <= @azimuth_millidegrees < 180_000
 
 // Returns a residual for each sighting, or none for one at whose time SGP4 has no position.
-pub fn Model.residuals<T: Elementary>(
+pub fn Model.residuals(self, elements: Elements, sightings: [Sighting]) -> List<Residual<F64>?> {
+  claim result.size == sightings.size
+
+  @residuals_from(Orbit(@epoch, elements.drag, elements.values), sightings)
+}
+
+pub fn Model.residuals_from<T: Elementary>(
   self,
-  elements: Classical<T>,
+  take orbit: Orbit<T>,
   sightings: [Sighting],
 ) -> List<Residual<T>?> {
   claim result.size == sightings.size
 
-  var orbit = Orbit(@epoch, @drag, elements)
   sightings.map(sighting => {
     position_km = try orbit.position_km(sighting.moment)
     Residual.between(sighting.seen, @site.direction_to(position_km, sighting.moment))

@@ -43,7 +43,7 @@ data HigherOrderDrag<T: Float> {
   anomaly_swing: T,
 }
 
-pub fn Orbit.new<T: Elementary>(epoch: Moment, b_star: F64, elements: Classical<T>) -> Orbit<T> {
+pub fn Orbit.new<T: Elementary>(epoch: Moment, b_star: T, elements: Classical<T>) -> Orbit<T> {
   at_epoch = Classical { ..elements, mean_motion: brouwer_mean_motion(elements) }
   rates = secular_rates(at_epoch)
   orbit = Orbit {
@@ -110,7 +110,7 @@ fn secular_rates<T: Elementary>(mean: Classical<T>) -> Angles<T> {
   }
 }
 
-fn drag_terms<T: Elementary>(mean: Classical<T>, b_star: F64) -> Drag<T> {
+fn drag_terms<T: Elementary>(mean: Classical<T>, b_star: T) -> Drag<T> {
   e = mean.eccentricity
   n = mean.mean_motion
   a = semi_major_axis(n)
@@ -172,7 +172,7 @@ fn Drag.lead<T: Float>(self, t: F64) -> T {
 
 // Returns how far the Earth's shape and drag turn each angle in `t` minutes. That depends on the
 // orbit's size, shape and tilt, and not on the three angles themselves.
-pub fn steady_drift<T: Elementary>(elements: Classical<T>, b_star: F64, t: F64) -> Angles<T> {
+pub fn steady_drift<T: Elementary>(elements: Classical<T>, b_star: T, t: F64) -> Angles<T> {
   mean = Classical { ..elements, mean_motion: brouwer_mean_motion(elements) }
   rates = secular_rates(mean)
   drag = drag_terms(mean, b_star)

@@ -3,7 +3,7 @@ import ./tle
 
 fn position(text: Str, minutes: Int) -> Vec3<F64>? {
   set = tle.parse(text)
-  Orbit(set.epoch, set.drag, set.elements.values).position_km(set.epoch + 1m * minutes)
+  Orbit(set.epoch, set.elements.drag, set.elements.values).position_km(set.epoch + 1m * minutes)
 }
 
 // The expected positions are the report's own, in kilometers, and have to match to a centimeter.
@@ -67,7 +67,7 @@ test "resonant orbits match the report" {
 
 test "a position doesn't depend on which were asked for before" (times: List<i16>) {
   set = tle.parse(samples.molniya)
-  var orbit = Orbit(set.epoch, set.drag, set.elements.values)
+  var orbit = Orbit(set.epoch, set.elements.drag, set.elements.values)
   for minutes in times {
     expect orbit.position_km(set.epoch + 1m * Int(minutes)) == position(samples.molniya, minutes)
   }

@@ -8,7 +8,6 @@ const minutes_per_day = 1440.0
 
 pub type Tle {
   pub readonly epoch: Moment,
-  pub readonly drag: F64,  // B*, for each Earth radius
   pub readonly elements: Elements,
   name: Text?,
   pub readonly first_line: Text,
@@ -18,9 +17,8 @@ pub type Tle {
   claim every byte in @first_line.bytes + @second_line.bytes { byte is ' '..='~' }
 
   // The numbers that a set holds are those that its lines are read as.
-  claim parse_elements(@second_line) returns found and identical(found, @elements)
+  claim parse_elements(@first_line, @second_line) returns found and identical(found, @elements)
   claim parse_epoch(@first_line[18..32]) == @epoch
-  claim parse_drag(@first_line[53..61]) is some(found) and identical(found, @drag)
 
 pub type Problem =
   | not_one_set
@@ -53,8 +51,7 @@ pub fn parse(text: Str) -> Tle {
 
   Tle {
     epoch: parse_epoch(first_line[18..32]) else fail Problem.bad_field("epoch"),
-    drag: parse_drag(first_line[53..61]) else fail Problem.bad_field("drag term"),
-    elements: parse_elements(second_line),
+    elements: parse_elements(first_line, second_line),
     name: if lines.size == 3 { lines[0] } else { none },
     first_line,
     second_line,
@@ -96,17 +93,20 @@ fn parse_drag(field: Str) -> F64? {
   F64.from_decimal(if field[0] == '-' { -digits } else { digits }, exponent - 5)
 }
 
-fn parse_elements(line: Str) -> Elements {
+fn parse_elements(first_line: Str, line: Str) -> Elements {
+  drag = parse_drag(first_line[53..61]) else fail Problem.bad_field("drag term")
   eccentricity = line[26..33].parse_digits(10) else fail Problem.bad_field("eccentricity")
   revolutions = parse_decimal(line[52..63], 8) else fail Problem.bad_field("mean motion")
-  Elements.of(Classical {
+  values = Classical {
     inclination: parse_angle(line[8..16], 180.0, "inclination"),
     node: parse_angle(line[17..25], 360.0, "ascending node"),
     eccentricity: F64.from_decimal(eccentricity, -7),
     perigee: parse_angle(line[34..42], 360.0, "argument of perigee"),
     mean_anomaly: parse_angle(line[43..51], 360.0, "mean anomaly"),
     mean_motion: revolutions * tau / minutes_per_day,
-  }) else fail Problem.bad_field("mean motion")
+  }
+
+  Elements.of(values, drag) else fail Problem.bad_field("mean motion")
 }
 
 fn parse_angle(field: Str, max_degrees: F64, name: Str) -> F64 {
@@ -148,7 +148,7 @@ pub fn Tle.with_elements(self, elements: Elements) -> Tle? {
 
   // Reading the line back gives exactly the elements that another program would find in it.
   check_line(second_line, 2) catch _ { return none }
-  rounded = parse_elements(second_line) catch _ { return none }
+  rounded = parse_elements(@first_line, second_line) catch _ { return none }
   Tle { ..self, elements: rounded, second_line }
 }
 

@@ -6,14 +6,15 @@ fn edited(from: Str, to: Str) -> Text {
 }
 
 fn with_values(values: Classical<F64>) -> Tle? {
-  parse(vanguard).with_elements(try Elements.of(values))
+  set = parse(vanguard)
+  set.with_elements(try Elements.of(values, set.elements.drag))
 }
 
 test "every field is read" {
   set = parse(vanguard)
   values = set.elements.values
   expect time.format(set.epoch) == "2000-06-27T18:50:19.733568Z"
-  expect set.drag == 0.28098e-4
+  expect set.elements.drag == 0.28098e-4
   expect values.inclination == 34.2682.to_radians()
   expect values.node == 348.7242.to_radians()
   expect values.eccentricity == 0.1859667
@@ -23,7 +24,7 @@ test "every field is read" {
 }
 
 test "a drag term can be negative, and an epoch can be in the last century" {
-  expect parse(edited(" 28098-4", "-11606+1")).drag == -1.1606
+  expect parse(edited(" 28098-4", "-11606+1")).elements.drag == -1.1606
   expect time.date(parse(edited("00179.", "57365.")).epoch) == time.Date.of(1957, 12, 31)
 }
 

@@ -11,12 +11,10 @@ import ./tle { Tle }
 
 pub const accuracy = 0.05
 
-pub fn model_for(set: Tle) -> Model {
-  Model { site: Site(35.0, -80.0, 90.0), epoch: set.epoch, drag: set.drag }
-}
+pub fn model_for(set: Tle) -> Model { Model { site: Site(35.0, -80.0, 90.0), epoch: set.epoch } }
 
 pub fn true_direction(truth: Tle, moment: Moment) -> Direction<F64> {
-  position_km = Orbit(truth.epoch, truth.drag, truth.elements.values).position_km(moment)
+  position_km = Orbit(truth.epoch, truth.elements.drag, truth.elements.values).position_km(moment)
   model_for(truth).site.direction_to(position_km else panic("it fell"), moment)
 }
 
@@ -77,7 +75,8 @@ pub fn with_accuracy(sightings: [Sighting], stated: F64) -> List<Sighting> {
 }
 
 pub fn with_values(set: Tle, values: Classical<F64>) -> Tle {
-  set.with_elements(Elements.of(values) else panic("not an ellipse")) else panic("can't be written")
+  elements = Elements.of(values, set.elements.drag) else panic("not an ellipse")
+  set.with_elements(elements) else panic("can't be written")
 }
 
 // Returns a set that's wrong in every element, and this many degrees ahead along its orbit.
@@ -95,8 +94,8 @@ pub fn drifted(truth: Tle, degrees_ahead: F64) -> Tle {
 
 // Returns the farthest that the elements put the satellite from the truth, over four days.
 pub fn worst_error_km(truth: Tle, elements: Elements) -> F64 {
-  var true_orbit = Orbit(truth.epoch, truth.drag, truth.elements.values)
-  var orbit = Orbit(truth.epoch, truth.drag, elements.values)
+  var true_orbit = Orbit(truth.epoch, truth.elements.drag, truth.elements.values)
+  var orbit = Orbit(truth.epoch, elements.drag, elements.values)
   var worst = 0.0
   for hour in 0..96 {
     moment = truth.epoch + 1h * hour
@@ -112,8 +111,8 @@ pub fn worst_error_km(truth: Tle, elements: Elements) -> F64 {
 // really in view in the day after the last sighting.
 pub fn worst_timing_error(truth: Tle, elements: Elements, sightings: [Sighting]) -> F64 {
   last = sightings.map(sighting => sighting.moment).max() else panic("no sightings")
-  var true_orbit = Orbit(truth.epoch, truth.drag, truth.elements.values)
-  var orbit = Orbit(truth.epoch, truth.drag, elements.values)
+  var true_orbit = Orbit(truth.epoch, truth.elements.drag, truth.elements.values)
+  var orbit = Orbit(truth.epoch, elements.drag, elements.values)
   var worst = 0.0
   for step in 0..=720 {
     moment = last + 2m * step
