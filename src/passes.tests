@@ -2,6 +2,7 @@ import vectors
 import extra/dual { Elementary }
 import extra/space
 import ./earth
+import ./choice
 import ./samples
 import ./tle
 
@@ -56,7 +57,8 @@ fn passes_at_the_equator(set: Tle, from: Moment) -> List<Pass> {
 
 test "a satellite that's always up is visible just while the Sun is 6 degrees below the horizon" {
   over_america = tle.parse(samples.geostationary)
-  set = over_america.with_elements(over_america.elements.advanced(1.5)) else panic("unwritable")
+  set = over_america.with_elements(over_america.elements.advanced(1.5), choice.six_elements)
+    else panic("unwritable")
   [night] = passes_at_the_equator(set, set.epoch) else panic("expected one pass")
   expect 11h < night.last.moment - night.first.moment < 12h
   expect_sharp_ends(set, night)

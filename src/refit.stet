@@ -1,5 +1,6 @@
 // From an element set and sightings to a new element set.
 import ./burn
+import ./choice
 import ./fit { Fit, Problem }
 import ./outliers { Judgment, min_sightings }
 import ./residuals { Model, Residual }
@@ -22,7 +23,7 @@ pub type Refit {
   // The totals are for the epoch of both sets.
   claim @kept.model.epoch == @start.epoch and @refitted.epoch == @start.epoch
   claim identical(@refitted.elements.drag, @start.elements.drag)
-  claim @refitted.differs_only_in_elements(@start)
+  claim @refitted.differs_only_in_elements(@start, choice.six_elements)
 
   // The new elements give a position for every sighting that's kept. The starting ones may not.
   claim @kept.total(@refitted.elements) < F64.infinity()
@@ -118,7 +119,8 @@ pub fn run(start: Tle, site: Site, sightings: [Sighting]) -> Refit {
 
   // The search changed its weights as it went. So its whole way, to the elements as they'll be
   // printed, is considered as one more step.
-  rounded = start.with_elements(judgment.fit.elements) else fail Refusal.unwritable
+  rounded =
+    start.with_elements(judgment.fit.elements, choice.six_elements) else fail Refusal.unwritable
   var whole_way = Fit(kept, start.elements)
   refitted = if whole_way.consider(rounded.elements) { rounded } else { start }
 

@@ -1,6 +1,7 @@
 // Two-line element sets (TLEs), the form in which mean elements are published.
 import math { tau }
 import time
+import ./choice { Choice, Quantity }
 import ./elements { Classical, Elements }
 
 const line_size = 69
@@ -122,34 +123,88 @@ fn parse_decimal(field: Str, places: Int) -> F64? {
   F64.from_decimal(try "{whole}{fraction}".parse_digits(10), -places)
 }
 
-// All is the same but the columns of the six elements, and the second line's checksum.
-pub spec fn Tle.differs_only_in_elements(self, other: Tle) -> Bool {
+// Returns the columns that hold this quantity.
+pub fn Tle.written(self, quantity: Quantity) -> Str {
+  match quantity {
+    :inclination => @second_line[8..16]
+    :node => @second_line[17..25]
+    :eccentricity => @second_line[26..33]
+    :perigee => @second_line[34..42]
+    :anomaly => @second_line[43..51]
+    :motion => @second_line[52..63]
+    :drag => @first_line[53..61]
+  }
+}
+
+// All is the same but the columns of the six elements, those of a fitted drag term, and the
+// checksums.
+pub spec fn Tle.differs_only_in_elements(self, other: Tle, fitted: Choice) -> Bool {
   @name == other.name
-    and @first_line == other.first_line
+    and (fitted.has(:drag) or @first_line == other.first_line)
+    and @first_line.bytes[..53] == other.first_line.bytes[..53]
+    and @first_line.bytes[61..68] == other.first_line.bytes[61..68]
     and @second_line.bytes[..8] == other.second_line.bytes[..8]
     and @second_line.bytes[63..68] == other.second_line.bytes[63..68]
 }
 
-// Returns the set with other elements, rounded to the digits that it has room for. Returns none if
-// they can't be written, as when the eccentricity would round up to one.
-pub fn Tle.with_elements(self, elements: Elements) -> Tle? {
-  claim if result is some(set) { set.differs_only_in_elements(self) }
+// Returns the set with the fitted quantities taken from these elements, and rounded to the digits
+// that it has room for. The columns of the rest are copied. Returns none if one can't be written,
+// as when the eccentricity would round up to one.
+pub fn Tle.with_elements(self, elements: Elements, fitted: Choice) -> Tle? {
+  claim if result is some(set) { set.differs_only_in_elements(self, fitted) }
 
-  values = elements.values
+  drag = try @columns_for(:drag, elements, fitted)
   fields = [
-    format_angle(values.inclination),
-    format_angle(values.node),
-    (try (values.eccentricity * 1e7).round().to_int(0, 9_999_999)).zero_pad(7),
-    format_angle(values.perigee),
-    format_angle(values.mean_anomaly),
-    revolutions_per_day(elements).to_fixed(8).pad_start(11),
+    try @columns_for(:inclination, elements, fitted),
+    try @columns_for(:node, elements, fitted),
+    try @columns_for(:eccentricity, elements, fitted),
+    try @columns_for(:perigee, elements, fitted),
+    try @columns_for(:anomaly, elements, fitted),
+    try @columns_for(:motion, elements, fitted),
   ]
+  first_line = if fitted.has(:drag) {
+    with_checksum("{@first_line[..53]}{drag}{@first_line[61..68]}")
+  } else {
+    @first_line
+  }
+
   second_line = with_checksum("{@second_line[..8]}{fields.join(" ")}{@second_line[63..68]}")
 
-  // Reading the line back gives exactly the elements that another program would find in it.
+  // Reading the lines back gives exactly the elements that another program would find in them.
+  check_line(first_line, 1) catch _ { return none }
   check_line(second_line, 2) catch _ { return none }
-  rounded = parse_elements(@first_line, second_line) catch _ { return none }
-  Tle { ..self, elements: rounded, second_line }
+  rounded = parse_elements(first_line, second_line) catch _ { return none }
+  Tle { ..self, elements: rounded, first_line, second_line }
+}
+
+fn Tle.columns_for(self, quantity: Quantity, elements: Elements, fitted: Choice) -> Text? {
+  if not fitted.has(quantity) { return @written(quantity) }
+
+  values = elements.values
+  match quantity {
+    :inclination => format_angle(values.inclination)
+    :node => format_angle(values.node)
+    :eccentricity => (try (values.eccentricity * 1e7).round().to_int(0, 9_999_999)).zero_pad(7)
+    :perigee => format_angle(values.perigee)
+    :anomaly => format_angle(values.mean_anomaly)
+    :motion => revolutions_per_day(elements).to_fixed(8).pad_start(11)
+    :drag => try format_drag(elements.drag)
+  }
+}
+
+// Writes five digits, the first not zero, and an exponent of one digit. Returns none if the number
+// is too large for that.
+fn format_drag(drag: F64) -> Text? {
+  for exponent in -10..=9 {
+    digits =
+      (drag.abs() * F64.from_decimal(1, 5 - exponent)).round().to_int(0, 99_999) else continue
+    if exponent == -10 { return " 00000-0" }
+
+    sign = if drag < 0.0 { "-" } else { " " }
+    return "{sign}{digits}{if exponent < 0 { "-" } else { "+" }}{exponent.abs()}"
+  }
+
+  none
 }
 
 pub fn revolutions_per_day(elements: Elements) -> F64 {

@@ -7,7 +7,7 @@ fn edited(from: Str, to: Str) -> Text {
 
 fn with_values(values: Classical<F64>) -> Tle? {
   set = parse(vanguard)
-  set.with_elements(try Elements.of(values, set.elements.drag))
+  set.with_elements(try Elements.of(values, set.elements.drag), choice.six_elements)
 }
 
 test "every field is read" {
@@ -71,7 +71,8 @@ test "a set with any one character changed is refused, or else kept as it is" {
 test "a set's own elements are written as they were read" {
   text = each(vanguard, delta_debris)
   set = parse(text)
-  expect set.with_elements(set.elements)?.lines() == text.lines().map(line => copy line)
+  expect set.with_elements(set.elements, choice.six_elements)?.lines()
+    == text.lines().map(line => copy line)
 }
 
 test "angles are written from 0 up to 360 degrees" {
@@ -127,4 +128,68 @@ test "each element is rounded to the nearest digit, in its own columns, and read
   expect line[26..34] == "{shape.zero_pad(7)} " and values.eccentricity == F64(shape) / 1e7
   expect line[52..63] == with_point(motion, 8).pad_start(11)
   expect (values.mean_motion * 1440.0 / tau).is_near(F64(motion) / 1e8, 1e-12)
+}
+
+fn with_drag(drag: F64) -> Tle? {
+  set = parse(vanguard)
+  set.with_elements(try Elements.of(set.elements.values, drag), try Choice.read("drag"))
+}
+
+test "a drag term is rounded to five digits, and only it and the checksum change" {
+  (drag, columns) = each(
+    (8.4e-5, " 84000-4"),
+    (-1.160551e-4, "-11606-3"),
+    (1.160549e-4, " 11605-3"),
+    (9.99994e-5, " 99999-4"),
+    (9.99996e-5, " 10000-3"),
+    (0.0999996, " 10000+0"),
+    (-0.5, "-50000+0"),
+    (1.0, " 10000+1"),
+    (9.99994e8, " 99999+9"),
+    (-9.99996e-11, "-10000-9"),
+    (9.99994e-11, " 00000-0"),
+    (-1e-300, " 00000-0"),
+    (0.0, " 00000-0"),
+  )
+
+  set = with_drag(drag) else panic("it wasn't written")
+  expect set.lines().join("\n") == edited(" 28098-4", columns)
+  expect set.elements.drag == parse_drag(columns)
+}
+
+test "a drag term that's too large isn't written" {
+  expect with_drag(each(9.99996e8, -1e9, 1e300, F64.infinity(), F64.nan())) is none
+}
+
+type DragDigits = Int where 10_000 <= it <= 99_999
+type DragExponent = Int where -9 <= it <= 9
+
+test "a drag term reads back as the nearest that its columns hold" (
+  digits: DragDigits,
+  exponent: DragExponent,
+) {
+  sign = each(1, -1)
+  off = each(if digits == 10_000 { -4 } else { -49 }, 0, 49)
+  set = with_drag(F64.from_decimal(sign * (100 * digits + off), exponent - 7))
+  expect set?.elements.drag == F64.from_decimal(sign * digits, exponent - 5)
+}
+
+test "what isn't fitted is copied as it was written" {
+  odd = parse(
+    """
+      1 99001U 85999B   27001.50000000  .00000000  00000-0 +08400 3 0  9997
+      2 99001 051.6400 360.0000 0005000 000.0000 020.0000 02.50000000 12345
+      """.lines()
+      .map(line => with_checksum(line[..68]))
+      .join("\n")
+  )
+  other = parse(vanguard)
+  quantity = each(Quantity.all)
+  fitted = Choice.read(quantity.name) else panic("no such name")
+  set = odd.with_elements(other.elements, fitted) else panic("it wasn't written")
+
+  expect set.written(quantity) == other.written(quantity)
+  for held in Quantity.all.filter(it => it != quantity) {
+    expect set.written(held) == odd.written(held)
+  }
 }

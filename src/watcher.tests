@@ -1,6 +1,7 @@
 // A simulated watcher, who makes sightings of a known orbit for the tests to recover.
 import math { tau }
 import random
+import ./choice
 import ./elements { Classical, Elements }
 import ./residuals { Model }
 import ./samples
@@ -76,7 +77,7 @@ pub fn with_accuracy(sightings: [Sighting], stated: F64) -> List<Sighting> {
 
 pub fn with_values(set: Tle, values: Classical<F64>) -> Tle {
   elements = Elements.of(values, set.elements.drag) else panic("not an ellipse")
-  set.with_elements(elements) else panic("can't be written")
+  set.with_elements(elements, choice.six_elements) else panic("can't be written")
 }
 
 // Returns a set that's wrong in every element, and this many degrees ahead along its orbit.
