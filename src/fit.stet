@@ -52,22 +52,21 @@ pub fn Problem.total(self, elements: Elements) -> F64 {
 fn Problem.anchor(self, elements: Elements) -> Anchor {
   moments = @sightings.map(sighting => sighting.moment).sorted()
   middle = moments.get(moments.size / 2) else @model.epoch
-  Anchor {
-    minutes_after_epoch: (middle - @model.epoch).float_seconds() / 60.0,
-    drag: elements.drag,
-  }
+  minutes_after_epoch = (middle - @model.epoch).float_seconds() / 60.0
+  Anchor { minutes_after_epoch, fitted: @model.fitted, held: elements }
 }
 
 // The problem as it would be if the residuals kept the slopes that they have at some elements.
 data Linearized { anchor: Anchor, around: Equinoctial<F64>, equations: NormalEquations }
 
 // Returns the same elements as dual numbers, so that what's made from them has a slope by each.
-fn variables(around: Equinoctial<F64>) -> Equinoctial<Dual<F64, 6>> {
+fn variables(around: Equinoctial<F64>) -> Equinoctial<Dual<F64, 7>> {
   Equinoctial.from_array(Dual.variables(around.array()))
 }
 
 fn Problem.orbit<T: Elementary>(self, anchor: Anchor, set: Equinoctial<T>) -> Orbit<T> {
-  Orbit(@model.epoch, T(anchor.drag), anchor.classical(set))
+  (values, drag) = anchor.classical(set)
+  Orbit(@model.epoch, drag, values)
 }
 
 // A sighting that has no residual here gives no hint of which way to step, so it's left out.
@@ -87,7 +86,8 @@ fn Problem.linearize(self, elements: Elements) -> Linearized {
 
 fn Linearized.propose(self, damping: F64) -> Elements? {
   step = Equinoctial.from_array(try @equations.step(damping))
-  Elements.of(@anchor.classical(@around + step), @anchor.drag)
+  (values, drag) = @anchor.classical(@around + step)
+  Elements.of(values, drag)
 }
 
 // This asks about an almost undamped step, as a damped one can gain little far from the best fit.

@@ -1,15 +1,22 @@
 import vectors { vec2 }
+import ./choice { Choice }
 import ./elements { Classical }
 import ./samples
 import ./tle { Tle }
 import ./watcher
 
-fn problem_for(truth: Tle, take sightings: List<Sighting>) -> Problem {
+fn problem_for(
+  truth: Tle,
+  take sightings: List<Sighting>,
+  fitted: Choice = choice.six_elements,
+) -> Problem {
   weights = sightings.map(sighting => sighting.accuracy.powi(-2))
-  Problem { model: watcher.model_for(truth), sightings, weights }
+  Problem { model: watcher.model_for(truth, fitted), sightings, weights }
 }
 
-fn exact_problem(truth: Tle) -> Problem { problem_for(truth, watcher.exact_sightings(truth, 20)) }
+fn exact_problem(truth: Tle, fitted: Choice = choice.six_elements) -> Problem {
+  problem_for(truth, watcher.exact_sightings(truth, 20), fitted)
+}
 
 test "the total is the weighted sum of the squared angles on the sky" {
   truth = tle.parse(samples.vanguard)
@@ -26,6 +33,23 @@ test "exact sightings lead back to the true orbit" {
   expect watcher.worst_error_km(truth, fit.elements) > 50.0
   expect fit.refine()
   expect watcher.worst_error_km(truth, fit.elements) < 0.001
+}
+
+test "whatever is chosen is led back to the truth, and the rest is untouched" {
+  truth = tle.parse(samples.delta_debris)
+  fitted = watcher.choice_number(each(1..128))
+  start = watcher.wrong_in(truth, fitted).elements
+  var fit = Fit(exact_problem(truth, fitted), start)
+  expect fit.refine() and fit.total < 1e-6
+
+  (was, now) = (start.values, fit.elements.values)
+  expect (now.inclination == was.inclination) != fitted.has(:inclination)
+  expect (now.node == was.node) != fitted.has(:node)
+  expect (now.eccentricity == was.eccentricity) != fitted.has(:eccentricity)
+  expect (now.perigee == was.perigee) != fitted.has(:perigee)
+  expect (now.mean_anomaly == was.mean_anomaly) != fitted.has(:anomaly)
+  expect (now.mean_motion == was.mean_motion) != fitted.has(:motion)
+  expect (fit.elements.drag == start.drag) != fitted.has(:drag)
 }
 
 test "noisy sightings are fitted at least as well as the truth fits them" {
@@ -95,14 +119,17 @@ test "three sightings, which have no number to spare, still have an uncertainty"
 
 test "the derivatives match finite differences" {
   truth = tle.parse(each(samples.vanguard, samples.delta_debris, samples.flat_transfer))
-  problem = exact_problem(truth)
+  fitted = watcher.choose(
+    each("elements", "elements,drag", "inclination,eccentricity,motion,drag", "node,perigee")
+  )
+  problem = exact_problem(truth, fitted)
   anchor = problem.anchor(truth.elements)
   around = anchor.equinoctial(watcher.drifted(truth, 0.1).elements)
   with_slopes =
     problem.model.residuals_from(problem.orbit(anchor, variables(around)), problem.sightings)
 
-  for element in 0..6 {
-    var parts = [0.0; 6]
+  for element in 0..7 {
+    var parts = [0.0; 7]
     parts[element] = if element == 0 { 1e-10 } else { 1e-7 }
     nudge = Equinoctial.from_array(parts)
     above = problem.model.residuals_from(problem.orbit(anchor, around + nudge), problem.sightings)

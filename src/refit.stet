@@ -81,7 +81,7 @@ pub fn run(start: Tle, site: Site, sightings: [Sighting]) -> Refit {
 
   // Elements that have come down before too many of the sightings are refused, unless those are
   // enough to show a burn. Elements that last through all of them never are.
-  spec model_at_start = Model { site, epoch: start.epoch }
+  spec model_at_start = Model { site, epoch: start.epoch, fitted: choice.six_elements }
   spec lost = model_at_start.residuals(start.elements, sightings).count(it => it is none)
   claim if sightings.size >= 3 and 2 * lost > sightings.size - 3 {
     fails :no_position(_) or burn.is_sure_to_show(start.elements, sightings)
@@ -100,7 +100,7 @@ pub fn run(start: Tle, site: Site, sightings: [Sighting]) -> Refit {
 
   if sightings.size < min_sightings { fail Refusal.too_few_sightings(sightings.size) }
 
-  model = Model { site, epoch: start.epoch }
+  model = Model { site, epoch: start.epoch, fitted: choice.six_elements }
   at_start = model.residuals(start.elements, sightings)
   has_lost_too_many = 2 * at_start.count(it => it is none) > sightings.size - min_sightings
   if has_lost_too_many and not burn.is_sure_to_show(start.elements, sightings) {

@@ -2,13 +2,14 @@
 import vectors { Vec2, vec2 }
 import extra/dual { Elementary }
 import ./azimuth
+import ./choice { Choice }
 import ./elements { Elements }
 import ./sgp4 { Orbit }
 import ./sightings { Sighting }
 import ./sky { Direction, Site }
 
-// All that a prediction needs, apart from the elements.
-pub data Model { site: Site, epoch: Moment }
+// All that a prediction needs, apart from the elements, and which of those a fit may change.
+pub data Model { site: Site, epoch: Moment, fitted: Choice }
 
 // What was seen minus what was predicted.
 pub type Residual<T: Float> {

@@ -1,7 +1,7 @@
 // A simulated watcher, who makes sightings of a known orbit for the tests to recover.
 import math { tau }
 import random
-import ./choice
+import ./choice { Choice, Quantity }
 import ./elements { Classical, Elements }
 import ./residuals { Model }
 import ./samples
@@ -12,7 +12,9 @@ import ./tle { Tle }
 
 pub const accuracy = 0.05
 
-pub fn model_for(set: Tle) -> Model { Model { site: Site(35.0, -80.0, 90.0), epoch: set.epoch } }
+pub fn model_for(set: Tle, fitted: Choice = choice.six_elements) -> Model {
+  Model { site: Site(35.0, -80.0, 90.0), epoch: set.epoch, fitted }
+}
 
 pub fn true_direction(truth: Tle, moment: Moment) -> Direction<F64> {
   position_km = Orbit(truth.epoch, truth.elements.drag, truth.elements.values).position_km(moment)
@@ -179,4 +181,22 @@ pub fn sightings_after(truth: Tle, days_and_counts: [(F64, Int)]) -> List<Sighti
 pub fn before_burn(truth: Tle, revolutions_per_day: F64, radians_ahead: F64) -> Tle {
   raised = before_raising(truth, revolutions_per_day)
   with_values(raised, raised.elements.advanced(radians_ahead).values)
+}
+
+pub fn choose(list: Str) -> Choice { Choice.read(list) else panic("no such names") }
+
+// Returns one of the 127 choices. Each bit of the number stands for a quantity.
+pub fn choice_number(number: Int) -> Choice {
+  choose(Quantity.all.filter(it => ((number >> Int(it)) & 1) == 1).map(it => it.name).join(","))
+}
+
+pub fn with_drag(set: Tle, drag: F64) -> Tle {
+  elements = Elements.of(set.elements.values, drag) else panic("not an ellipse")
+  set.with_elements(elements, choose("drag")) else panic("can't be written")
+}
+
+// Returns a set that's wrong in what's fitted, and true in the rest.
+pub fn wrong_in(truth: Tle, fitted: Choice) -> Tle {
+  wrong = with_drag(drifted(truth, 1.0), 2.0 * truth.elements.drag)
+  truth.with_elements(wrong.elements, fitted) else panic("can't be written")
 }
