@@ -1,24 +1,28 @@
 // Fits the sightings even if a burn has changed the mean motion, by trying more than one start.
 import math { pi }
+import ./choice { Choice }
 import ./elements { Elements }
-import ./outliers { Judgment, has_the_unmarked, keeps_enough, min_sightings }
+import ./outliers { Judgment, has_the_unmarked, keeps_enough }
 import ./proposals
 import ./residuals { Model }
 import ./sampling
 import ./sgp4
 import ./sightings { Sighting }
 
-// Three passes of three sightings each settle the mean motion of a low orbit.
-pub fn is_sure_to_show(start: Elements, sightings: [Sighting]) -> Bool {
+// Three passes of three sightings each settle the mean motion of a low orbit. If the drag term is
+// fitted with it, they can make up any count of turns between three, so it takes four.
+pub fn is_sure_to_show(start: Elements, fitted: Choice, sightings: [Sighting]) -> Bool {
+  passes = if fitted.has(:motion) and fitted.has(:drag) { 4 } else { 3 }
   not sgp4.is_in_deep_space(start.values)
-    and sampling.by_pass(start, sightings).count(pass => pass.size >= 3) >= 3
+    and sampling.by_pass(start, sightings).count(pass => pass.size >= 3) >= passes
 }
 
 // Returns the fit from the starting elements, unless one from another mean motion is to be
 // preferred.
 pub fn search(model: Model, start: Elements, sightings: [Sighting]) -> Judgment {
-  require sightings.size >= min_sightings
-  claim keeps_enough(result.is_outlier) and identical(result.fit.problem.model, model)
+  require sightings.size >= model.fitted.min_sightings()
+  claim keeps_enough(result.is_outlier, model.fitted.min_sightings())
+  claim identical(result.fit.problem.model, model)
   claim has_the_unmarked(result.fit.problem, sightings, result.is_outlier)
 
   sample = sampling.sample(start, sightings) else {

@@ -16,6 +16,14 @@ pub fn Choice.count(self) -> Int {
   @is_fitted.count(it => it)
 }
 
+// Each sighting gives two numbers, so it takes this many to settle what's fitted. Any so many can
+// be fitted exactly.
+pub fn Choice.min_sightings(self) -> Int {
+  claim 1 <= result <= 4 and 2 * result - 1 <= @count() <= 2 * result
+
+  (@count() + 1) / 2
+}
+
 // Returns those of the six elements that aren't fitted.
 pub fn Choice.held_elements(self) -> List<Quantity> {
   Quantity.all.filter(quantity => six_elements.has(quantity) and not @has(quantity))

@@ -127,10 +127,10 @@ pub fn Problem.pass_time_uncertainty(self, elements: Elements) -> F64? {
   worst * @excess_variance(elements).sqrt()
 }
 
-// Sightings that scatter more than they claim to leave this many times more variance. Three
-// have no number to spare, but what's left of their total is still a miss.
+// Sightings that scatter more than they claim to leave this many times more variance. The
+// fewest may have no number to spare, but what's left of their total is still a miss.
 fn Problem.excess_variance(self, elements: Elements) -> F64 {
-  spare_numbers = max(2 * @sightings.size - 6, 1)
+  spare_numbers = max(2 * @sightings.size - @model.fitted.count(), 1)
   max(@total(elements) / F64(spare_numbers), 1.0)
 }
 

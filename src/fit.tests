@@ -96,6 +96,15 @@ test "the uncertainty grows with the scatter, once that's more than the sighting
   expect (found / as_stated).is_near(growth, 0.01 * growth)
 }
 
+test "each thing that's fitted leaves one number fewer to spare" {
+  truth = tle.parse(samples.delta_debris)
+  (list, spare) = each(("motion", 21.0), ("anomaly,node", 20.0), ("elements,drag", 15.0))
+  var sightings = watcher.exact_sightings(truth, 11)
+  sightings[5].seen.elevation += 10.0 * watcher.accuracy
+  problem = problem_for(truth, sightings, watcher.choose(list))
+  expect problem.excess_variance(truth.elements).is_near(100.0 / spare, 1e-6)
+}
+
 test "however few the sightings, the uncertainty grows at least as their average miss does" {
   truth = tle.parse(samples.delta_debris)
   count = each(3..=8)

@@ -6,9 +6,6 @@ import ./fit { Fit, Problem }
 import ./residuals { Model }
 import ./sightings { Sighting }
 
-// Each sighting gives two numbers, so it takes three to settle six elements.
-pub const min_sightings = 3
-
 // The median miss of sightings that are just as accurate as they say, which is sqrt(2 ln 2).
 const expected_median_miss = 1.1774
 
@@ -38,10 +35,13 @@ pub fn Judgment.is_close(self) -> Bool {
   @fit.total <= outlier_limit * outlier_limit * F64(@fit.problem.sightings.size)
 }
 
-// More than half of the sightings are kept, and at least three.
-pub spec fn keeps_enough(is_outlier: [Bool]) -> Bool {
+// More than half of the sightings are kept, and at least `fewest`. At most half of the others
+// aren't.
+pub spec fn keeps_enough(is_outlier: [Bool], fewest: Int) -> Bool {
   kept = is_outlier.count(it => not it)
-  kept >= 3 and 2 * kept > is_outlier.size
+  kept >= fewest
+    and 2 * kept > is_outlier.size
+    and 2 * (is_outlier.size - kept) <= is_outlier.size - fewest
 }
 
 // Returns the sightings that aren't marked, in their order.
@@ -66,8 +66,9 @@ pub spec fn has_the_unmarked(kept: Problem, sightings: [Sighting], is_outlier: [
 
 // Fits the sightings that agree, and marks the rest.
 pub fn judge(model: Model, start: Elements, sightings: [Sighting]) -> Judgment {
-  require sightings.size >= min_sightings
-  claim keeps_enough(result.is_outlier) and identical(result.fit.problem.model, model)
+  require sightings.size >= model.fitted.min_sightings()
+  claim keeps_enough(result.is_outlier, model.fitted.min_sightings())
+  claim identical(result.fit.problem.model, model)
   claim has_the_unmarked(result.fit.problem, sightings, result.is_outlier)
 
   // Neither opening always works. Screening can be trapped by a sighting with the wrong date, and
@@ -76,9 +77,10 @@ pub fn judge(model: Model, start: Elements, sightings: [Sighting]) -> Judgment {
   screened = settle(model, screen(model, aligned, sightings), sightings)
   direct = settle(model, aligned, sightings)
 
+  fewest = model.fitted.min_sightings()
   screened_misses = misses(model, screened.fit.elements, sightings)
   direct_misses = misses(model, direct.fit.elements, sightings)
-  limit = outlier_limit * min(scatter(screened_misses), scatter(direct_misses))
+  limit = outlier_limit * min(scatter(screened_misses, fewest), scatter(direct_misses, fewest))
   if capped_total(direct_misses, limit) < capped_total(screened_misses, limit) {
     direct
   } else {
@@ -90,7 +92,8 @@ pub fn judge(model: Model, start: Elements, sightings: [Sighting]) -> Judgment {
 // so if its total is only slightly higher, or if on average it misses by no more than the accuracy.
 pub fn find_contenders(model: Model, rivals: [Elements], sightings: [Sighting]) -> List<Bool> {
   all_misses = rivals.map(elements => misses(model, elements, sightings))
-  least_scatter = all_misses.map(it => scatter(it)).min() else return []
+  least_scatter =
+    all_misses.map(it => scatter(it, model.fitted.min_sightings())).min() else return []
   totals = all_misses.map(it => capped_total(it, outlier_limit * least_scatter))
   lowest = totals.min() else return []
   limit = max(lowest + (chance_margin * least_scatter).powi(2), F64(sightings.size))
@@ -104,10 +107,13 @@ fn capped_total(misses: [F64], limit: F64) -> F64 { misses.sum(miss => min(miss,
 // Old elements are mostly wrong in how far along its orbit the satellite is. If that puts it below
 // the horizon, the slopes there lead nowhere useful. So this tries places all around the orbit.
 fn align(model: Model, start: Elements, sightings: [Sighting]) -> Elements {
-  var best = start, best_miss = typical(misses(model, start, sightings))
+  if not model.fitted.has(:anomaly) { return start }
+
+  fewest = model.fitted.min_sightings()
+  var best = start, best_miss = typical(misses(model, start, sightings), fewest)
   for degrees in 2..360 by 2 {
     shifted = start.advanced(F64(degrees).to_radians())
-    miss = typical(misses(model, shifted, sightings))
+    miss = typical(misses(model, shifted, sightings), fewest)
     if miss < best_miss {
       best = shifted
       best_miss = miss
@@ -119,15 +125,17 @@ fn align(model: Model, start: Elements, sightings: [Sighting]) -> Elements {
 
 // Fits and judges in turn, from elements that are already near most of the sightings.
 pub fn settle(model: Model, start: Elements, sightings: [Sighting]) -> Judgment {
-  claim keeps_enough(result.is_outlier) and identical(result.fit.problem.model, model)
+  claim keeps_enough(result.is_outlier, model.fitted.min_sightings())
+  claim identical(result.fit.problem.model, model)
   claim has_the_unmarked(result.fit.problem, sightings, result.is_outlier)
 
-  is_first_outlier = find_outliers(misses(model, start, sightings))
+  fewest = model.fitted.min_sightings()
+  is_first_outlier = find_outliers(misses(model, start, sightings), fewest)
   var judgment = fit_without(is_first_outlier, model, start, sightings)
 
   // Every sighting is judged again by each new fit, so one that was wrongly set aside can return.
   for _ in 0..max_judging_rounds {
-    is_outlier = find_outliers(misses(model, judgment.fit.elements, sightings))
+    is_outlier = find_outliers(misses(model, judgment.fit.elements, sightings), fewest)
     if is_outlier == judgment.is_outlier { break }
     judgment = fit_without(is_outlier, model, judgment.fit.elements, sightings)
   }
@@ -142,7 +150,7 @@ fn screen(model: Model, start: Elements, sightings: [Sighting]) -> Elements {
   var elements = start
   for _ in 0..screening_rounds {
     last_misses = misses(model, elements, sightings)
-    half_weight_at = half_weight_miss * scatter(last_misses)
+    half_weight_at = half_weight_miss * scatter(last_misses, model.fitted.min_sightings())
     var terms = List<(Sighting, F64)>()
     for index, miss in last_misses {
       if miss.is_finite() {
@@ -202,32 +210,31 @@ fn misses(model: Model, elements: Elements, sightings: [Sighting]) -> List<F64> 
   })
 }
 
-fn find_outliers(misses: [F64]) -> List<Bool> {
-  require misses.size >= min_sightings
+fn find_outliers(misses: [F64], fewest: Int) -> List<Bool> {
+  require 1 <= fewest <= misses.size
   claim result.size == misses.size
-  claim keeps_enough(result)
+  claim keeps_enough(result, fewest)
 
-  limit = outlier_limit * scatter(misses)
-  spec usual = typical(misses)
+  limit = outlier_limit * scatter(misses, fewest)
+  spec usual = typical(misses, fewest)
   prove misses.count(miss => not (miss > usual)) <= misses.count(miss => not (miss > limit))
   misses.map(miss => miss > limit)
 }
 
 // Returns how many times worse than their stated accuracy most of the sightings are, and at
 // least 1.
-fn scatter(misses: [F64]) -> F64 {
+fn scatter(misses: [F64], fewest: Int) -> F64 {
   // The typical miss is within the limit, even if it's infinite.
-  claim not (typical(misses) > outlier_limit * result)
-  claim result.is_nan() == typical(misses).is_nan()
+  claim not (typical(misses, fewest) > outlier_limit * result)
+  claim result.is_nan() == typical(misses, fewest).is_nan()
 
-  max(typical(misses) / expected_median_miss, 1.0)
+  max(typical(misses, fewest) / expected_median_miss, 1.0)
 }
 
-// Any three sightings can be fitted exactly, so this is the median of the misses after the best
-// three.
-fn typical(misses: [F64]) -> F64 {
-  require misses.size >= min_sightings
-  claim 2 * misses.count(miss => not (miss > result)) >= misses.size + 3
+// Any `fewest` sightings can be fitted exactly, so this is the median of the misses after those.
+fn typical(misses: [F64], fewest: Int) -> F64 {
+  require 1 <= fewest <= misses.size
+  claim 2 * misses.count(miss => not (miss > result)) >= misses.size + fewest
 
-  misses.sorted_by(miss => miss)[(misses.size + min_sightings - 1) / 2]
+  misses.sorted_by(miss => miss)[(misses.size + fewest - 1) / 2]
 }

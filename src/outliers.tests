@@ -84,7 +84,7 @@ test "a good sighting that was set aside at first returns" {
   // The drifted elements miss this one by far the most times its accuracy.
   var sightings = watcher.exact_sightings(truth, 12)
   sightings[5].accuracy = 0.001
-  expect find_outliers(misses(model, start, sightings))[5]
+  expect find_outliers(misses(model, start, sightings), 3)[5]
   expect outlier_lines(settle(model, start, sightings)).is_empty()
 }
 
@@ -99,27 +99,45 @@ test "the outliers are those that the last fit misses, even when it's a close ca
   sightings[index].seen.elevation += degrees
 
   judgment = judge(model, watcher.drifted(truth, 5.0).elements, sightings)
-  expect judgment.is_outlier == find_outliers(misses(model, judgment.fit.elements, sightings))
+  expect judgment.is_outlier == find_outliers(misses(model, judgment.fit.elements, sightings), 3)
 }
 
 test "the limit is four times the scatter" {
-  expect find_outliers([0.0, 0.1, 0.1, 0.2, 0.2, 3.99, 4.01]).count(it => it) == 1
-  expect find_outliers([11.774, 11.774, 11.774, 11.774, 11.774, 39.9, 40.1]).count(it => it) == 1
+  expect find_outliers([0.0, 0.1, 0.1, 0.2, 0.2, 3.99, 4.01], 3).count(it => it) == 1
+  expect find_outliers([11.774, 11.774, 11.774, 11.774, 11.774, 39.9, 40.1], 3).count(it => it) == 1
 }
 
 // A miss of none stands for a sighting that has no position.
-test "most sightings, and never fewer than three, are kept" (sizes: List<u16?>) {
-  if sizes.size < 3 { return }
+test "most sightings, and never fewer than it takes, are kept" (sizes: List<u16?>) {
+  fewest = each(1..=4)
+  if sizes.size < fewest { return }
   drawn = sizes.map(size => size.map(it => F64(it)) else F64.infinity())
-  kept = find_outliers(drawn).count(is_outlier => not is_outlier)
-  expect kept >= 3 and 2 * kept > sizes.size
+  kept = find_outliers(drawn, fewest).count(is_outlier => not is_outlier)
+  expect kept >= fewest and 2 * kept > sizes.size
 }
 
 test "infinite misses are outliers, unless there are too many to leave out" {
-  (size, most_left_out) = each((3, 0), (4, 0), (5, 1), (6, 1), (7, 2), (12, 4), (13, 5))
+  (fewest, size, most_left_out) = each(
+    (3, 3, 0),
+    (3, 4, 0),
+    (3, 5, 1),
+    (3, 6, 1),
+    (3, 7, 2),
+    (3, 12, 4),
+    (3, 13, 5),
+    (1, 1, 0),
+    (1, 2, 0),
+    (1, 3, 1),
+    (2, 3, 0),
+    (2, 4, 1),
+    (4, 5, 0),
+    (4, 6, 1),
+  )
   lost = each(0..=size)
-  verdicts =
-    find_outliers(List.filled_by(size, index => if index < lost { F64.infinity() } else { 1.0 }))
+  verdicts = find_outliers(
+    List.filled_by(size, index => if index < lost { F64.infinity() } else { 1.0 }),
+    fewest,
+  )
   expect verdicts == List.filled_by(size, index => index < lost and lost <= most_left_out)
 }
 

@@ -32,6 +32,8 @@ data Trial { elements: Elements, support: F64 }
 
 // Returns a start for each mean motion that the sightings suggest. One pass suggests none.
 pub fn propose(model: Model, start: Elements, sightings: [Sighting]) -> List<Elements> {
+  if not (model.fitted.has(:motion) and model.fitted.has(:anomaly)) { return [] }
+
   stretch = sampling.middle_stretch(sightings)
   if sampling.by_pass(start, stretch.sightings).size < 2 { return [] }
 

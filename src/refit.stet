@@ -1,8 +1,8 @@
 // From an element set and sightings to a new element set.
 import ./burn
-import ./choice
+import ./choice { Choice }
 import ./fit { Fit, Problem }
-import ./outliers { Judgment, min_sightings }
+import ./outliers { Judgment }
 import ./residuals { Model, Residual }
 import ./sightings { Sighting }
 import ./sky { Site }
@@ -18,12 +18,13 @@ pub type Refit {
   pub readonly has_converged: Bool,
 }
   claim outliers.has_the_unmarked(@kept, @sightings, @is_outlier)
-  claim @kept.sightings.size >= 3 and 2 * @kept.sightings.size > @sightings.size
+  claim @kept.sightings.size >= @kept.model.fitted.min_sightings()
+  claim 2 * @kept.sightings.size > @sightings.size
+  claim 2 * @kept.sightings.size >= @sightings.size + @kept.model.fitted.min_sightings()
 
   // The totals are for the epoch of both sets.
   claim @kept.model.epoch == @start.epoch and @refitted.epoch == @start.epoch
-  claim identical(@refitted.elements.drag, @start.elements.drag)
-  claim @refitted.differs_only_in_elements(@start, choice.six_elements)
+  claim @refitted.differs_only_in_elements(@start, @kept.model.fitted)
 
   // The new elements give a position for every sighting that's kept. The starting ones may not.
   claim @kept.total(@refitted.elements) < F64.infinity()
@@ -57,12 +58,24 @@ pub fn Refit.timing_seconds_per_day(self) -> F64? {
   if seconds <= max_useful_seconds_per_day { seconds } else { none }
 }
 
-pub type Refusal = too_few_sightings(Int) | no_position(line_number: Int) | unwritable
+pub type Refusal =
+  | too_few_sightings(fitted: Choice, count: Int)
+  | no_position(line_number: Int)
+  | unwritable
 
 pub Refusal is Shown {
   fn text(self) -> Text {
     match self {
-      :too_few_sightings(count) => "six elements need at least 3 sightings, but there are {count}"
+      :too_few_sightings(fitted, count) => {
+        subject = if fitted == choice.six_elements {
+          "six elements need"
+        } else {
+          "--fit {fitted.text()} needs"
+        }
+
+        needed = fitted.min_sightings().with_noun("sighting", "sightings")
+        "{subject} at least {needed}, but there are {count}"
+      }
       :no_position(line_number) =>
         "line {line_number}: the starting elements give no position then, as if it had come down"
       :unwritable => "the best fit is an orbit that a two-line element set can't hold"
@@ -70,21 +83,28 @@ pub Refusal is Shown {
   }
 }
 
-pub fn run(start: Tle, site: Site, sightings: [Sighting]) -> Refit {
+pub fn run(
+  start: Tle,
+  site: Site,
+  sightings: [Sighting],
+  fitted: Choice = choice.six_elements,
+) -> Refit {
   claim if succeeds {
     identical(result.start, start)
       and identical(result.sightings[..], sightings)
       and identical(result.kept.model.site, site)
+      and result.kept.model.fitted == fitted
   }
 
-  claim (fails :too_few_sightings(_)) == (sightings.size < 3)
+  spec m = fitted.min_sightings()
+  claim (fails :too_few_sightings(_, _)) == (sightings.size < m)
 
   // Elements that have come down before too many of the sightings are refused, unless those are
   // enough to show a burn. Elements that last through all of them never are.
-  spec model_at_start = Model { site, epoch: start.epoch, fitted: choice.six_elements }
+  spec model_at_start = Model { site, epoch: start.epoch, fitted }
   spec lost = model_at_start.residuals(start.elements, sightings).count(it => it is none)
-  claim if sightings.size >= 3 and 2 * lost > sightings.size - 3 {
-    fails :no_position(_) or burn.is_sure_to_show(start.elements, sightings)
+  claim if sightings.size >= m and 2 * lost > sightings.size - m {
+    fails :no_position(_) or burn.is_sure_to_show(start.elements, fitted, sightings)
   }
 
   claim if fails :no_position(_) { lost > 0 }
@@ -98,12 +118,13 @@ pub fn run(start: Tle, site: Site, sightings: [Sighting]) -> Refit {
     }
   }
 
-  if sightings.size < min_sightings { fail Refusal.too_few_sightings(sightings.size) }
+  fewest = fitted.min_sightings()
+  if sightings.size < fewest { fail Refusal.too_few_sightings(fitted, sightings.size) }
 
-  model = Model { site, epoch: start.epoch, fitted: choice.six_elements }
+  model = Model { site, epoch: start.epoch, fitted }
   at_start = model.residuals(start.elements, sightings)
-  has_lost_too_many = 2 * at_start.count(it => it is none) > sightings.size - min_sightings
-  if has_lost_too_many and not burn.is_sure_to_show(start.elements, sightings) {
+  has_lost_too_many = 2 * at_start.count(it => it is none) > sightings.size - fewest
+  if has_lost_too_many and not burn.is_sure_to_show(start.elements, fitted, sightings) {
     first = at_start.find_where(it => it is none) else panic("some were counted")
     fail Refusal.no_position(sightings[first].line_number)
   }
@@ -119,8 +140,7 @@ pub fn run(start: Tle, site: Site, sightings: [Sighting]) -> Refit {
 
   // The search changed its weights as it went. So its whole way, to the elements as they'll be
   // printed, is considered as one more step.
-  rounded =
-    start.with_elements(judgment.fit.elements, choice.six_elements) else fail Refusal.unwritable
+  rounded = start.with_elements(judgment.fit.elements, fitted) else fail Refusal.unwritable
   var whole_way = Fit(kept, start.elements)
   refitted = if whole_way.consider(rounded.elements) { rounded } else { start }
 

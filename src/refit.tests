@@ -79,7 +79,39 @@ test "the timing is given up to 30 s a day, and no further" {
 test "too few sightings are refused" {
   truth = tle.parse(samples.vanguard)
   sightings = watcher.exact_sightings(truth, each(0, 2))
-  expect run(truth, watcher.model_for(truth).site, sightings) fails :too_few_sightings(_)
+  expect run(truth, watcher.model_for(truth).site, sightings) fails :too_few_sightings(_, _)
+}
+
+test "it takes half as many sightings as things are fitted, rounded up" {
+  truth = tle.parse(samples.vanguard)
+  site = watcher.model_for(truth).site
+  (list, fewest) = each(
+    ("drag", 1),
+    ("anomaly,node", 1),
+    ("anomaly,node,motion", 2),
+    ("anomaly,node,motion,drag", 2),
+    ("anomaly,node,motion,perigee,eccentricity", 3),
+    ("elements,drag", 4),
+  )
+
+  fitted = watcher.choose(list)
+  expect run(truth, site, watcher.exact_sightings(truth, fewest), fitted).refitted == truth
+  expect run(
+    truth,
+    site,
+    watcher.exact_sightings(truth, fewest - 1),
+    fitted,
+  ) fails :too_few_sightings(_, _)
+}
+
+test "whatever is chosen, the true set comes back digit for digit, in spite of a blunder" {
+  truth = tle.parse(samples.delta_debris)
+  fitted = watcher.choice_number(each(1..128))
+  var sightings = watcher.exact_sightings(truth, 12)
+  sightings[4].seen.elevation += 3.0
+  refit = run(watcher.wrong_in(truth, fitted), watcher.model_for(truth).site, sightings, fitted)
+  expect refit.refitted.lines() == truth.lines()
+  expect refit.is_outlier == List.filled_by(12, index => index == 4)
 }
 
 test "elements that have come down before the sightings are refused" {
