@@ -52,8 +52,7 @@ pub fn Problem.total(self, elements: Elements) -> F64 {
 fn Problem.anchor(self, elements: Elements) -> Anchor {
   moments = @sightings.map(sighting => sighting.moment).sorted()
   middle = moments.get(moments.size / 2) else @model.epoch
-  minutes_after_epoch = (middle - @model.epoch).float_seconds() / 60.0
-  Anchor { minutes_after_epoch, fitted: @model.fitted, held: elements }
+  Anchor { minutes_after_epoch: @model.minutes_to(middle), fitted: @model.fitted, held: elements }
 }
 
 // The problem as it would be if the residuals kept the slopes that they have at some elements.
@@ -96,10 +95,19 @@ fn Linearized.has_little_to_gain(self, total: F64) -> Bool {
 }
 
 // Returns the standard deviation of the mean motion that the sightings leave, as a fraction of it.
-// Returns none if they don't settle it at all.
+// A fitted drag term makes that change with time, so then it's of the average over the day after
+// the last sighting. Returns none if they don't settle it at all.
 pub fn Problem.mean_motion_uncertainty(self, elements: Elements) -> F64? {
   linearized = @linearize(elements)
-  variance = try linearized.equations.variance(variables(linearized.around).mean_motion.d)
+  (values, drag) = linearized.anchor.classical(variables(linearized.around))
+  var mean_motion = values.mean_motion
+  if @model.fitted.has(:drag) {
+    last = @model.minutes_to(try @last_moment())
+    before = sgp4.steady_drift(values, drag, last).mean_anomaly
+    mean_motion = (sgp4.steady_drift(values, drag, last + 1440.0).mean_anomaly - before) / 1440.0
+  }
+
+  variance = try linearized.equations.variance(mean_motion.d)
   (variance * @excess_variance(elements)).sqrt() / elements.values.mean_motion
 }
 
@@ -107,7 +115,7 @@ pub fn Problem.mean_motion_uncertainty(self, elements: Elements) -> F64? {
 // at any minute in the day after the last sighting when the satellite is above the horizon. Returns
 // none if the sightings don't settle that at all, or if the satellite comes down in that day.
 pub fn Problem.pass_time_uncertainty(self, elements: Elements) -> F64? {
-  last = try @sightings.map(sighting => sighting.moment).max()
+  last = try @last_moment()
   linearized = @linearize(elements)
   var orbit = @orbit(linearized.anchor, variables(linearized.around))
   var worst = 0.0
@@ -126,6 +134,8 @@ pub fn Problem.pass_time_uncertainty(self, elements: Elements) -> F64? {
 
   worst * @excess_variance(elements).sqrt()
 }
+
+fn Problem.last_moment(self) -> Moment? { @sightings.map(sighting => sighting.moment).max() }
 
 // Sightings that scatter more than they claim to leave this many times more variance. The
 // fewest may have no number to spare, but what's left of their total is still a miss.

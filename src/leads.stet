@@ -15,8 +15,7 @@ pub fn shorter_way(radians: F64) -> F64 { radians - (radians / tau).round() * ta
 pub fn lead(model: Model, elements: Elements, sighting: Sighting) -> F64? {
   mean = elements.values
   e = mean.eccentricity
-  minutes = (sighting.moment - model.epoch).float_seconds() / 60.0
-  drift = sgp4.steady_drift(mean, elements.drag, minutes)
+  drift = sgp4.steady_drift(mean, elements.drag, model.minutes_to(sighting.moment))
   (perigee, node) = (mean.perigee + drift.perigee, mean.node + drift.node)
   to_perigee = sgp4.direction(perigee, node, mean.inclination)
   sideways = sgp4.direction(perigee + pi / 2.0, node, mean.inclination)

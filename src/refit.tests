@@ -1,6 +1,8 @@
 import math { tau }
 import random
+import ./elements { Elements }
 import ./samples
+import ./sgp4 { Orbit }
 import ./sky { Direction }
 import ./tle
 import ./watcher
@@ -47,6 +49,44 @@ test "the timing uncertainty is the size of the real errors, even if the watcher
   }
 
   expect 0.6 < (motion_squares / 30.0).sqrt() < 1.4
+  expect 0.6 < (timing_squares / 30.0).sqrt() < 1.4
+}
+
+// Returns how many seconds the elements put the satellite ahead of the truth.
+fn seconds_ahead(truth: Tle, elements: Elements, moment: Moment) -> F64 {
+  var true_orbit = Orbit(truth.epoch, truth.elements.drag, truth.elements.values)
+  var orbit = Orbit(truth.epoch, elements.drag, elements.values)
+  (some(now), some(next), some(found)) = (
+    true_orbit.position_km(moment),
+    true_orbit.position_km(moment + 1s),
+    orbit.position_km(moment),
+  ) else panic("it fell")
+  (found - now).dot(next - now) / (next - now).length_squared()
+}
+
+test "with the drag term fitted, the timing and the next day's drift match the real errors" {
+  truth = tle.parse(samples.delta_debris)
+  site = watcher.model_for(truth).site
+
+  // The mean motion is far less sure at this distant epoch than in the day after the sightings.
+  exact = watcher.sightings_after(truth, [(20.0, 4), (21.0, 4), (22.0, 4), (23.0, 4)])
+  last = exact[15].moment
+  var drift_squares = 0.0, timing_squares = 0.0
+  for seed in 0..30 {
+    refit = run(truth, site, watcher.with_noise(exact, u64(seed)), watcher.choose("elements,drag"))
+    elements = refit.refitted.elements
+    fraction = refit.kept.mean_motion_uncertainty(elements) else panic("not pinned down")
+
+    // This is a whole number of orbits later, and within 4% of a day.
+    later = last + 1ms * (15 * 5_551_000)
+    drift = seconds_ahead(truth, elements, later) - seconds_ahead(truth, elements, last)
+    drift_squares += (drift / (fraction * 86_400.0)).powi(2)
+
+    stated = refit.timing_seconds_per_day() else panic("not pinned down")
+    timing_squares += (watcher.worst_timing_error(truth, elements, exact) / stated).powi(2)
+  }
+
+  expect 0.6 < (drift_squares / 30.0).sqrt() < 1.4
   expect 0.6 < (timing_squares / 30.0).sqrt() < 1.4
 }
 

@@ -11,6 +11,9 @@ import ./sky { Direction, Site }
 // All that a prediction needs, apart from the elements, and which of those a fit may change.
 pub data Model { site: Site, epoch: Moment, fitted: Choice }
 
+// Returns how many minutes after the epoch this is.
+pub fn Model.minutes_to(self, moment: Moment) -> F64 { (moment - @epoch).float_seconds() / 60.0 }
+
 // What was seen minus what was predicted.
 pub type Residual<T: Float> {
   pub readonly azimuth_millidegrees: Int,
