@@ -31,8 +31,11 @@ pub fn Choice.held_elements(self) -> List<Quantity> {
 
 pub Choice is Shown {
   fn text(self) -> Text {
-    names = Quantity.all.filter(quantity => @has(quantity)).map(quantity => quantity.name)
-    if self == six_elements { "elements" } else { names.join(",") }
+    if @held_elements().is_empty() {
+      return if @has(:drag) { "elements,drag" } else { "elements" }
+    }
+
+    Quantity.all.filter(quantity => @has(quantity)).map(quantity => quantity.name).join(",")
   }
 }
 

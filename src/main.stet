@@ -3,6 +3,7 @@ import cli
 import io
 import system
 import time
+import ./choice { Choice }
 import ./passes { Search }
 import ./refit
 import ./report
@@ -12,12 +13,14 @@ import ./tle
 
 // Refits a satellite's elements to timed sightings.
 data Options {
-  elements: cli.File,  // a two-line element set to start from
-  sightings: cli.File,  // lines of TIME AZIMUTH ELEVATION [ACCURACY]
-  latitude: Latitude,  // of the site, north of the equator
-  longitude: Longitude,  // of the site, east of Greenwich
-  height: Height = 0.0,  // of the site, above the WGS 84 ellipsoid
+  elements: cli.File,        // a two-line element set to start from
+  sightings: cli.File,       // lines of TIME AZIMUTH ELEVATION [ACCURACY]
+  latitude: Latitude,        // of the site, north of the equator
+  longitude: Longitude,      // of the site, east of Greenwich
+  height: Height = 0.0,      // of the site, above the WGS 84 ellipsoid
   accuracy: Accuracy = 0.1,  // of a sighting that doesn't give its own
+  // any of inclination,node,eccentricity,perigee,anomaly,motion,drag, or elements for the first six
+  fit: Choice = choice.six_elements,
   from: Moment?,  // when to start looking for passes, such as 2027-01-07T18:00:00Z (now by default)
   days: Days = 3,  // how long to look for
   min_elevation: Elevation = 10.0,  // below which the satellite doesn't count as visible
@@ -29,7 +32,8 @@ Options is cli.Cli {
   latitude as "--latitude DEGREES",
   longitude as "--longitude DEGREES",
   height as "--height METERS",
-  accuracy as "--accuracy DEGREES"
+  accuracy as "--accuracy DEGREES",
+  fit as "--fit LIST"
 
   min_elevation as "--min-elevation DEGREES"
 }
@@ -63,7 +67,7 @@ fn run(options: Options, search: Search) {
   }
 
   site = Site(options.latitude, options.longitude, options.height)
-  outcome = refit.run(start, site, seen) catch e {
+  outcome = refit.run(start, site, seen, options.fit) catch e {
     fail Failure.bad_input("{options.sightings.text()}: {e}")
   }
 

@@ -214,8 +214,9 @@ test "an option that's left out has the default that README.md gives" with scena
     expect by_default.stdout.contains(
       "above 10 degrees, from 2006-06-29T00:00:00Z to 2006-07-02T00:00:00Z\n"
     )
-    expect by_default
-      == run_command("{command} --height 0 --accuracy 0.1 --days 3 --min-elevation 10")
+    expect by_default == run_command(
+      "{command} --height 0 --accuracy 0.1 --days 3 --min-elevation 10 --fit elements"
+    )
   })
 }
 
@@ -363,12 +364,16 @@ fn case_file(name: Str) -> Text {
   contents.utf8_lossy()
 }
 
-fn run_case(name: Str, accuracy: F64) -> CommandResult {
+fn run_case(
+  name: Str,
+  accuracy: F64,
+  options: Str = "--from 2027-01-12T00:00:00Z",
+) -> CommandResult {
   write_file("start.tle", case_file("{name}.tle"))
   write_file("seen", case_file("{name}.seen"))
   run_command(
     "start.tle seen --latitude 52.2 --longitude 0.12 --height 20 --accuracy {accuracy} "
-      + "--from 2027-01-12T00:00:00Z --days 0"
+      + "{options} --days 0"
   )
 }
 
@@ -423,5 +428,74 @@ test "a raised satellite is fitted though its old elements last for just one pas
     result = run_command("old.tle seen {site} --days 0")
     expect result.stderr == ""
     expect result.stdout.starts_with("New elements\n{watcher.sinking}\n")
+  })
+}
+
+test "what's named is fitted, and the rest is copied" with scenarios {
+  (name, accuracy, list) = each(
+    ("one_pass", 0.05, "anomaly,node"),
+    ("one_sighting", 0.05, "motion"),
+    ("odd_columns", 0.1, "anomaly"),
+    ("with_drag", 0.02, "elements,drag"),
+    ("negative_drag", 0.1, "drag"),
+    ("wrong_node_held", 0.05, "anomaly"),
+  )
+
+  with_tool(() => {
+    expect run_case(name, accuracy, "--from 2027-01-16T00:00:00Z --fit {list}")
+      == CommandResult { stdout: case_file("{name}.report") }
+  })
+}
+
+test "too few sightings for what's named are refused" with scenarios {
+  lines = case_file("with_drag.seen").lines().map(line => "{line}\n")
+  with_tool(() => {
+    write_file("start.tle", case_file("with_drag.tle"))
+    write_file("three", lines[0] + lines[9] + lines[17])
+    expect run_command("start.tle three {example_site} --fit drag,elements,node")
+      == refusal(1, "three: --fit elements,drag needs at least 4 sightings, but there are 3")
+
+    write_file("empty", "")
+    expect run_command("start.tle empty {example_site} --fit anomaly,node")
+      == refusal(1, "empty: --fit node,anomaly needs at least 1 sighting, but there are 0")
+  })
+}
+
+test "an empty or unknown name is refused, naming the option" with scenarios {
+  option = each("--fit anomaly,speed", "--fit anomaly,", "--fit=")
+  with_tool(() => {
+    result = run_case("one_pass", 0.05, option)
+    expect result.exit_code == 2 and result.stdout == "" and result.stderr.contains("--fit")
+  })
+}
+
+test "whether one pass pins the orbit down depends on what's fitted" with scenarios {
+  (list, is_pinned) = each(("anomaly,node", true), ("anomaly,motion,eccentricity,perigee", false))
+  with_tool(() => {
+    write_file("seen", file_of(watcher.sightings_of_passes(tle.parse(samples.delta_debris), 0, 1)))
+    output = run_command("start.tle seen {site} --days 0 --fit {list}").stdout
+    expect output.contains("\nNo timing is given, as it depends on what was held: ") == is_pinned
+    expect output.contains("\nWarning: these sightings don't pin down the orbit") != is_pinned
+  })
+}
+
+test "residuals, totals and passes are those of the printed set" with scenarios {
+  truth = watcher.with_drag(tle.parse(samples.delta_debris), 1.2345e-3)
+  seen = watcher.with_noise(watcher.sightings_after(truth, [(0.0, 3), (5.0, 3), (9.0, 3)]), 1)
+  list = each("drag", "anomaly,node,drag")
+  options = "seen {site} --from 2006-07-05T00:00:00Z --days 10"
+  with_tool(() => {
+    write_file("old.tle", watcher.with_drag(truth, 1.2e-3).lines().join("\n"))
+    write_file("seen", file_of(seen))
+    output = run_command("old.tle {options} --accuracy 0.05 --fit {list}").stdout
+    printed = output.lines()[1..3].join("\n")
+    total = rows_of(output).first_where(row => row.starts_with("total")) else panic("no total")
+    expect total.ends_with(" {total_by_hand(printed, seen).to_fixed(2)}")
+
+    // The printed set is its own best fit, so a run from it prints the same from here on.
+    write_file("new.tle", printed)
+    again = run_command("new.tle {options} --accuracy 0.05 --fit {list}").stdout
+    expect again.starts_with("New elements\n{printed}\n") and again.contains("appears")
+    expect again.cut_text("Residuals").1 == output.cut_text("Residuals").1
   })
 }

@@ -2,7 +2,7 @@
 import printf
 import time
 import unicode { Align }
-import ./elements { Elements }
+import ./choice { Quantity }
 import ./passes { Forecast, Point, Search }
 import ./refit { Refit }
 import ./residuals { Residual }
@@ -32,38 +32,44 @@ fn new_elements(set: Tle) -> Text {
   "New elements\n{lines.join("\n")}\n"
 }
 
-const comparison_labels = [
-  "",
-  "inclination (deg)",
-  "ascending node (deg)",
-  "eccentricity",
-  "argument of perigee (deg)",
-  "mean anomaly (deg)",
-  "mean motion (rev/day)",
-  "total weighted residual",
-]
-
 fn comparison(refit: Refit) -> Text {
-  before = comparison_column("start", refit.start.elements, refit)
-  after = comparison_column("new", refit.refitted.elements, refit)
-  var rows = List<List<Text>>()
-  for index, label in comparison_labels { rows.push([label, before[index], after[index]]) }
+  (start, new) = (refit.start, refit.refitted)
+  var rows: List<List<Text>> = [["", "start", "new"]]
+  for quantity in Quantity.all {
+    if quantity is :drag and not refit.kept.model.fitted.has(:drag) { continue }
+    rows.push([label(quantity), shown(start, quantity), shown(new, quantity)])
+  }
+
+  rows.push(["total weighted residual", shown_total(refit, start), shown_total(refit, new)])
   unicode.format_table(rows, [:left, :right, :right])
 }
 
-fn comparison_column(title: Str, elements: Elements, refit: Refit) -> List<Text> {
-  values = elements.values
-  total = refit.kept.total(elements)
-  [
-    title,
-    values.inclination.to_degrees().to_fixed(4),
-    values.node.to_degrees().to_fixed(4),
-    values.eccentricity.to_fixed(7),
-    values.perigee.to_degrees().to_fixed(4),
-    values.mean_anomaly.to_degrees().to_fixed(4),
-    tle.revolutions_per_day(elements).to_fixed(8),
-    if total.is_finite() { total.to_fixed(2) } else { "-" },
-  ]
+table label(quantity: Quantity) -> Str {
+  :inclination  => "inclination (deg)"
+  :node         => "ascending node (deg)"
+  :eccentricity => "eccentricity"
+  :perigee      => "argument of perigee (deg)"
+  :anomaly      => "mean anomaly (deg)"
+  :motion       => "mean motion (rev/day)"
+  :drag         => "drag term"
+}
+
+fn shown(set: Tle, quantity: Quantity) -> Text {
+  values = set.elements.values
+  match quantity {
+    :inclination => values.inclination.to_degrees().to_fixed(4)
+    :node => values.node.to_degrees().to_fixed(4)
+    :eccentricity => values.eccentricity.to_fixed(7)
+    :perigee => values.perigee.to_degrees().to_fixed(4)
+    :anomaly => values.mean_anomaly.to_degrees().to_fixed(4)
+    :motion => tle.revolutions_per_day(set.elements).to_fixed(8)
+    :drag => set.written(:drag)
+  }
+}
+
+fn shown_total(refit: Refit, set: Tle) -> Text {
+  total = refit.kept.total(set.elements)
+  if total.is_finite() { total.to_fixed(2) } else { "-" }
 }
 
 fn reliability(refit: Refit) -> Text {
@@ -72,12 +78,18 @@ fn reliability(refit: Refit) -> Text {
   claim if miss > 4.0 { not result.starts_with("Timing is good") }
   claim if miss > 4.0 { result.starts_with("Warning: the kept sightings miss by ") }
 
+  held = refit.kept.model.fitted.held_elements().map(quantity => quantity.name)
   var text = if refit.excessive_miss() is some(times) {
     "Warning: the kept sightings miss by {times.to_fixed(1)} times their accuracy, "
       + "so don't rely on the new elements.\n"
       + "Check the times, the angles, the site and the accuracy.\n"
   } else if refit.timing_seconds_per_day() is some(seconds) {
-    "Timing is good to about {seconds.to_fixed(2)} s for each day ahead, unless the drag changes.\n"
+    if held.is_empty() {
+      "Timing is good to about {seconds.to_fixed(2)} s for each day ahead, "
+        + "unless the drag changes.\n"
+    } else {
+      "No timing is given, as it depends on what was held: {held.join(", ")}.\n"
+    }
   } else {
     "Warning: these sightings don't pin down the orbit, so the new elements may predict worse\n"
       + "than the old ones. Add sightings from another pass.\n"
