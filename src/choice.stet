@@ -8,6 +8,10 @@ pub type Choice { is_fitted: [Bool; 7] }  // for each Quantity
 
 pub const six_elements = Choice { is_fitted: [true, true, true, true, true, true, false] }
 
+fn Choice.of(is_fitted: [Bool; 7]) -> Choice? {
+  if is_fitted.has(true) { Choice { is_fitted } } else { none }
+}
+
 pub fn Choice.has(self, quantity: Quantity) -> Bool { @is_fitted[Int(quantity)] }
 
 pub fn Choice.count(self) -> Int {
@@ -22,6 +26,13 @@ pub fn Choice.min_sightings(self) -> Int {
   claim 1 <= result <= 4 and 2 * result - 1 <= @count() <= 2 * result
 
   (@count() + 1) / 2
+}
+
+// Returns none if that leaves nothing to fit.
+pub fn Choice.without(self, quantity: Quantity) -> Choice? {
+  var is_fitted = @is_fitted
+  is_fitted[Int(quantity)] = false
+  Choice.of(is_fitted)
 }
 
 // Returns those of the six elements that aren't fitted.
@@ -53,6 +64,6 @@ pub Choice is FromText {
       }
     }
 
-    if is_fitted.has(true) { Choice { is_fitted } } else { none }
+    Choice.of(is_fitted)
   }
 }

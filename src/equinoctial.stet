@@ -23,6 +23,10 @@ pub data Equinoctial<T: Float> {
 
 pub Equinoctial is vector
 
+// Where some of the fields are in a set's array.
+const perigee_x_index = 2
+const node_x_index = 4
+
 // The way back to classical elements has no derivative where either pair is zero, and SGP4 ignores
 // an eccentricity below 1e-6. So an orbit that's rounder or flatter than this is moved a few
 // meters.
@@ -43,6 +47,14 @@ fn Anchor.has_free_node(self) -> Bool {
   @fitted.has(:inclination)
     and @fitted.has(:node)
     and (@fitted.has(:perigee) or @fitted.has(:anomaly))
+}
+
+// Returns the quantity whose length this step would make negative, and where that is in the array.
+pub fn Anchor.first_below_zero(self, from: [F64; 7], step: [F64; 7]) -> (Quantity, Int)? {
+  reached = Equinoctial.from_array(from) + Equinoctial.from_array(step)
+  if not @has_free_perigee() and reached.perigee_x < 0.0 { return (:eccentricity, perigee_x_index) }
+  if not @has_free_node() and reached.node_x < 0.0 { return (:inclination, node_x_index) }
+  none
 }
 
 fn to_pair(length: F64, angle: F64, is_free: Bool) -> (F64, F64) {

@@ -2,6 +2,7 @@
 // decides on each one, and is the only code that changes a fit.
 import vectors { vec3 }
 import extra/dual { Dual, Elementary }
+import ./choice { Choice, Quantity }
 import ./elements { Elements }
 import ./equinoctial { Anchor, Equinoctial }
 import ./normal_equations { NormalEquations }
@@ -49,6 +50,11 @@ pub fn Problem.total(self, elements: Elements) -> F64 {
   if total.is_nan() { F64.infinity() } else { total }
 }
 
+// Returns the same problem, with another choice of what to fit.
+pub fn Problem.fitting(self, fitted: Choice) -> Problem {
+  Problem { ..self, model: Model { ..@model, fitted } }
+}
+
 fn Problem.anchor(self, elements: Elements) -> Anchor {
   moments = @sightings.map(sighting => sighting.moment).sorted()
   middle = moments.get(moments.size / 2) else @model.epoch
@@ -83,10 +89,40 @@ fn Problem.linearize(self, elements: Elements) -> Linearized {
   Linearized { anchor, around, equations }
 }
 
+// Slopes are taken a little way from zero, where they exist. That would mislead the steps of the
+// others once a length has come to rest at zero, so it's held for as long as it presses on.
+fn Problem.linearize_to_step(self, elements: Elements) -> Linearized {
+  var linearized = @linearize(elements)
+  while linearized.resting_at_zero() is some(quantity) {
+    fitted = linearized.anchor.fitted.without(quantity) else break
+    linearized = @fitting(fitted).linearize(elements)
+  }
+
+  linearized
+}
+
+fn Linearized.resting_at_zero(self) -> Quantity? {
+  (quantity, _) = try @anchor.first_below_zero(@around.array(), try @equations.step(min_damping))
+  values = @anchor.held.values
+  length = if quantity is :eccentricity { values.eccentricity } else { values.inclination }
+  if length == 0.0 { quantity } else { none }
+}
+
+// A length that would pass zero stops there, and the rest of the step is found again. So the other
+// elements still reach their best when the best orbit is round or flat.
 fn Linearized.propose(self, damping: F64) -> Elements? {
-  step = Equinoctial.from_array(try @equations.step(damping))
-  (values, drag) = @anchor.classical(@around + step)
-  Elements.of(values, drag)
+  var equations = @equations, around = @around.array()
+  loop {
+    step = try equations.step(damping)
+    (_, index) = @anchor.first_below_zero(around, step) else {
+      set = Equinoctial.from_array(around) + Equinoctial.from_array(step)
+      (values, drag) = @anchor.classical(set)
+      return Elements.of(values, drag)
+    }
+
+    equations.pin(index, -around[index])
+    around[index] = 0.0
+  }
 }
 
 // This asks about an almost undamped step, as a damped one can gain little far from the best fit.
@@ -204,10 +240,12 @@ pub fn Fit.refine(edit self) -> Bool {
   // It gives up only after 500 steps, and never takes more.
   claim Fit.consider.calls.size <= 500 and (result or Fit.consider.calls.size == 500)
 
-  var linearized = @problem.linearize(@elements)
+  var linearized = @problem.linearize_to_step(@elements)
   for _ in 0..max_steps {
     if @damping > max_damping or linearized.has_little_to_gain(@total) { return true }
-    if @consider(linearized.propose(@damping)) { linearized = @problem.linearize(@elements) }
+    if @consider(linearized.propose(@damping)) {
+      linearized = @problem.linearize_to_step(@elements)
+    }
   }
 
   false

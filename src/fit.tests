@@ -1,5 +1,6 @@
+import math { pi }
 import vectors { vec2 }
-import ./choice { Choice }
+import ./choice
 import ./elements { Classical }
 import ./samples
 import ./tle { Tle }
@@ -69,6 +70,39 @@ test "the fit can start or end on a perfect circle" {
   var fit = Fit(exact_problem(truth), start.elements)
   expect fit.refine()
   expect watcher.worst_error_km(truth, fit.elements) < 0.05
+}
+
+// Expects a fit of the length, the anomaly and the motion to end as well as one of just the last
+// two, from a start where the length is zero.
+fn expect_stop_at_zero(truth: Tle, length: Str, start: Classical<F64>, zero: Classical<F64>) {
+  all_three = exact_problem(truth, watcher.choose("{length},anomaly,motion"))
+  last_two = exact_problem(truth, watcher.choose("anomaly,motion"))
+  var fit = Fit(all_three, watcher.with_values(truth, start).elements.advanced(0.01))
+  var at_zero = Fit(last_two, watcher.with_values(truth, zero).elements)
+  expect fit.refine() and at_zero.refine()
+  expect fit.elements.values.inclination == at_zero.elements.values.inclination
+  expect fit.elements.values.eccentricity == at_zero.elements.values.eccentricity
+  expect fit.total < at_zero.total + 0.01
+}
+
+test "if the held perigee is half a turn off, the best orbit is round, and the rest is fitted" {
+  truth = tle.parse(samples.delta_debris)
+  values = truth.elements.values
+  start = Classical {
+    ..values,
+    perigee: values.perigee + pi,
+    mean_anomaly: values.mean_anomaly + pi,
+  }
+
+  expect_stop_at_zero(truth, "eccentricity", start, Classical { ..start, eccentricity: 0.0 })
+}
+
+test "if the held node is half a turn off, the best orbit is flat, and the rest is fitted" {
+  low = tle.parse(samples.round_orbit)
+  values = Classical { ..low.elements.values, inclination: 0.01, mean_motion: 0.03 }
+  start = Classical { ..values, node: values.node + pi, perigee: values.perigee + pi }
+  truth = watcher.with_values(low, values)
+  expect_stop_at_zero(truth, "inclination", start, Classical { ..start, inclination: 0.0 })
 }
 
 test "a worse step, an equal one and one to nowhere are rejected" {

@@ -17,6 +17,18 @@ pub fn NormalEquations.add(edit self, error: F64, slopes: [F64; 7], weight: F64)
   }
 }
 
+// Supposes that this unknown has taken this step. A later step leaves it there, and suits the
+// others to it.
+pub fn NormalEquations.pin(edit self, unknown: Int, step: F64) {
+  for other in 0..7 {
+    @downhill[other] -= @matrix[other][unknown] * step
+    @matrix[other][unknown] = 0.0
+    @matrix[unknown][other] = 0.0
+  }
+
+  @downhill[unknown] = 0.0
+}
+
 // Returns Marquardt's step, which more damping makes shorter. Returns none if the equations are
 // singular, as far as floats can tell.
 pub fn NormalEquations.step(self, damping: F64) -> [F64; 7]? { @solve(damping, @downhill) }

@@ -46,3 +46,13 @@ test "an unknown that no error depends on gets no step, and can't be known" {
   expect equations.variance([0.0, 1.0, 0.0, 0.0, 0.0, 0.0, 0.0]) == 0.25
   expect equations.variance([1.0, 1.0, 0.0, 0.0, 0.0, 0.0, 0.0]) is none
 }
+
+test "the step of the others suits an unknown that's pinned" (seed: u64) {
+  var equations = equations_for(seed).0
+  pinned = each(0..7)
+  equations.pin(pinned, wanted[pinned])
+  step = equations.step(0.0) else panic("singular")
+  for i in 0..7 {
+    expect step[i].is_near(if i == pinned { 0.0 } else { wanted[i] }, 1e-9)
+  }
+}
