@@ -7,6 +7,7 @@ import math { tau }
 import extra/dual { Elementary }
 import ./choice { Choice, Quantity }
 import ./elements { Classical, Elements }
+import ./normal_equations { NormalEquations }
 import ./sgp4
 
 pub data Equinoctial<T: Float> {
@@ -24,8 +25,11 @@ pub data Equinoctial<T: Float> {
 pub Equinoctial is vector
 
 // Where some of the fields are in a set's array.
+const mean_longitude_index = 1
 const perigee_x_index = 2
+const perigee_y_index = 3
 const node_x_index = 4
+const node_y_index = 5
 
 // The way back to classical elements has no derivative where either pair is zero, and SGP4 ignores
 // an eccentricity below 1e-6. So an orbit that's rounder or flatter than this is moved a few
@@ -55,6 +59,19 @@ pub fn Anchor.first_below_zero(self, from: [F64; 7], step: [F64; 7]) -> (Quantit
   if not @has_free_perigee() and reached.perigee_x < 0.0 { return (:eccentricity, perigee_x_index) }
   if not @has_free_node() and reached.node_x < 0.0 { return (:inclination, node_x_index) }
   none
+}
+
+// The angle of a short pair hardly moves the satellite, so its steps would be many turns long, and
+// enough damping for it would stall the rest. So it's damped like the angles that can make up for
+// it.
+pub fn Anchor.steady_angles(self, edit equations: NormalEquations) {
+  if not @has_free_perigee() { equations.damp_like(perigee_y_index, mean_longitude_index) }
+  if not @has_free_node() {
+    equations.damp_like(
+      node_y_index,
+      if @fitted.has(:anomaly) { mean_longitude_index } else { perigee_y_index },
+    )
+  }
 }
 
 fn to_pair(length: F64, angle: F64, is_free: Bool) -> (F64, F64) {

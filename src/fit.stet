@@ -86,6 +86,7 @@ fn Problem.linearize(self, elements: Elements) -> Linearized {
     }
   }
 
+  anchor.steady_angles(edit equations)
   Linearized { anchor, around, equations }
 }
 

@@ -105,6 +105,42 @@ test "if the held node is half a turn off, the best orbit is flat, and the rest 
   expect_stop_at_zero(truth, "inclination", start, Classical { ..start, inclination: 0.0 })
 }
 
+test "a perigee or node that means almost nothing doesn't stall the rest" {
+  low = tle.parse(samples.round_orbit)
+  values = Classical {
+    ..low.elements.values,
+    inclination: 0.002,
+    eccentricity: 0.001,
+    mean_motion: 0.03,
+  }
+
+  truth = watcher.with_values(low, values)
+  length = each(0.0, 2e-6, 1e-5)
+  (angle, shortened, turned) = each(
+    ("perigee", Classical { ..values, eccentricity: length }, (1.0, 0.0)),
+    ("node", Classical { ..values, inclination: length }, (0.0, 1.0)),
+  )
+
+  start = Classical {
+    ..shortened,
+    perigee: values.perigee + turned.0,
+    node: values.node + turned.1,
+  }
+
+  var fit = Fit(
+    exact_problem(truth, watcher.choose("{angle},anomaly,motion")),
+    watcher.with_values(truth, start).elements.advanced(-0.98),
+  )
+  var from_true_angle = Fit(
+    exact_problem(truth, watcher.choose("anomaly,motion")),
+    watcher.with_values(truth, shortened).elements,
+  )
+
+  // At 1e-5, the perigee happens to swing across its best value, a little less at each step.
+  expect fit.refine() or length == 1e-5
+  expect from_true_angle.refine() and fit.total < from_true_angle.total + 0.01
+}
+
 test "a worse step, an equal one and one to nowhere are rejected" {
   truth = tle.parse(samples.delta_debris)
   start = watcher.drifted(truth, 1.0).elements

@@ -1,10 +1,10 @@
 // Linear least squares in seven unknowns. One that nothing has a slope by, as when it's held,
 // gets no step and adds no variance.
 
-pub type NormalEquations { matrix: [[F64; 7]; 7], downhill: [F64; 7] }
+pub type NormalEquations { matrix: [[F64; 7]; 7], downhill: [F64; 7], extra_damping: [F64; 7] }
 
 pub fn NormalEquations.new() -> NormalEquations {
-  NormalEquations { matrix: [[0.0; 7]; 7], downhill: [0.0; 7] }
+  NormalEquations { matrix: [[0.0; 7]; 7], downhill: [0.0; 7], extra_damping: [0.0; 7] }
 }
 
 // Adds weight * (error + slopes . step)^2 to the total that a step should make small.
@@ -15,6 +15,12 @@ pub fn NormalEquations.add(edit self, error: F64, slopes: [F64; 7], weight: F64)
       @matrix[row][column] += weight * slopes[row] * slopes[column]
     }
   }
+}
+
+// Makes damping hold an unknown back at least as hard as it does another one. Call it after the
+// last `add`.
+pub fn NormalEquations.damp_like(edit self, unknown: Int, other: Int) {
+  @extra_damping[unknown] += @matrix[other][other]
 }
 
 // Supposes that this unknown has taken this step. A later step leaves it there, and suits the
@@ -38,7 +44,7 @@ pub fn NormalEquations.expected_gain(self, damping: F64) -> F64? {
   step = try @step(damping)
   var gain = 0.0
   for i in 0..7 {
-    gain += step[i] * (@downhill[i] + damping * @matrix[i][i] * step[i])
+    gain += step[i] * (@downhill[i] + damping * (@matrix[i][i] + @extra_damping[i]) * step[i])
   }
 
   gain
@@ -58,7 +64,8 @@ fn NormalEquations.solve(self, damping: F64, right_side: [F64; 7]) -> [F64; 7]? 
   var matrix = @matrix, answer = right_side
   for i in 0..7 {
     is_unused = matrix[i][i] == 0.0 and answer[i] == 0.0
-    matrix[i][i] = if is_unused { 1.0 } else { matrix[i][i] * (1.0 + damping) }
+    damped = matrix[i][i] * (1.0 + damping) + damping * @extra_damping[i]
+    matrix[i][i] = if is_unused { 1.0 } else { damped }
   }
 
   for pivot in 0..7 {
