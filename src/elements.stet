@@ -1,4 +1,5 @@
 // The six mean elements of an orbit, and its drag term.
+import ./choice { Quantity }
 
 // Angles are in radians. T is a float, or a dual number when derivatives are wanted too.
 pub data Classical<T: Float> {
@@ -8,6 +9,18 @@ pub data Classical<T: Float> {
   perigee: T,  // the argument of perigee
   mean_anomaly: T,
   mean_motion: T,  // radians a minute
+}
+
+// Returns the same numbers as another type, such as dual numbers with no slope.
+pub fn constant<T: Float>(values: Classical<F64>) -> Classical<T> {
+  Classical {
+    inclination: T(values.inclination),
+    node: T(values.node),
+    eccentricity: T(values.eccentricity),
+    perigee: T(values.perigee),
+    mean_anomaly: T(values.mean_anomaly),
+    mean_motion: T(values.mean_motion),
+  }
 }
 
 // Elements that describe an ellipse. These are the only kind that is read, fitted or printed.
@@ -39,6 +52,22 @@ pub fn Elements.advanced(self, radians: F64) -> Elements {
 // Returns the same elements, with this much added to the mean motion, unless that leaves none.
 pub fn Elements.faster(self, radians_per_minute: F64) -> Elements? {
   Elements.of(Classical { ..@values, mean_motion: @values.mean_motion + radians_per_minute }, @drag)
+}
+
+// Returns the same elements with this much added to one quantity, if they're still an ellipse.
+pub fn Elements.plus(self, quantity: Quantity, amount: F64) -> Elements? {
+  var values = @values, drag = @drag
+  match quantity {
+    :inclination => values.inclination += amount
+    :node => values.node += amount
+    :eccentricity => values.eccentricity += amount
+    :perigee => values.perigee += amount
+    :anomaly => values.mean_anomaly += amount
+    :motion => values.mean_motion += amount
+    :drag => drag += amount
+  }
+
+  Elements.of(values, drag)
 }
 
 // Returns how far apart the two mean motions are, in radians a minute.

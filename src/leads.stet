@@ -1,7 +1,9 @@
 // How far along its orbit a sighting puts the satellite, compared with a set of elements.
 import math { pi, tau }
+import extra/dual { Dual }
+import ./choice { Quantity }
 import ./earth
-import ./elements { Elements }
+import ./elements { Elements, constant }
 import ./residuals { Model }
 import ./sgp4
 import ./sightings { Sighting }
@@ -33,4 +35,33 @@ pub fn lead(model: Model, elements: Elements, sighting: Sighting) -> F64? {
   }
 
   shorter_way(anomaly - e * anomaly.sin() - mean.mean_anomaly - drift.mean_anomaly)
+}
+
+// Returns elements that put the satellite at every second degree around its orbit when it was seen.
+// If the anomaly is held, each other fitted quantity that can do that is tried in its place.
+pub fn places_around(model: Model, start: Elements, sightings: [Sighting]) -> List<Elements> {
+  var turns = List<F64>()
+  for degrees in 2..360 by 2 { turns.push(F64(degrees).to_radians()) }
+
+  if model.fitted.has(:anomaly) { return turns.map(radians => start.advanced(radians)) }
+
+  times = sightings.map(sighting => model.minutes_to(sighting.moment)).sorted_by(it => it.abs())
+  minutes = times[times.size / 2]
+  leads_per_unit: [(Quantity, F64); 4] = [
+    (:node, 1.0),
+    (:perigee, 1.0),
+    (:motion, minutes),
+    (:drag, lead_per_drag(start, minutes)),
+  ]
+  leads_per_unit
+    .filter(((quantity, _)) => model.fitted.has(quantity))
+    .flat_map(
+      ((quantity, slope)) => turns.filter_map(it => start.plus(quantity, shorter_way(it) / slope))
+    )
+}
+
+// Returns the slope by the drag term of how many radians the satellite is ahead at this time.
+fn lead_per_drag(elements: Elements, minutes: F64) -> F64 {
+  [drag] = Dual.variables([elements.drag])
+  sgp4.steady_drift(constant<Dual<F64, 1>>(elements.values), drag, minutes).mean_anomaly.d[0]
 }

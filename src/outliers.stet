@@ -3,6 +3,7 @@
 // A miss is the angle between a sighting and its prediction, divided by the sighting's accuracy.
 import ./elements { Elements }
 import ./fit { Fit, Problem }
+import ./leads
 import ./residuals { Model }
 import ./sightings { Sighting }
 
@@ -107,12 +108,9 @@ fn capped_total(misses: [F64], limit: F64) -> F64 { misses.sum(miss => min(miss,
 // Old elements are mostly wrong in how far along its orbit the satellite is. If that puts it below
 // the horizon, the slopes there lead nowhere useful. So this tries places all around the orbit.
 fn align(model: Model, start: Elements, sightings: [Sighting]) -> Elements {
-  if not model.fitted.has(:anomaly) { return start }
-
   fewest = model.fitted.min_sightings()
   var best = start, best_miss = typical(misses(model, start, sightings), fewest)
-  for degrees in 2..360 by 2 {
-    shifted = start.advanced(F64(degrees).to_radians())
+  for shifted in leads.places_around(model, start, sightings) {
     miss = typical(misses(model, shifted, sightings), fewest)
     if miss < best_miss {
       best = shifted

@@ -1,5 +1,6 @@
 import math { tau }
 import random
+import ./choice { Quantity }
 import ./elements { Elements }
 import ./samples
 import ./sgp4 { Orbit }
@@ -152,6 +153,28 @@ test "whatever is chosen, the true set comes back digit for digit, in spite of a
   refit = run(watcher.wrong_in(truth, fitted), watcher.model_for(truth).site, sightings, fitted)
   expect refit.refitted.lines() == truth.lines()
   expect refit.is_outlier == List.filled_by(12, index => index == 4)
+}
+
+test "the satellite may start anywhere along its orbit, if what's wrong is fitted" {
+  truth = tle.parse(samples.delta_debris)
+  sightings = watcher.sightings_after(truth, [(10.0, 4)])
+  minutes = (sightings[2].moment - truth.epoch).float_seconds() / 60.0
+
+  // Each of these amounts puts the satellite about a radian ahead.
+  (quantity, amount, others) = each(
+    (Quantity.anomaly, 1.0, ""),
+    (Quantity.anomaly, 1.0, ",node"),
+    (Quantity.node, 1.0, ""),
+    (Quantity.perigee, 1.0, ",inclination"),
+    (Quantity.motion, 1.0 / minutes, ",node"),
+    (Quantity.drag, 2e-3, ""),
+  )
+
+  fitted = watcher.choose(quantity.name + others)
+  wrong = truth.elements.plus(quantity, amount * each(-2.5, 1.0, 2.0)) else panic("not an ellipse")
+  start = truth.with_elements(wrong, fitted) else panic("can't be written")
+  expect run(start, watcher.model_for(truth).site, sightings, fitted).refitted.lines()
+    == truth.lines()
 }
 
 test "elements that have come down before the sightings are refused" {
