@@ -499,3 +499,29 @@ test "residuals, totals and passes are those of the printed set" with scenarios 
     expect again.cut_text("Residuals").1 == output.cut_text("Residuals").1
   })
 }
+
+test "a wild drag term that suits most sightings by chance isn't preferred" with scenarios {
+  // These were made with a drag term of 13347-3. One of -18005-1 fits the first five.
+  start = """
+    1 28057U 03049A   06177.78615833  .00000060  00000-0  00000-0 0  1831
+    2 28057  59.3570 100.0635 0035473  89.3500 216.7777 15.96007541140555
+    """
+  seen = """
+    2006-06-26T19:14:21.188Z 212.1914 17.1796
+    2006-06-26T19:14:51.188Z 210.7642 25.5133
+    2006-06-26T19:15:21.188Z 207.4082 41.4148
+    2006-06-26T19:15:51.188Z 185.3136 72.6543
+    2006-06-29T03:15:49.311Z 318.9089 15.7416
+    2006-06-29T03:16:19.311Z 316.8566 23.4580
+    2006-06-29T03:16:49.311Z 311.9209 37.1938
+    2006-06-29T03:17:19.311Z 290.5873 63.5732
+    """
+  with_tool(() => {
+    write_file("start.tle", start)
+    write_file("seen", seen)
+    output = run_command("start.tle seen {site} --accuracy 0.05 --days 0 --fit drag").stdout
+    expect output.contains("\nOutliers: none\n")
+    expect rows_of(output)
+      .any(row => row.starts_with("drag term 00000-0 13") and row.ends_with("-3"))
+  })
+}

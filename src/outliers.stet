@@ -76,16 +76,31 @@ pub fn judge(model: Model, start: Elements, sightings: [Sighting]) -> Judgment {
   // judging at once can shut out a good pass that the drifted elements miss widely.
   aligned = align(model, start, sightings)
   screened = settle(model, screen(model, aligned, sightings), sightings)
-  direct = settle(model, aligned, sightings)
+  best = better(model, screened, settle(model, aligned, sightings), sightings)
+  if model.fitted.has(:anomaly) or aligned == start { return best }
+
+  // Aligning by another quantity changes the orbit itself, and may suit half the sightings by
+  // chance.
+  better(model, settle(model, screen(model, start, sightings), sightings), best, sightings)
+}
+
+// Returns the first, unless the second fits better.
+fn better(
+  model: Model,
+  take first: Judgment,
+  take second: Judgment,
+  sightings: [Sighting],
+) -> Judgment {
+  claim identical(result, old first) or identical(result, old second)
 
   fewest = model.fitted.min_sightings()
-  screened_misses = misses(model, screened.fit.elements, sightings)
-  direct_misses = misses(model, direct.fit.elements, sightings)
-  limit = outlier_limit * min(scatter(screened_misses, fewest), scatter(direct_misses, fewest))
-  if capped_total(direct_misses, limit) < capped_total(screened_misses, limit) {
-    direct
+  first_misses = misses(model, first.fit.elements, sightings)
+  second_misses = misses(model, second.fit.elements, sightings)
+  limit = outlier_limit * min(scatter(first_misses, fewest), scatter(second_misses, fewest))
+  if capped_total(second_misses, limit) < capped_total(first_misses, limit) {
+    second
   } else {
-    screened
+    first
   }
 }
 
