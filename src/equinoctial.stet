@@ -24,17 +24,19 @@ pub data Equinoctial<T: Float> {
 
 pub Equinoctial is vector
 
-// Where some of the fields are in a set's array.
-const mean_longitude_index = 1
+// Where each pair begins in a set's array.
 const perigee_x_index = 2
-const perigee_y_index = 3
 const node_x_index = 4
-const node_y_index = 5
 
 // The way back to classical elements has no derivative where either pair is zero, and SGP4 ignores
 // an eccentricity below 1e-6. So an orbit that's rounder or flatter than this is moved a few
 // meters.
 const shortest_pair = 2e-6
+
+// Drag can soon use up an eccentricity that small, which leaves no slope to lead away from a
+// circle. This one lasts, and is short of SGP4's jump at 0.0001. Fits of just the six elements
+// don't use it, as the owner wants their answers unchanged.
+const lasting_eccentricity = 9e-5
 
 // Says when the angles are measured, which is best in the middle of the sightings. If that were a
 // distant epoch, a step in one element would need a large, curved change in others to make up for
@@ -61,16 +63,18 @@ pub fn Anchor.first_below_zero(self, from: [F64; 7], step: [F64; 7]) -> (Quantit
   none
 }
 
-// The angle of a short pair hardly moves the satellite, so its steps would be many turns long, and
-// enough damping for it would stall the rest. So it's damped like the angles that can make up for
-// it.
-pub fn Anchor.steady_angles(self, edit equations: NormalEquations) {
-  if not @has_free_perigee() { equations.damp_like(perigee_y_index, mean_longitude_index) }
-  if not @has_free_node() {
-    equations.damp_like(
-      node_y_index,
-      if @fitted.has(:anomaly) { mean_longitude_index } else { perigee_y_index },
-    )
+// The angle of a short pair hardly moves the satellite, and nor does an eccentricity that drag has
+// used up. Their steps would be far too long, and enough damping for them would stall the rest. So
+// they're damped at least as if each radian moved every sighting by a radian.
+pub fn Anchor.steady_pairs(self, edit equations: NormalEquations, total_weight: F64) {
+  stiffness = total_weight * 1.0.to_degrees().powi(2)
+  for (x_index, is_free) in [
+    (perigee_x_index, @has_free_perigee()),
+    (node_x_index, @has_free_node()),
+  ] {
+    if is_free { continue }
+    equations.stiffen(x_index, stiffness)
+    equations.stiffen(x_index + 1, stiffness)
   }
 }
 
@@ -84,8 +88,12 @@ fn length_and_angle<T: Elementary>(x: T, y: T, is_free: Bool) -> (T, T) {
 
 pub fn Anchor.equinoctial(self, elements: Elements) -> Equinoctial<F64> {
   var values = elements.values
-  if @fitted.has(:eccentricity) {
-    values.eccentricity = max(values.eccentricity, shortest_pair)
+  if @fitted.has(:eccentricity) and values.eccentricity < shortest_pair {
+    values.eccentricity = if @fitted == choice.six_elements {
+      shortest_pair
+    } else {
+      lasting_eccentricity
+    }
   }
 
   if @fitted.has(:inclination) {

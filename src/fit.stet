@@ -86,7 +86,7 @@ fn Problem.linearize(self, elements: Elements) -> Linearized {
     }
   }
 
-  anchor.steady_angles(edit equations)
+  anchor.steady_pairs(edit equations, @weights.sum())
   Linearized { anchor, around, equations }
 }
 

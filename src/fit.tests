@@ -135,10 +135,18 @@ test "a perigee or node that means almost nothing doesn't stall the rest" {
     exact_problem(truth, watcher.choose("anomaly,motion")),
     watcher.with_values(truth, shortened).elements,
   )
-
-  // At 1e-5, the perigee happens to swing across its best value, a little less at each step.
-  expect fit.refine() or length == 1e-5
+  expect fit.refine()
   expect from_true_angle.refine() and fit.total < from_true_angle.total + 0.01
+}
+
+test "the fit leaves a perfect circle, though drag keeps a nearly perfect one round" {
+  was = watcher.with_drag(tle.parse(samples.delta_debris), each(-2e-3, 2e-3))
+  truth = watcher.with_values(was, Classical { ..was.elements.values, eccentricity: 4e-4 })
+  circle = watcher.with_values(was, Classical { ..was.elements.values, eccentricity: 0.0 })
+  fitted = watcher.choose(each("eccentricity", "eccentricity,perigee", "elements,drag"))
+  sightings = watcher.sightings_after(truth, [(4.0, 3), (5.5, 3), (7.0, 3), (9.0, 3)])
+  var fit = Fit(problem_for(truth, sightings, fitted), circle.elements)
+  expect fit.refine() and fit.total < 1e-6
 }
 
 test "a worse step, an equal one and one to nowhere are rejected" {

@@ -17,10 +17,9 @@ pub fn NormalEquations.add(edit self, error: F64, slopes: [F64; 7], weight: F64)
   }
 }
 
-// Makes damping hold an unknown back at least as hard as it does another one. Call it after the
-// last `add`.
-pub fn NormalEquations.damp_like(edit self, unknown: Int, other: Int) {
-  @extra_damping[unknown] += @matrix[other][other]
+// Makes damping hold an unknown back as if its weighted, squared slopes added up to this much more.
+pub fn NormalEquations.stiffen(edit self, unknown: Int, amount: F64) {
+  @extra_damping[unknown] += amount
 }
 
 // Supposes that this unknown has taken this step. A later step leaves it there, and suits the
