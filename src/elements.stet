@@ -44,6 +44,8 @@ pub fn Elements.of(values: Classical<F64>, drag: F64) -> Elements? {
   }
 }
 
+pub fn Elements.with_drag(self, drag: F64) -> Elements { Elements { ..self, drag } }
+
 // Returns the same orbit, with the satellite this many radians of mean anomaly further along it.
 pub fn Elements.advanced(self, radians: F64) -> Elements {
   Elements { ..self, values: Classical { ..@values, mean_anomaly: @values.mean_anomaly + radians } }

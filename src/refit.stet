@@ -140,7 +140,7 @@ pub fn run(
 
   // The search changed its weights as it went. So its whole way, to the elements as they'll be
   // printed, is considered as one more step.
-  rounded = start.with_elements(judgment.fit.elements, fitted) else fail Refusal.unwritable
+  rounded = round_off(start, judgment.fit) else fail Refusal.unwritable
   var whole_way = Fit(kept, start.elements)
   refitted = if whole_way.consider(rounded.elements) { rounded } else { start }
 
@@ -161,6 +161,28 @@ pub fn run(
     kept,
     has_converged: judgment.has_converged,
   }
+}
+
+// A total that's higher by no more than this is as good.
+const negligible_loss = 0.05
+
+// Returns the set with the fit's elements. Five digits of a heavy drag term can leave the satellite
+// well off its place, so then the rest is fitted again to suit the term as it's printed.
+fn round_off(start: Tle, best: Fit) -> Tle? {
+  claim if result is some(set) {
+    set.differs_only_in_elements(start, best.problem.model.fitted)
+  }
+
+  fitted = best.problem.model.fitted
+  rounded = try start.with_elements(best.elements, fitted)
+  if not fitted.has(:drag) { return rounded }
+
+  rest = fitted.without(:drag) else return rounded
+  var again = Fit(best.problem.fitting(rest), best.elements.with_drag(rounded.elements.drag))
+  if again.total <= best.total + negligible_loss { return rounded }
+
+  _ = again.refine()
+  start.with_elements(again.elements, fitted)
 }
 
 // Returns the line of the first sighting that has no residual, and isn't left out.

@@ -177,6 +177,18 @@ test "the satellite may start anywhere along its orbit, if what's wrong is fitte
     == truth.lines()
 }
 
+test "the elements make up for the digits that a heavy drag term loses" {
+  truth = watcher.with_drag(tle.parse(samples.delta_debris), 1.2345e-3)
+  exact = watcher.sightings_after(truth, [(40.0, 3), (42.0, 3), (45.0, 3), (49.0, 3)])
+  sightings = watcher.with_noise(exact, each(1, 2, 3))
+  model = watcher.model_for(truth, watcher.choose(each("elements,drag", "anomaly,motion,drag")))
+  refit = run(truth, model.site, sightings, model.fitted)
+  unrounded = burn.search(model, truth.elements, sightings).fit
+
+  // Rounding the drag term alone can cost over 100 here, and rounding the six elements 0.15.
+  expect refit.kept.total(refit.refitted.elements) < unrounded.total + 0.2
+}
+
 test "elements that have come down before the sightings are refused" {
   truth = tle.parse(samples.low_perigee)
   var sightings = watcher.exact_sightings(truth, 5)
