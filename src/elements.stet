@@ -51,6 +51,10 @@ pub fn Elements.advanced(self, radians: F64) -> Elements {
   Elements { ..self, values: Classical { ..@values, mean_anomaly: @values.mean_anomaly + radians } }
 }
 
+pub fn Elements.with_anomaly_of(self, other: Elements) -> Elements {
+  Elements { ..self, values: Classical { ..@values, mean_anomaly: other.values.mean_anomaly } }
+}
+
 // Returns the same elements, with this much added to the mean motion, unless that leaves none.
 pub fn Elements.faster(self, radians_per_minute: F64) -> Elements? {
   Elements.of(Classical { ..@values, mean_motion: @values.mean_motion + radians_per_minute }, @drag)

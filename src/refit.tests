@@ -264,10 +264,15 @@ test "sightings that fit no orbit still give a valid set that's no worse" (
 }
 
 // Expects the same outliers as from the true set, and a total that differs only by rounding.
-fn expect_as_good_as_from_truth(truth: Tle, start: Tle, sightings: [Sighting]) {
+fn expect_as_good_as_from_truth(
+  truth: Tle,
+  start: Tle,
+  sightings: [Sighting],
+  list: Str = "elements",
+) {
   site = watcher.model_for(truth).site
-  wanted = run(truth, site, sightings)
-  found = run(start, site, sightings)
+  wanted = run(truth, site, sightings, watcher.choose(list))
+  found = run(start, site, sightings, watcher.choose(list))
   expect found.is_outlier == wanted.is_outlier
   expect found.kept.total(found.refitted.elements)
     < wanted.kept.total(wanted.refitted.elements) + 0.1
@@ -299,4 +304,58 @@ test "three passes of three are fitted however soon the old elements come down" 
   exact = watcher.sightings_after(truth, days.map(day => (day, 3)))
   start = watcher.before_burn(truth, 0.06 + 0.04 * rng.float(), tau * rng.float())
   expect_as_good_as_from_truth(truth, start, watcher.with_noise(exact, rng.next()))
+}
+
+test "six passes in two weeks are fitted as well from no drag, or twice the true one" {
+  set_time_limit(120s)
+  var rng = random.new(u64(each(0..30)))
+  first_day = [0.0, 3.0, 40.0][rng.below(3)]
+  decay = [0.002, 0.02, 0.1][rng.below(3)]
+  truth = watcher.with_decay(watcher.draw_low_orbit(edit rng), decay, first_day + 14.0)
+  days = List.filled_by(6, _ => first_day + 13.0 * rng.float()).sorted_by(day => day)
+  exact = watcher.sightings_after(truth, days.map(day => (day, 3)))
+  start = watcher.with_drag(truth, each(0.0, 2.0) * truth.elements.drag)
+  expect_as_good_as_from_truth(
+    truth,
+    watcher.drifted(start, 360.0 * rng.float()),
+    watcher.with_noise(exact, rng.next()),
+    "elements,drag",
+  )
+}
+
+test "with the drag term fitted too, four passes in a week find the orbit after a burn" {
+  set_time_limit(120s)
+  var rng = random.new(u64(each(0..30)))
+  first_day = [0.0, 3.0, 40.0][rng.below(3)]
+  decay = [0.001, 0.01, 0.05][rng.below(3)]
+  truth = watcher.with_decay(watcher.draw_low_orbit(edit rng), decay, first_day + 7.0)
+  days = List.filled_by(4, _ => first_day + 6.0 * rng.float()).sorted_by(day => day)
+  exact = watcher.sightings_after(truth, days.map(day => (day, 3)))
+  var sightings = watcher.with_noise(exact, rng.next())
+  if rng.chance(0.3) { sightings[rng.below(12)].seen.elevation += 3.0 }
+
+  start = watcher.with_drag(truth, [0.0, 1.0, 2.0][rng.below(3)] * truth.elements.drag)
+  error = [-0.1, 0.1, 0.2 * rng.float() - 0.1][rng.below(3)]
+  burned = watcher.before_burn(start, error, tau * rng.float())
+  expect_as_good_as_from_truth(truth, burned, sightings, "elements,drag")
+}
+
+test "the drag term is found though twice it would bring the satellite down before most passes" {
+  truth = watcher.with_drag(tle.parse(samples.delta_debris), 0.02)
+  days = [0.0, 3.0, 8.0, 9.0, 10.0, 11.0]
+  sightings = watcher.sightings_after(truth, days.map(day => (day, 3)))
+  start = watcher.with_drag(truth, 0.04)
+  model = watcher.model_for(truth, watcher.choose(each("elements,drag", "drag")))
+  expect model.residuals(start.elements, sightings).count(it => it is none) > 9
+  expect run(start, model.site, sightings, model.fitted).refitted.lines() == truth.lines()
+}
+
+test "a mean motion or a drag term that's whole turns off is found with the rest held" {
+  truth = watcher.with_drag(tle.parse(samples.delta_debris), 1e-3)
+  sightings = watcher.sightings_after(truth, [(40.0, 3), (42.0, 3), (45.0, 3), (49.0, 3)])
+  fitted = watcher.choose(each("motion", "drag", "anomaly,motion", "anomaly,drag", "motion,drag"))
+  wrong = watcher.with_drag(watcher.before_burn(truth, -0.08, 2.0), 0.0)
+  start = truth.with_elements(wrong.elements, fitted) else panic("can't be written")
+  expect run(start, watcher.model_for(truth).site, sightings, fitted).refitted.lines()
+    == truth.lines()
 }

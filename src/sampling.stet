@@ -21,6 +21,16 @@ pub fn sample(elements: Elements, sightings: [Sighting]) -> List<Sighting>? {
   chosen
 }
 
+// Returns the middle sighting of each of up to this many passes, from the first pass to the last. A
+// sighting that's alone may have the wrong date, so it's only used if there are few other passes.
+pub fn one_from_each_pass(elements: Elements, sightings: [Sighting], most: Int) -> List<Sighting> {
+  var passes = by_pass(elements, sightings)
+  if passes.count(pass => pass.size > 1) >= most - 1 { passes.retain(pass => pass.size > 1) }
+
+  middles = passes.map(pass => pass[pass.size / 2])
+  if middles.size <= most { middles } else { spread(middles, most) }
+}
+
 // Returns this many, evenly spaced from the first to the last.
 fn spread(sightings: [Sighting], count: Int) -> List<Sighting> {
   List.filled_by(count, index => sightings[index * (sightings.size - 1) / (count - 1)])

@@ -195,6 +195,14 @@ pub fn with_drag(set: Tle, drag: F64) -> Tle {
   set.with_elements(elements, choose("drag")) else panic("can't be written")
 }
 
+// Returns the set with a drag term that adds about this many revolutions a day by that day.
+pub fn with_decay(set: Tle, revolutions_per_day: F64, day: F64) -> Tle {
+  minutes = day * 1440.0
+  lead = sgp4.steady_drift(set.elements.values, 1e-7, minutes).mean_anomaly
+    - sgp4.steady_drift(set.elements.values, 0.0, minutes).mean_anomaly
+  with_drag(set, 1e-7 * revolutions_per_day * day * tau / (2.0 * lead))
+}
+
 // Returns a set that's wrong in what's fitted, and true in the rest.
 pub fn wrong_in(truth: Tle, fitted: Choice) -> Tle {
   wrong = with_drag(drifted(truth, 1.0), 2.0 * truth.elements.drag)
