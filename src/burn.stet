@@ -32,16 +32,19 @@ pub fn search(model: Model, start: Elements, sightings: [Sighting]) -> Judgment 
   }
 
   starts = [start] + proposals.propose(model, start, sample)
-  if starts.size == 1 { return outliers.judge(model, start, sightings) }
+  is_usual = model.fitted == choice.six_elements
+  if starts.size == 1 and is_usual { return outliers.judge(model, start, sightings) }
 
   // A fit from a wrong start is slow, so only the sample's choice is fitted to all the sightings.
   // The start that led to it may not lead there again, so the sample's fit is carried on too.
   sample_fits = starts.map(elements => outliers.judge(model, elements, sample))
   chosen = choose(model, start, sample_fits, sample)
-  fits = [
-    outliers.judge(model, starts[chosen], sightings),
-    outliers.settle(model, sample_fits[chosen].fit.elements, sightings),
-  ]
+  carried_on = outliers.settle(model, sample_fits[chosen].fit.elements, sightings)
+
+  // Other choices are often more than the sightings settle, and then every screening fit crawls.
+  if not is_usual { return carried_on }
+
+  fits = [outliers.judge(model, starts[chosen], sightings), carried_on]
   fits[choose(model, start, fits, sightings)]
 }
 

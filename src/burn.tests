@@ -74,3 +74,14 @@ test "it takes a fourth pass if the drag term is fitted with the mean motion" {
   expect not is_sure_to_show(truth.elements, watcher.choose("elements,drag"), sightings[1..])
   expect is_sure_to_show(truth.elements, watcher.choose("drag"), sightings[1..])
 }
+
+test "glimpses count beside a pass that was filmed when the drag term is fitted too" {
+  truth = watcher.with_drag(tle.parse(samples.delta_debris), 2e-3)
+  plan = [(0.0, 3), (2.5, 300), (4.0, 3), (9.0, 3), (11.0, 1), (13.0, 3)]
+  var sightings = watcher.with_noise(watcher.sightings_after(truth, plan), 1)
+  sightings[100].seen.elevation += 3.0
+  start = watcher.before_burn(watcher.with_drag(truth, 0.0), each(-0.1, 0.0, 0.07), 3.0).elements
+  found = search(watcher.model_for(truth, watcher.choose("elements,drag")), start, sightings)
+  expect found.fit.elements.drag.is_near(2e-3, 1e-5)
+  expect found.is_outlier == List.filled_by(sightings.size, index => index == 100)
+}

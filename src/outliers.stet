@@ -1,6 +1,7 @@
 // Judges which sightings don't belong with the others.
 //
 // A miss is the angle between a sighting and its prediction, divided by the sighting's accuracy.
+import ./choice
 import ./elements { Elements }
 import ./fit { Fit, Problem }
 import ./leads
@@ -172,8 +173,13 @@ fn screen(model: Model, start: Elements, sightings: [Sighting]) -> Elements {
     }
 
     var fit = Fit(problem(model, terms), elements)
-    _ = fit.refine()
+    before = fit.total
+    is_crawling = not fit.refine() and fit.total > 0.9 * before
     elements = fit.elements
+
+    // If more was chosen than the sightings settle, every round would crawl like this one. The six
+    // elements go on all the same, as the owner wants their answers unchanged.
+    if is_crawling and model.fitted != choice.six_elements { break }
   }
 
   elements
