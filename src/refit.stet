@@ -26,6 +26,9 @@ pub type Refit {
   claim @kept.model.epoch == @start.epoch and @refitted.epoch == @start.epoch
   claim @refitted.differs_only_in_elements(@start, @kept.model.fitted)
 
+  // What isn't fitted is printed as it was given, and has the value that it had.
+  claim @refitted.keeps_what_is_held(@start, @kept.model.fitted)
+
   // The new elements give a position for every sighting that's kept. The starting ones may not.
   claim @kept.total(@refitted.elements) < F64.infinity()
 
@@ -171,6 +174,7 @@ const negligible_loss = 0.05
 fn round_off(start: Tle, best: Fit) -> Tle? {
   claim if result is some(set) {
     set.differs_only_in_elements(start, best.problem.model.fitted)
+      and set.keeps_what_is_held(start, best.problem.model.fitted)
   }
 
   fitted = best.problem.model.fitted

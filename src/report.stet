@@ -78,6 +78,13 @@ fn reliability(refit: Refit) -> Text {
   claim if miss > 4.0 { not result.starts_with("Timing is good") }
   claim if miss > 4.0 { result.starts_with("Warning: the kept sightings miss by ") }
 
+  // Nor is it when any of the six elements was held.
+  claim every quantity: Quantity {
+    if quantity is not :drag and not refit.kept.model.fitted.has(quantity) {
+      not result.starts_with("Timing is good")
+    }
+  }
+
   held = refit.kept.model.fitted.held_elements().map(quantity => quantity.name)
   var text = if refit.excessive_miss() is some(times) {
     "Warning: the kept sightings miss by {times.to_fixed(1)} times their accuracy, "

@@ -147,13 +147,87 @@ pub spec fn Tle.differs_only_in_elements(self, other: Tle, fitted: Choice) -> Bo
     and @second_line.bytes[63..68] == other.second_line.bytes[63..68]
 }
 
+// The quantity is written in the same way in both sets.
+spec fn Tle.has_same_columns(self, other: Tle, quantity: Quantity) -> Bool {
+  (line, other_line) = (@second_line.bytes, other.second_line.bytes)
+  match quantity {
+    :inclination => line[8..16] == other_line[8..16]
+    :node => line[17..25] == other_line[17..25]
+    :eccentricity => line[26..33] == other_line[26..33]
+    :perigee => line[34..42] == other_line[34..42]
+    :anomaly => line[43..51] == other_line[43..51]
+    :motion => line[52..63] == other_line[52..63]
+    :drag => @first_line == other.first_line
+  }
+}
+
+spec fn Tle.value(self, quantity: Quantity) -> F64 {
+  match quantity {
+    :inclination => @elements.values.inclination
+    :node => @elements.values.node
+    :eccentricity => @elements.values.eccentricity
+    :perigee => @elements.values.perigee
+    :anomaly => @elements.values.mean_anomaly
+    :motion => @elements.values.mean_motion
+    :drag => @elements.drag
+  }
+}
+
+proof fn same_columns_give_same_value(one: Tle, other: Tle) {
+  claim every quantity: Quantity {
+    if one.has_same_columns(other, quantity) {
+      identical(one.value(quantity), other.value(quantity))
+    }
+  }
+}
+
+// Whatever isn't fitted is written in the same way in both sets, and is read as the same number.
+pub spec fn Tle.keeps_what_is_held(self, other: Tle, fitted: Choice) -> Bool {
+  every quantity: Quantity {
+    fitted.has(quantity)
+      or (@has_same_columns(other, quantity) and identical(@value(quantity), other.value(quantity)))
+  }
+}
+
 // Returns the set with the fitted quantities taken from these elements, and rounded to the digits
 // that it has room for. The columns of the rest are copied. Returns none if one can't be written,
 // as when the eccentricity would round up to one.
 pub fn Tle.with_elements(self, elements: Elements, fitted: Choice) -> Tle? {
   claim if result is some(set) { set.differs_only_in_elements(self, fitted) }
+  claim if result is some(set) { set.keeps_what_is_held(self, fitted) }
 
-  drag = try @columns_for(:drag, elements, fitted)
+  first_line = if fitted.has(:drag) {
+    drag = try @columns_for(:drag, elements, fitted)
+    with_checksum("{@first_line[..53]}{drag}{@first_line[61..68]}")
+  } else {
+    @first_line
+  }
+
+  second_line = try @second_line_for(elements, fitted)
+
+  // Reading the lines back gives exactly the elements that another program would find in them.
+  check_line(first_line, 1) catch _ { return none }
+  check_line(second_line, 2) catch _ { return none }
+  rounded = parse_elements(first_line, second_line) catch _ { return none }
+  set = Tle { ..self, elements: rounded, first_line, second_line }
+  proof same_columns_give_same_value(set, self)
+  set
+}
+
+fn Tle.second_line_for(self, elements: Elements, fitted: Choice) -> Text? {
+  spec given = @second_line.bytes
+  claim if result is some(line) {
+    line.size == 69
+      and line.bytes[..8] == given[..8]
+      and (fitted.has(:inclination) or line.bytes[8..16] == given[8..16])
+      and (fitted.has(:node) or line.bytes[17..25] == given[17..25])
+      and (fitted.has(:eccentricity) or line.bytes[26..33] == given[26..33])
+      and (fitted.has(:perigee) or line.bytes[34..42] == given[34..42])
+      and (fitted.has(:anomaly) or line.bytes[43..51] == given[43..51])
+      and (fitted.has(:motion) or line.bytes[52..63] == given[52..63])
+      and line.bytes[63..68] == given[63..68]
+  }
+
   fields = [
     try @columns_for(:inclination, elements, fitted),
     try @columns_for(:node, elements, fitted),
@@ -162,24 +236,21 @@ pub fn Tle.with_elements(self, elements: Elements, fitted: Choice) -> Tle? {
     try @columns_for(:anomaly, elements, fitted),
     try @columns_for(:motion, elements, fitted),
   ]
-  first_line = if fitted.has(:drag) {
-    with_checksum("{@first_line[..53]}{drag}{@first_line[61..68]}")
-  } else {
-    @first_line
-  }
-
-  second_line = with_checksum("{@second_line[..8]}{fields.join(" ")}{@second_line[63..68]}")
-
-  // Reading the lines back gives exactly the elements that another program would find in them.
-  check_line(first_line, 1) catch _ { return none }
-  check_line(second_line, 2) catch _ { return none }
-  rounded = parse_elements(first_line, second_line) catch _ { return none }
-  Tle { ..self, elements: rounded, first_line, second_line }
+  with_checksum("{@second_line[..8]}{fields.join(" ")}{@second_line[63..68]}")
 }
 
 fn Tle.columns_for(self, quantity: Quantity, elements: Elements, fitted: Choice) -> Text? {
+  claim if result is some(text) {
+    text.size == @written(quantity).size and (fitted.has(quantity) or text == @written(quantity))
+  }
+
   if not fitted.has(quantity) { return @written(quantity) }
 
+  text = try format(quantity, elements)
+  if text.size == @written(quantity).size { text } else { none }
+}
+
+fn format(quantity: Quantity, elements: Elements) -> Text? {
   values = elements.values
   match quantity {
     :inclination => format_angle(values.inclination)
