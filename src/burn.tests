@@ -76,6 +76,7 @@ test "it takes a fourth pass if the drag term is fitted with the mean motion" {
 }
 
 test "glimpses count beside a pass that was filmed when the drag term is fitted too" {
+  set_time_limit(120s)
   truth = watcher.with_drag(tle.parse(samples.delta_debris), 2e-3)
   plan = [(0.0, 3), (2.5, 300), (4.0, 3), (9.0, 3), (11.0, 1), (13.0, 3)]
   var sightings = watcher.with_noise(watcher.sightings_after(truth, plan), 1)

@@ -525,3 +525,15 @@ test "a wild drag term that suits most sightings by chance isn't preferred" with
       .any(row => row.starts_with("drag term 00000-0 13") and row.ends_with("-3"))
   })
 }
+
+test "a drag term that's too large for its columns is refused" with scenarios {
+  // There's almost no air this high, and the satellite has had only minutes to get ahead.
+  truth = tle.parse(samples.geostationary)
+  start = watcher.before_burn(truth, 0.0, -0.001)
+  with_tool(() => {
+    write_file("high.tle", start.lines().join("\n"))
+    write_file("seen", file_of(watcher.sightings_after(truth, [(0.005, 1)])))
+    expect run_command("high.tle seen {site} --days 0 --fit drag")
+      == refusal(1, "seen: the best fit is an orbit that a two-line element set can't hold")
+  })
+}

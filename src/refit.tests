@@ -243,24 +243,50 @@ test "when old elements come down too soon, it's the rounded fit that has to be 
 
 data Nonsense { minute: i16, azimuth: u8, elevation: i8 }
 
+fn Nonsense.sighting(self, epoch: Moment) -> Sighting {
+  Sighting {
+    line_number: 1,
+    moment: epoch + 1m * Int(@minute),
+    seen: Direction {
+      azimuth: F64(@azimuth) * 360.0 / 255.0,
+      elevation: F64(@elevation) * 90.0 / 128.0,
+    },
+    accuracy: 0.1,
+  }
+}
+
 test "sightings that fit no orbit still give a valid set that's no worse" (
   nonsense: [Nonsense; 4],
 ) {
   set_time_limit(120s)
   start = tle.parse(samples.delta_debris)
-  sightings = nonsense.map(it => Sighting {
-    line_number: 1,
-    moment: start.epoch + 1m * Int(it.minute),
-    seen: Direction {
-      azimuth: F64(it.azimuth) * 360.0 / 255.0,
-      elevation: F64(it.elevation) * 90.0 / 128.0,
-    },
-    accuracy: 0.1,
-  })
-
+  sightings = nonsense.map(it => it.sighting(start.epoch))
   refit = run(start, watcher.model_for(start).site, sightings)
   printed = tle.parse(refit.refitted.lines().join("\n"))
   expect refit.kept.total(printed.elements) <= refit.kept.total(start.elements)
+}
+
+test "whatever is chosen, sightings that fit no orbit give a set that's no worse, or are refused" {
+  set_time_limit(120s)
+  number = each(1..128)
+  var rng = random.new(u64(number))
+  start = tle.parse(samples.delta_debris)
+  sightings = List.filled_by(
+    4,
+    _ => Nonsense {
+      minute: i16(rng.between(-5000, 5000)),
+      azimuth: u8(rng.below(256)),
+      elevation: i8(rng.below(128)),
+    }.sighting(start.epoch),
+  )
+
+  fitted = watcher.choice_number(number)
+  refit = run(start, watcher.model_for(start).site, sightings, fitted) catch :unwritable { return }
+  printed = tle.parse(refit.refitted.lines().join("\n"))
+  expect refit.kept.total(printed.elements) <= refit.kept.total(start.elements)
+  for quantity in Quantity.all {
+    expect fitted.has(quantity) or printed.written(quantity) == start.written(quantity)
+  }
 }
 
 // Expects the same outliers as from the true set, and a total that differs only by rounding.
