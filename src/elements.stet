@@ -55,11 +55,6 @@ pub fn Elements.with_anomaly_of(self, other: Elements) -> Elements {
   Elements { ..self, values: Classical { ..@values, mean_anomaly: other.values.mean_anomaly } }
 }
 
-// Returns the same elements, with this much added to the mean motion, unless that leaves none.
-pub fn Elements.faster(self, radians_per_minute: F64) -> Elements? {
-  Elements.of(Classical { ..@values, mean_motion: @values.mean_motion + radians_per_minute }, @drag)
-}
-
 // Returns the same elements with this much added to one quantity, if they're still an ellipse.
 pub fn Elements.plus(self, quantity: Quantity, amount: F64) -> Elements? {
   var values = @values, drag = @drag

@@ -235,6 +235,8 @@ fn find_outliers(misses: [F64], fewest: Int) -> List<Bool> {
   claim keeps_enough(result, fewest)
 
   limit = outlier_limit * scatter(misses, fewest)
+
+  // Every miss that's within the typical one is within the limit.
   spec usual = typical(misses, fewest)
   prove misses.count(miss => not (miss > usual)) <= misses.count(miss => not (miss > limit))
   misses.map(miss => miss > limit)

@@ -90,7 +90,7 @@ fn Scan.sharpen(self, model: Model, found: Elements, sightings: [Sighting]) -> E
 fn Scan.run(self, model: Model, center: Elements, sightings: [Sighting]) -> List<Trial> {
   var trials = List<Trial>()
   for index in -@steps..=@steps {
-    elements = center.faster(@step * F64(index)) else continue
+    elements = center.plus(:motion, @step * F64(index)) else continue
     trials.push(line_up(model, elements, sightings, @tolerance))
   }
 

@@ -95,7 +95,7 @@ fn follow(start: Elements, route: [Leg]) -> Elements? {
     }
 
     step = try equations.step(0.0)
-    elements = try (try elements.plus(:drag, step[0])).faster(step[1])
+    elements = try (try elements.plus(:drag, step[0])).plus(:motion, step[1])
   }
 
   none
