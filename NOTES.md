@@ -1,5 +1,10 @@
 # Notes
 
+## Open questions
+- **Should a fit of just the six elements get two mends that the other choices have?** Those leave
+  an eccentricity of exactly zero more surely under drag, and give up sooner when the sightings
+  settle too little. The default goes without, as the owner wants every answer as it was.
+
 ## Rules that must always hold
 1. My azimuth error is in whole milli-degrees, from -180° up to but not including +180°, and differs
    from the raw difference only by whole turns.
@@ -23,10 +28,15 @@ Here m is half the number of things that are fitted, rounded up, and n is the nu
   numerator, which is the true angle only for a small miss.
 - The search for outliers makes several fits, each with fixed weights, and rule 3 holds within each.
   They start from the place along the given orbit that best matches most of the sightings, and from
-  up to 12 other mean motions. Both totals in the report are over the sightings that were kept.
-- Other mean motions are tried only if the sightings within 60 days of the middle one span at least
-  half an orbit. Of over 70 sightings, a sample chooses among them, and then all are fitted. The
-  range of 0.1 limits where fits start, and not where they end.
+  up to 12 other mean motions and 12 other drag terms, if those are fitted. If the anomaly is held,
+  that place is reached by a fitted node, perigee, mean motion or drag term. Both totals in the
+  report are over the sightings that were kept.
+- Other mean motions and drag terms are tried only if the sightings within 60 days of the middle one
+  span at least half an orbit. Of over 70 sightings, a sample chooses among them, and then all are
+  fitted. The range of 0.1, or 0.2 with another drag term, limits where fits start, and not where
+  they end. Other drag terms take two passes, or three if the mean motion is fitted too.
+- If the best eccentricity or inclination would be negative, as when the held perigee or node is on
+  the wrong side, it's zero.
 - When fits are compared, an outlier counts as if it missed by just the limit for one. Two that
   differ by under half a turn over the sightings have the same mean motion, and then the fit from
   the starting set stands unless the other is clearly better.
@@ -51,6 +61,8 @@ Here m is half the number of things that are fitted, rounded up, and n is the nu
   ` 50000+0`. One that's too small for that is ` 00000-0`, and one that's too large is refused.
   Residuals, the new total and passes use it as printed. Only when it's fitted does the comparison
   have a row for it, with each set's columns as written.
+- If rounding the drag term raises the total by over 0.05, the rest of what was chosen is fitted
+  again to suit it.
 - The stated timing is one standard deviation of how early or late the satellite is, at the worst
   moment when it's above the horizon, by day or night, in the day after the last kept sighting. It's
   never less than a day's drift from the doubt in the mean motion, or if the drag term is fitted,

@@ -27,22 +27,44 @@ moves up to a degree a second.
 | `--latitude`, `--longitude` | your site, in degrees north and east | required |
 | `--height` | meters above the WGS 84 ellipsoid | 0 |
 | `--accuracy` | of sightings that don't give their own | 0.1 |
+| `--fit` | what to fit, as below | `elements` |
 | `--from`, `--days` | when to look for passes | now, 3 |
 | `--min-elevation` | the lowest that counts as visible | 10 |
 
-It needs three sightings, but **use two or more passes**, best on different parts of the orbit, such
-as an evening and a morning one. One pass seldom settles an orbit, and the report warns you when the
-sightings don't. It also warns, and gives no timing, when the kept sightings miss by more than four
-times their accuracy. That *miss* is the square root of the new total weighted residual divided by
-the number of kept sightings.
+To fit all six elements it needs three sightings, but **use two or more passes**, best on different
+parts of the orbit, such as an evening and a morning one. One pass seldom settles an orbit, and the
+report warns you when the sightings don't. It also warns, and gives no timing, when the kept
+sightings miss by more than four times their accuracy. That *miss* is the square root of the new
+total weighted residual divided by the number of kept sightings.
+
+**To choose what's fitted,** give `--fit` any of `inclination`, `node`, `eccentricity`, `perigee`,
+`anomaly`, `motion` and `drag`, with commas between. `elements` stands for the first six. The rest
+is held at its value for the epoch, and printed as you gave it. It takes half as many sightings as
+things are fitted, rounded up. If any of the six is held, no timing is given, as it would depend on
+how good those are.
+
+- **For one pass, use `--fit anomaly,node`.** That mends how early or late the satellite is, and how
+  far to one side. All six elements from one pass usually predict worse than the old set.
+- **Add `drag`, as in `--fit elements,drag`, for a low orbit that you've followed for a week or
+  two,** above all if the first or last passes are called outliers without it. Three sightings on
+  each of six passes within two weeks are enough, even if the drag term starts at zero or at twice
+  the true one. Leave it out for a few passes or a high orbit, which say little about it.
+
+With `anomaly` fitted, the satellite may start anywhere along its orbit.
 
 **After a burn,** the starting mean motion may be up to 0.1 revolutions a day too high or too low,
 with the satellite anywhere along its orbit. For a low orbit, make at least three sightings on each
-of three or more passes within a week. Fewer may fit several mean motions, as two passes that are
-weeks apart often do. Then you get the one that's nearest the starting one, which may not be the
-true one, and the stated timing doesn't allow for that. A mean motion counts as fitting if its miss
-is at most 1, or its total is within 9 of the lowest. That 9 is scaled up if most sightings are
-worse than they say.
+of three or more passes within a week, or four if `drag` is fitted too, and fit all six elements.
+Fewer passes may fit several mean motions, as two that are weeks apart often do. Then you get the
+one that's nearest the starting one, which may not be the true one, and the stated timing doesn't
+allow for that. A mean motion counts as fitting if its miss is at most 1, or its total is within 9
+of the lowest. That 9 is scaled up if most sightings are worse than they say.
+
+**The fit may still stick where SGP4 jumps,** despite what's promised here for burns and drag.
+That's at an eccentricity of 0.5 for a half-day orbit, and under heavy drag at one of 0.0001 or at a
+perigee near 220 km. It can also miss when drag changes the mean motion by a quarter of a revolution
+a day or so between the epoch and the sightings. You then get a poorer fit than the true set, which
+doesn't always miss by enough for a warning.
 
 The exit code is 1 for files that are invalid or can't be fitted, 2 for a wrong option or an
 unreadable file, and 3 if the output was lost.
@@ -58,31 +80,37 @@ running time.
 - Every millisecond of the years 0 to 9999, written as above, is read as that millisecond.
 - Each line that has a field gives exactly one sighting, in order, or else the file is refused.
   Splitting a line into fields and reading its angles are only tested.
-- A step is accepted exactly when it leads to an ellipse with a lower total weighted residual, and
-  nothing else changes a fit's elements. A rejected step increases the damping and leaves the
-  elements untouched. A fit runs out of steps only after 500.
+- Whatever is fitted, a step is accepted exactly when it leads to an ellipse with a lower total
+  weighted residual, and nothing else changes a fit's elements. A rejected step increases the
+  damping and leaves the elements untouched. A fit runs out of steps only after 500.
 - The elements that a fit holds always have an eccentricity from zero up to but not including one,
   and a positive mean motion.
 - A total is the sum of each residual's squared angle on the sky times its weight, or is infinite if
   a residual is missing. Working out those angles is only tested.
 - The sightings that are kept for the totals are exactly those that aren't marked as outliers, each
-  weighted by one over the square of its own accuracy. They're more than half of all, and at least
-  three, however widely the sightings miss. That the right ones are marked is only tested.
-- The new elements, after rounding to a TLE's digits, have a lower total over those sightings than
-  the starting ones, or else the starting set is given back. That the fit finds better elements when
-  there are some is only tested.
-- Sightings that were read are refused as too few just if there are under three. They're refused for
-  lack of a position if the starting elements give none for more than (n - 3) / 2 of n, unless there
-  are three passes of three of a low orbit, and never if they give one for all. That exception, and
+  weighted by one over the square of its own accuracy. Where m is half the number of things
+  fitted, rounded up, they're more than half of all and at least m, and at most (n - m) / 2 of n are
+  left out, however widely they miss. That the right ones are marked is only tested.
+- The new elements and drag term, after rounding to a TLE's digits, have a lower total over those
+  sightings than the starting ones, or else the starting set is given back. That the fit finds
+  better elements when there are some is only tested.
+- Sightings that were read are refused as too few just if there are under m. They're refused for
+  lack of a position if the starting elements give none for more than (n - m) / 2 of n, unless there
+  are enough passes of three of a low orbit, and never if they give one for all. That exception, and
   the cases between, are only tested. The new elements give a position for every sighting that's
   kept, and if the starting ones don't, the miss is within four. Nothing is proved about when a fit
   is refused as one that a TLE can't hold.
 - When the miss is over four, the report's lines on reliability begin with the warning of it, and
-  not with "Timing is good". Their wording, and the miss that they print, are only tested.
+  not with "Timing is good". Nor do they begin with that if any of the six elements is held. Their
+  wording, and the miss that they print, are only tested.
 - The report holds the new set's two lines, and the elements, epoch and drag term that these
   proofs speak of are exactly what the program's reader finds in those lines. They differ from the
-  starting lines only in the columns of the six elements and the checksum. That the reader and the
-  writer use the standard columns, units and checksum is only tested.
+  starting lines only in the columns from the inclination to the mean motion, those of a fitted drag
+  term, and the checksums. That the reader and the writer use the standard columns, units and
+  checksum is only tested.
+- An element or drag term that isn't fitted has the same columns in the new set as in the starting
+  one, and the same value in the new total. Reading `--fit`, and that the printed residuals and
+  passes come from the new set, are only tested.
 
 ## What's checked on every call
 
@@ -98,8 +126,11 @@ running time.
   after each fit. It hasn't been tried on real sightings.
 - That it finds the orbit after a burn as well as from the right mean motion, keeps the nearest of
   several that fit, and takes under ten seconds for 1,000 sightings.
-- That the timing uncertainty is the size of the real errors in the next day's passes, grows with
-  the scatter, and gives way to a warning above 30 s a day.
+- That each of the 127 choices finds the true set, and that the rest is still fitted when the best
+  eccentricity or inclination is zero. That the drag term is found from zero or twice the true one,
+  after a burn too, and how it's rounded and written.
+- That the timing uncertainty is the size of the real errors in the next day's passes, with the drag
+  term fitted or not, grows with the scatter, and gives way to a warning above 30 s a day.
 - The derivatives, against finite differences, and the passes, against a second, simpler geometry
   that checks their ends to the second. That the search for them ends when the satellite comes down.
 - Reading the files, the options' defaults and the exit codes.
@@ -107,4 +138,4 @@ running time.
   warnings, and its totals, which a test works out again from the printed lines.
 
 The refusal of a best fit that a TLE can't hold is tested for one that loses a position when it's
-rounded. No known input gives a fit whose numbers don't go in the columns.
+rounded, and for a drag term that's too large.
