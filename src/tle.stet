@@ -88,6 +88,8 @@ fn parse_epoch(field: Str) -> Moment? {
 
 // Reads a number such as -11606-4, which means -0.11606e-4.
 fn parse_drag(field: Str) -> F64? {
+  require field.size == 8
+
   if field[0] is not ' ' | '+' | '-' { return none }
   digits = try field[1..6].parse_digits(10)
   exponent = try field[6..].trim_start().to_int()
