@@ -1,9 +1,10 @@
 # Notes
 
 ## Open questions
-- **Should a fit of just the six elements get two mends that the other choices have?** Those leave
-  an eccentricity of exactly zero more surely under drag, and give up sooner when the sightings
-  settle too little. The default goes without, as the owner wants every answer as it was.
+- **With `--no-negative-drag`, may a starting set with a negative drag term be given back?** If it
+  fits the kept sightings better than any set with zero, using zero would break rule 6. So it's given
+  back as it was, with its negative term, which the fit didn't find. Typing a zero in the starting
+  set avoids that.
 
 ## Rules that must always hold
 1. My azimuth error is in whole milli-degrees, from -180° up to but not including +180°, and differs
@@ -18,6 +19,9 @@
    accuracy. The miss is the square root of the new total divided by the number of kept sightings.
 8. An element or drag term that isn't fitted is printed exactly as I gave it, and is what the
    residuals and passes are worked out from.
+9. With `--no-negative-drag`, a drag term that the fit finds is never negative.
+10. Where the fit ends on a drag term of zero or more without that option, the option changes
+    nothing.
 
 ## Other rules
 Here m is half the number of things that are fitted, rounded up, and n is the number of sightings.
@@ -63,6 +67,13 @@ Here m is half the number of things that are fitted, rounded up, and n is the nu
   have a row for it, with each set's columns as written.
 - If rounding the drag term raises the total by over 0.05, the rest of what was chosen is fitted
   again to suit it.
+- With `--no-negative-drag`, the fit is first made as without it. If it ends on a negative term, as
+  that would be printed, or on one that's too negative to print, the term stops at zero. The rest of
+  what was chosen is then searched for again, and the sightings are judged again. A positive term
+  with another count of turns isn't looked for.
+- A term that stopped at zero counts as fitted, in m, in the comparison and in the stated timing.
+  The rules for a starting set that has come down, or that's no worse, apply to the set with zero.
+  If the starting set is then given back, the outliers are those that it misses.
 - The stated timing is one standard deviation of how early or late the satellite is, at the worst
   moment when it's above the horizon, by day or night, in the day after the last kept sighting. It's
   never less than a day's drift from the doubt in the mean motion, or if the drag term is fitted,
