@@ -41,6 +41,8 @@ Here m is half the number of things that are fitted, rounded up, and n is the nu
   they end. Other drag terms take two passes, or three if the mean motion is fitted too.
 - If the best eccentricity or inclination would be negative, as when the held perigee or node is on
   the wrong side, it's zero.
+- If a fit of the eccentricity ends at 0.0001 or less, with a miss over 2, it's tried again with
+  the eccentricity and perigee held at first. That fit is used only if it's clearly better.
 - When fits are compared, an outlier counts as if it missed by just the limit for one. Two that
   differ by under half a turn over the sightings have the same mean motion, and then the fit from
   the starting set stands unless the other is clearly better.

@@ -34,8 +34,7 @@ const node_x_index = 4
 const shortest_pair = 2e-6
 
 // Drag can soon use up an eccentricity that small, which leaves no slope to lead away from a
-// circle. This one lasts, and is short of SGP4's jump at 0.0001. Fits of just the six elements
-// don't use it, as the owner wants their answers unchanged.
+// circle. This one lasts, and is short of SGP4's jump at 0.0001.
 const lasting_eccentricity = 9e-5
 
 // Says when the angles are measured, which is best in the middle of the sightings. If that were a
@@ -89,11 +88,7 @@ fn length_and_angle<T: Elementary>(x: T, y: T, is_free: Bool) -> (T, T) {
 pub fn Anchor.equinoctial(self, elements: Elements) -> Equinoctial<F64> {
   var values = elements.values
   if @fitted.has(:eccentricity) and values.eccentricity < shortest_pair {
-    values.eccentricity = if @fitted == choice.six_elements {
-      shortest_pair
-    } else {
-      lasting_eccentricity
-    }
+    values.eccentricity = lasting_eccentricity
   }
 
   if @fitted.has(:inclination) {

@@ -143,7 +143,7 @@ test "the fit leaves a perfect circle, though drag keeps a nearly perfect one ro
   was = watcher.with_drag(tle.parse(samples.delta_debris), each(-2e-3, 2e-3))
   truth = watcher.with_values(was, Classical { ..was.elements.values, eccentricity: 4e-4 })
   circle = watcher.with_values(was, Classical { ..was.elements.values, eccentricity: 0.0 })
-  fitted = watcher.choose(each("eccentricity", "eccentricity,perigee", "elements,drag"))
+  fitted = watcher.choose(each("eccentricity", "eccentricity,perigee", "elements", "elements,drag"))
   sightings = watcher.sightings_after(truth, [(4.0, 3), (5.5, 3), (7.0, 3), (9.0, 3)])
   var fit = Fit(problem_for(truth, sightings, fitted), circle.elements)
   expect fit.refine() and fit.total < 1e-6

@@ -21,6 +21,12 @@ const half_weight_miss = 2.5
 // the scatter in at most one fit in 700.
 const chance_margin = 3.0
 
+// Honest sightings miss by about 1.4 on average, so a fit that misses by this much may be stuck.
+const poor_miss = 2.0
+
+// SGP4 counts an orbit as round up to this eccentricity.
+const round_eccentricity = 1e-4
+
 const screening_rounds = 12
 const max_judging_rounds = 10
 
@@ -77,12 +83,37 @@ pub fn judge(model: Model, start: Elements, sightings: [Sighting]) -> Judgment {
   // judging at once can shut out a good pass that the drifted elements miss widely.
   aligned = align(model, start, sightings)
   screened = settle(model, screen(model, aligned, sightings), sightings)
-  best = better(model, screened, settle(model, aligned, sightings), sightings)
+  var best = better(model, screened, settle(model, aligned, sightings), sightings)
+  if head_start_from_circle(model, best, aligned, sightings) is some(near) {
+    freed = settle(model, near, sightings)
+    if not find_contenders(model, [best.fit.elements, freed.fit.elements], sightings)[0] {
+      best = freed
+    }
+  }
+
   if model.fitted.has(:anomaly) or aligned == start { return best }
 
   // Aligning by another quantity changes the orbit itself, and may suit half the sightings by
   // chance.
   better(model, settle(model, screen(model, start, sightings), sightings), best, sightings)
+}
+
+// Heavy drag makes the perigee matter even in a circle, which can then catch a fit that's on its
+// way to mend something else. If that may have happened, returns the start as it's fitted with its
+// shape held.
+fn head_start_from_circle(
+  model: Model,
+  judgment: Judgment,
+  start: Elements,
+  sightings: [Sighting],
+) -> Elements? {
+  Fit { elements, total, .. } = judgment.fit
+  is_round = model.fitted.has(:eccentricity) and elements.values.eccentricity <= round_eccentricity
+  is_poor = total > poor_miss.powi(2) * F64(judgment.fit.problem.sightings.size)
+  if not (is_round and is_poor) { return none }
+
+  rest = try (try model.fitted.without(:eccentricity)).without(:perigee)
+  screen(Model { ..model, fitted: rest }, start, sightings)
 }
 
 // Returns the first, unless the second fits better.

@@ -324,7 +324,8 @@ test "a mean motion up to 0.1 off fits three passes in a week as well as the rig
 }
 
 test "three passes of three are fitted however soon the old elements come down" {
-  var rng = random.new(u64(each(0..12)))
+  // With the last four seeds, as with 4, the first fits are caught by a circle.
+  var rng = random.new(u64(each(List.filled_by(12, seed => seed) + [47, 62, 130, 177])))
   truth = tle.parse(watcher.sinking)
   days = List.filled_by(3, _ => 2.0 + 3.0 * rng.float()).sorted_by(day => day)
   exact = watcher.sightings_after(truth, days.map(day => (day, 3)))
