@@ -36,9 +36,12 @@ Here m is half the number of things that are fitted, rounded up, and n is the nu
   that place is reached by a fitted node, perigee, mean motion or drag term. Both totals in the
   report are over the sightings that were kept.
 - Other mean motions and drag terms are tried only if the sightings within 60 days of the middle one
-  span at least half an orbit. Of over 70 sightings, a sample chooses among them, and then all are
-  fitted. The range of 0.1, or 0.2 with another drag term, limits where fits start, and not where
-  they end. Other drag terms take two passes, or three if the mean motion is fitted too.
+  span at least half an orbit. The range of 0.1, or 0.2 with another drag term, limits where fits
+  start, and not where they end. Other drag terms take two passes, or three if the mean motion is
+  fitted too.
+- Of over 70 sightings, a sample is searched, and then all are fitted from where that ends. The
+  search for outliers also gives up early on a fit that crawls. So when the sightings settle too
+  little, the total may end well above the lowest.
 - If the best eccentricity or inclination would be negative, as when the held perigee or node is on
   the wrong side, it's zero.
 - If a fit of the eccentricity ends at 0.0001 or less, with a miss over 2, it's tried again with

@@ -32,20 +32,12 @@ pub fn search(model: Model, start: Elements, sightings: [Sighting]) -> Judgment 
   }
 
   starts = [start] + proposals.propose(model, start, sample)
-  is_usual = model.fitted == choice.six_elements
-  if starts.size == 1 and is_usual { return outliers.judge(model, start, sightings) }
 
-  // A fit from a wrong start is slow, so only the sample's choice is fitted to all the sightings.
-  // The start that led to it may not lead there again, so the sample's fit is carried on too.
+  // A fit from a wrong start is slow, and so is screening when more was chosen than the sightings
+  // settle. So only the sample's choice is carried on to all the sightings.
   sample_fits = starts.map(elements => outliers.judge(model, elements, sample))
   chosen = choose(model, start, sample_fits, sample)
-  carried_on = outliers.settle(model, sample_fits[chosen].fit.elements, sightings)
-
-  // Other choices are often more than the sightings settle, and then every screening fit crawls.
-  if not is_usual { return carried_on }
-
-  fits = [outliers.judge(model, starts[chosen], sightings), carried_on]
-  fits[choose(model, start, fits, sightings)]
+  outliers.settle(model, sample_fits[chosen].fit.elements, sightings)
 }
 
 // Of the fits that the sightings can't tell from the best, returns the index of the one whose mean

@@ -33,8 +33,13 @@ test "one pass, or a start that needs no search, is fitted just as it would be w
 
   sightings = watcher.with_noise(watcher.sightings_after(truth, plan), 1)
   start = watcher.before_burn(truth, error, 0.1).elements
-  expect search(model, start, sightings).fit.elements.values
-    == outliers.judge(model, start, sightings).fit.elements.values
+  sample = sampling.sample(start, sightings)
+  var from_start = outliers.judge(model, start, sample else sightings)
+  if sample is not none {
+    from_start = outliers.settle(model, from_start.fit.elements, sightings)
+  }
+
+  expect search(model, start, sightings).fit.elements.values == from_start.fit.elements.values
 }
 
 test "two glimpses count beside a pass that was filmed" {

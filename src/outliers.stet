@@ -1,7 +1,6 @@
 // Judges which sightings don't belong with the others.
 //
 // A miss is the angle between a sighting and its prediction, divided by the sighting's accuracy.
-import ./choice
 import ./elements { Elements }
 import ./fit { Fit, Problem }
 import ./leads
@@ -208,9 +207,8 @@ fn screen(model: Model, start: Elements, sightings: [Sighting]) -> Elements {
     is_crawling = not fit.refine() and fit.total > 0.9 * before
     elements = fit.elements
 
-    // If more was chosen than the sightings settle, every round would crawl like this one. The six
-    // elements go on all the same, as the owner wants their answers unchanged.
-    if is_crawling and model.fitted != choice.six_elements { break }
+    // If more was chosen than the sightings settle, every round would crawl like this one.
+    if is_crawling { break }
   }
 
   elements

@@ -27,5 +27,7 @@ run one_pass 250 anomaly,node
 expect_same_set one_pass
 
 # This is far more than one pass settles, so the fit crawls.
-run one_pass 250 elements,drag
-grep -q "don't pin down the orbit" out
+for list in elements elements,drag; do
+  run one_pass 250 $list
+  grep -q "don't pin down the orbit" out
+done

@@ -8,8 +8,17 @@ awk '{ for (copy = 0; copy < 1000; copy++) print }' "$example/sightings.txt" > s
   --accuracy 0.05 --from 2027-01-07T12:00:00Z --days 30 > out
 
 # Repeating every sighting changes neither the best fit nor which of them is the blunder.
-sed -n 1,4p "$example/report.txt" > expected
-sed -n 1,4p out | diff expected -
+# The perigee and the anomaly of so round an orbit trade off, so a fit that stops within a
+# hundred-millionth of the lowest total settles them only to two places.
+settled_digits() {
+  sed -n 1,3p "$1"
+  sed -n 4p "$1" | cut -c 1-40,43-49,52-68
+}
+
+settled_digits "$example/report.txt" > expected
+settled_digits out | diff expected -
+test "$(awk '/^total/ { printf "%.2f", $NF / 1000 }' out)" \
+  = "$(awk '/^total/ { print $NF }' "$example/report.txt")"
 test "$(grep -c 'outlier$' out)" = 1000
 test "$(grep -c '05:34:39.877Z.*outlier$' out)" = 1000
 grep -q 'appears   2027-02-' out
