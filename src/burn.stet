@@ -2,6 +2,7 @@
 import math { pi }
 import ./choice { Choice }
 import ./elements { Elements }
+import ./fit { Fit }
 import ./outliers { Judgment, has_the_unmarked, keeps_enough }
 import ./proposals
 import ./residuals { Model }
@@ -19,25 +20,38 @@ pub fn is_sure_to_show(start: Elements, fitted: Choice, sightings: [Sighting]) -
 
 // Returns the fit from the starting elements, unless one from another mean motion is to be
 // preferred.
-pub fn search(model: Model, start: Elements, sightings: [Sighting]) -> Judgment {
+pub fn search(
+  model: Model,
+  start: Elements,
+  sightings: [Sighting],
+  hint: Elements? = none,
+) -> Judgment {
   require sightings.size >= model.fitted.min_sightings()
   claim keeps_enough(result.is_outlier, model.fitted.min_sightings())
   claim identical(result.fit.problem.model, model)
   claim has_the_unmarked(result.fit.problem, sightings, result.is_outlier)
 
+  given: List<Elements> = if hint is some(other) { [start, other] } else { [start] }
   sample = sampling.sample(start, sightings) else {
-    starts = [start] + proposals.propose(model, start, sightings)
+    starts = given + proposals.propose(model, start, sightings)
     fits = starts.map(elements => outliers.judge(model, elements, sightings))
     return fits[choose(model, start, fits, sightings)]
   }
 
-  starts = [start] + proposals.propose(model, start, sample)
+  starts = given + proposals.propose(model, start, sample)
 
   // A fit from a wrong start is slow, and so is screening when more was chosen than the sightings
   // settle. So only the sample's choice is carried on to all the sightings.
   sample_fits = starts.map(elements => outliers.judge(model, elements, sample))
   chosen = choose(model, start, sample_fits, sample)
   outliers.settle(model, sample_fits[chosen].fit.elements, sightings)
+}
+
+// Searches again, with the drag term stopped at zero. The starting set may need its own drag term
+// to be anywhere near the sightings, so the fit in which that was free gives a start too.
+pub fn search_without_drag(start: Elements, free: Fit, sightings: [Sighting]) -> Judgment {
+  model = Model { ..free.problem.model, is_drag_stopped: true }
+  search(model, start.with_drag(0.0), sightings, hint: free.problem.without_drag(free.elements))
 }
 
 // Of the fits that the sightings can't tell from the best, returns the index of the one whose mean

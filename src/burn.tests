@@ -91,3 +91,16 @@ test "glimpses count beside a pass that was filmed when the drag term is fitted 
   expect found.fit.elements.drag.is_near(2e-3, 1e-5)
   expect found.is_outlier == List.filled_by(sightings.size, index => index == 100)
 }
+
+test "the orbit with no drag is found, though the starting set needs its drag term to be near" {
+  truth = watcher.with_drag(tle.parse(samples.round_orbit), 0.0)
+  count = each(3, 35)
+  sightings = watcher.sightings_after(truth, [(60.0, count), (61.3, 3), (63.0, 3), (66.0, count)])
+
+  // The mean motion is far beyond a search's range at the epoch, and about right by the sightings.
+  start = watcher.with_decay(watcher.before_raising(truth, 0.3), -0.38, 60.0).elements
+  free = search(watcher.model_for(truth, watcher.choose("elements,drag")), start, sightings)
+  found = search_without_drag(start, free.fit, sightings)
+  expect found.fit.elements.drag == 0.0 and not found.is_outlier.has(true)
+  expect revolutions_off(truth, found).abs() < 1e-6
+}

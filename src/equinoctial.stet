@@ -28,6 +28,8 @@ pub Equinoctial is vector
 const perigee_x_index = 2
 const node_x_index = 4
 
+pub const drag_index = 6
+
 // The way back to classical elements has no derivative where either pair is zero, and SGP4 ignores
 // an eccentricity below 1e-6. So an orbit that's rounder or flatter than this is moved a few
 // meters.

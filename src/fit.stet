@@ -4,7 +4,7 @@ import vectors { vec3 }
 import extra/dual { Dual, Elementary }
 import ./choice { Choice, Quantity }
 import ./elements { Elements }
-import ./equinoctial { Anchor, Equinoctial }
+import ./equinoctial { Anchor, Equinoctial, drag_index }
 import ./normal_equations { NormalEquations }
 import ./residuals { Model, Residual }
 import ./sgp4 { Orbit }
@@ -93,13 +93,22 @@ fn Problem.linearize(self, elements: Elements) -> Linearized {
 // Slopes are taken a little way from zero, where they exist. That would mislead the steps of the
 // others once a length has come to rest at zero, so it's held for as long as it presses on.
 fn Problem.linearize_to_step(self, elements: Elements) -> Linearized {
-  var linearized = @linearize(elements)
-  while linearized.resting_at_zero() is some(quantity) {
-    fitted = linearized.anchor.fitted.without(quantity) else break
-    linearized = @fitting(fitted).linearize(elements)
+  var fitted = @model.fitted
+  loop {
+    var linearized = @fitting(fitted).linearize(elements)
+    if @model.is_drag_stopped { linearized.equations.pin(drag_index, 0.0) }
+    quantity = linearized.resting_at_zero() else return linearized
+    fitted = fitted.without(quantity) else return linearized
   }
+}
 
-  linearized
+// Returns elements with no drag, in which the rest of what's fitted makes up for that as far as the
+// slopes at these can tell.
+pub fn Problem.without_drag(self, elements: Elements) -> Elements? {
+  var linearized = @linearize(elements)
+  linearized.equations.pin(drag_index, -elements.drag)
+  linearized.around.drag = 0.0
+  linearized.propose(min_damping)
 }
 
 fn Linearized.resting_at_zero(self) -> Quantity? {

@@ -230,3 +230,33 @@ test "the derivatives match finite differences" {
     }
   }
 }
+
+test "a drag term that has stopped stays, and the rest is fitted as if it were held" {
+  truth = watcher.with_drag(tle.parse(samples.delta_debris), -1e-5)
+  fitted = watcher.choice_number(each(64..128))  // every choice that has the drag term
+  start = watcher.wrong_in(truth, fitted).elements.with_drag(0.0)
+  var problem = exact_problem(truth, fitted)
+  problem.model.is_drag_stopped = true
+  var fit = Fit(problem, start)
+  expect fit.refine() and fit.elements.drag == 0.0
+
+  rest = fitted.without(:drag) else {
+    expect fit.elements == start
+    return
+  }
+
+  var held = Fit(exact_problem(truth, rest), start)
+  expect held.refine() and fit.total.is_near(held.total, 1e-4)
+}
+
+test "a drag term that has stopped leaves the same doubt as one that's free" {
+  truth = watcher.with_drag(tle.parse(samples.delta_debris), 0.0)
+  free = exact_problem(truth, watcher.choose("elements,drag"))
+  stopped = Problem { ..free, model: Model { ..free.model, is_drag_stopped: true } }
+  seconds = stopped.pass_time_uncertainty(truth.elements) else panic("loose")
+  expect free.pass_time_uncertainty(truth.elements) == seconds
+  expect exact_problem(truth).pass_time_uncertainty(truth.elements) is some(held)
+    and seconds > 2.0 * held
+  expect stopped.mean_motion_uncertainty(truth.elements)
+    == free.mean_motion_uncertainty(truth.elements)
+}

@@ -54,7 +54,7 @@ pub fn places_around(model: Model, start: Elements, sightings: [Sighting]) -> Li
     (:drag, lead_per_drag(start, minutes)),
   ]
   leads_per_unit
-    .filter(((quantity, _)) => model.fitted.has(quantity))
+    .filter(((quantity, _)) => model.varies(quantity))
     .flat_map(
       ((quantity, slope)) => turns.filter_map(it => start.plus(quantity, shorter_way(it) / slope))
     )

@@ -40,7 +40,7 @@ pub fn propose(model: Model, start: Elements, sightings: [Sighting]) -> List<Ele
   steps = (max_change * stretch.minutes / step_angle).ceil().to_int() else panic("out of reach")
   scan = Scan { step: max_change / F64(steps), steps, tolerance: first_tolerance }
   by_motion = if model.fitted.has(:motion) { scan.run(model, start, stretch.sightings) } else { [] }
-  by_drag = if model.fitted.has(:drag) { drag_trials(model, start, stretch.sightings) } else { [] }
+  by_drag = if model.varies(:drag) { drag_trials(model, start, stretch.sightings) } else { [] }
   most = (by_motion + by_drag).map(trial => trial.support).max() else 0.0
   var found = peaks(by_motion)
     .filter(trial => trial.support >= min_support_share * most)

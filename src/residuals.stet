@@ -2,14 +2,24 @@
 import vectors { Vec2, vec2 }
 import extra/dual { Elementary }
 import ./azimuth
-import ./choice { Choice }
+import ./choice { Choice, Quantity }
 import ./elements { Elements }
 import ./sgp4 { Orbit }
 import ./sightings { Sighting }
 import ./sky { Direction, Site }
 
 // All that a prediction needs, apart from the elements, and which of those a fit may change.
-pub data Model { site: Site, epoch: Moment, fitted: Choice }
+pub data Model {
+  site: Site,
+  epoch: Moment,
+  fitted: Choice,
+  // A drag term that has stopped at zero counts as fitted, but no step or search moves it.
+  is_drag_stopped: Bool = false,
+}
+
+pub fn Model.varies(self, quantity: Quantity) -> Bool {
+  @fitted.has(quantity) and not (quantity is :drag and @is_drag_stopped)
+}
 
 // Returns how many minutes after the epoch this is.
 pub fn Model.minutes_to(self, moment: Moment) -> F64 { (moment - @epoch).float_seconds() / 60.0 }
