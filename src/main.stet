@@ -21,6 +21,7 @@ data Options {
   accuracy: Accuracy = 0.1,  // of a sighting that doesn't give its own
   // any of inclination,node,eccentricity,perigee,anomaly,motion,drag, or elements for the first six
   fit: Choice = choice.six_elements,
+  no_negative_drag: Bool,  // use zero where the best drag term would be negative
   from: Moment?,  // when to start looking for passes, such as 2027-01-07T18:00:00Z (now by default)
   days: Days = 3,  // how long to look for
   min_elevation: Elevation = 10.0,  // below which the satellite doesn't count as visible
@@ -67,7 +68,7 @@ fn run(options: Options, search: Search) {
   }
 
   site = Site(options.latitude, options.longitude, options.height)
-  outcome = refit.run(start, site, seen, options.fit) catch e {
+  outcome = refit.run(start, site, seen, options.fit, options.no_negative_drag) catch e {
     fail Failure.bad_input("{options.sightings.text()}: {e}")
   }
 

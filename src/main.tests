@@ -537,3 +537,57 @@ test "a drag term that's too large for its columns is refused" with scenarios {
       == refusal(1, "seen: the best fit is an orbit that a two-line element set can't hold")
   })
 }
+
+test "--no-negative-drag stops a negative drag term at zero, and leaves any other" with scenarios {
+  (name, accuracy, list, would_be_negative) = each(
+    ("stopped_alone", 0.1, "drag", true),
+    ("stopped_with_blunder", 0.05, "motion,drag", true),
+    ("stopped_with_elements", 0.015, "elements,drag", true),
+    ("stopped_far_off", 0.1, "drag", true),
+    ("positive_drag", 0.1, "drag", false),
+    ("drag_held", 0.05, "anomaly,node", false),
+  )
+
+  options = "--from 2027-01-16T00:00:00Z --fit {list}"
+  with_tool(() => {
+    wanted = CommandResult { stdout: case_file("{name}.report") }
+    expect run_case(name, accuracy, "{options} --no-negative-drag") == wanted
+
+    without = run_case(name, accuracy, options)
+    expect if would_be_negative { without.stdout.lines()[1][53] == '-' } else { without == wanted }
+  })
+}
+
+test "a drag term that would stop at zero counts toward the fewest sightings" with scenarios {
+  lines = case_file("stopped_with_elements.seen").lines().map(line => "{line}\n")
+  with_tool(() => {
+    write_file("start.tle", case_file("stopped_with_elements.tle"))
+    write_file("three", lines[0] + lines[9] + lines[17])
+    expect run_command("start.tle three {example_site} --fit elements,drag --no-negative-drag")
+      == refusal(1, "three: --fit elements,drag needs at least 4 sightings, but there are 3")
+  })
+}
+
+test "--no-negative-drag is in the help, and takes no value" with scenarios {
+  with_tool(() => {
+    expect run_command("--help").stdout.contains("--no-negative-drag ")
+    result = run_case("stopped_alone", 0.1, "--fit drag --no-negative-drag=yes")
+    expect result.exit_code == 2 and result.stderr.contains("--no-negative-drag")
+  })
+}
+
+test "a drag term that's too negative for its columns stops at zero too" with scenarios {
+  truth = tle.parse(samples.geostationary)
+  command = "high.tle seen {site} --days 0 --fit drag"
+  with_tool(() => {
+    write_file("seen", file_of(watcher.sightings_after(truth, [(0.005, 1)])))
+    write_file("high.tle", watcher.before_burn(truth, 0.0, 0.001).lines().join("\n"))
+    expect run_command(command).exit_code == 1
+    expect run_command("{command} --no-negative-drag").exit_code == 0
+
+    // One that's too positive is still refused.
+    write_file("high.tle", watcher.before_burn(truth, 0.0, -0.001).lines().join("\n"))
+    expect run_command("{command} --no-negative-drag")
+      == refusal(1, "seen: the best fit is an orbit that a two-line element set can't hold")
+  })
+}

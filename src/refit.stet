@@ -86,11 +86,14 @@ pub Refusal is Shown {
   }
 }
 
+// With `no_negative_drag`, a fitted drag term that would be negative stops at zero. The starting
+// set is still given back if it's no worse, even if its own term is negative.
 pub fn run(
   start: Tle,
   site: Site,
   sightings: [Sighting],
   fitted: Choice = choice.six_elements,
+  no_negative_drag: Bool = false,
 ) -> Refit {
   claim if succeeds {
     identical(result.start, start)
@@ -121,20 +124,37 @@ pub fn run(
     }
   }
 
-  fewest = fitted.min_sightings()
-  if sightings.size < fewest { fail Refusal.too_few_sightings(fitted, sightings.size) }
+  if sightings.size < fitted.min_sightings() {
+    fail Refusal.too_few_sightings(fitted, sightings.size)
+  }
 
   model = Model { site, epoch: start.epoch, fitted }
   at_start = model.residuals(start.elements, sightings)
-  has_lost_too_many = 2 * at_start.count(it => it is none) > sightings.size - fewest
-  if has_lost_too_many and not burn.is_sure_to_show(start.elements, fitted, sightings) {
+  if are_too_many_lost(at_start, fitted)
+      and not burn.is_sure_to_show(start.elements, fitted, sightings) {
     first = at_start.find_where(it => it is none) else panic("some were counted")
     fail Refusal.no_position(sightings[first].line_number)
   }
 
+  free = burn.search(model, start.elements, sightings)
+  if not (no_negative_drag and fitted.has(:drag)) { return conclude(start, sightings, free) }
+
+  // What counts is the term as it would be printed. If nothing would be, it's the fit's own.
+  as_without: Refit? = conclude(start, sightings, free) catch refusal {
+    if not (free.fit.elements.drag < 0.0) { fail refusal }
+    none
+  }
+
+  if as_without is some(refit) and refit.refitted.elements.drag >= 0.0 { return refit }
+  conclude(start, sightings, burn.search_without_drag(start.elements, free.fit, sightings))
+}
+
+// Rounds the fit to the set that's printed, or refuses it.
+fn conclude(start: Tle, sightings: [Sighting], judgment: Judgment) -> Refit {
   // A satellite that was raised outlasts its old elements, but only a close fit shows that it was.
-  judgment = burn.search(model, start.elements, sightings)
   kept = judgment.fit.problem
+  at_start = kept.model.residuals(start.elements, sightings)
+  has_lost_too_many = are_too_many_lost(at_start, kept.model.fitted)
   is_left_out = judgment.is_outlier.map(is_outlier => is_outlier and not has_lost_too_many)
   first_lost = first_lost_line(sightings, at_start, is_left_out)
   if first_lost is some(line_number) and not judgment.is_close() {
@@ -187,6 +207,11 @@ fn round_off(start: Tle, best: Fit) -> Tle? {
 
   _ = again.refine()
   start.with_elements(again.elements, fitted)
+}
+
+// Says whether more sightings have no residual than may be left out.
+fn are_too_many_lost(residuals: [Residual<F64>?], fitted: Choice) -> Bool {
+  2 * residuals.count(it => it is none) > residuals.size - fitted.min_sightings()
 }
 
 // Returns the line of the first sighting that has no residual, and isn't left out.
