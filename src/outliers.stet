@@ -187,6 +187,13 @@ pub fn settle(model: Model, start: Elements, sightings: [Sighting]) -> Judgment 
   judgment
 }
 
+// Marks the sightings that these elements miss, and leaves the elements as they are.
+pub fn judge_as_given(model: Model, elements: Elements, sightings: [Sighting]) -> Judgment {
+  is_outlier = find_outliers(misses(model, elements, sightings), model.fitted.min_sightings())
+  fit = Fit(problem_without(is_outlier, model, sightings), elements)
+  Judgment { is_outlier, fit, has_converged: true }
+}
+
 // One wild sighting can pull a plain fit so far that the good ones look as bad as it does. So these
 // first fits give each sighting less weight the more that it missed by in the last (Cauchy's
 // weights). None is dropped yet, as a good one may be far from elements that have drifted.
@@ -225,6 +232,16 @@ fn fit_without(
   claim result.is_outlier == old is_outlier and identical(result.fit.problem.model, model)
   claim has_the_unmarked(result.fit.problem, sightings, result.is_outlier)
 
+  var fit = Fit(problem_without(is_outlier, model, sightings), start)
+  has_converged = fit.refine()
+  Judgment { is_outlier, fit, has_converged }
+}
+
+fn problem_without(is_outlier: [Bool], model: Model, sightings: [Sighting]) -> Problem {
+  proved require is_outlier.size == sightings.size
+
+  claim identical(result.model, model) and has_the_unmarked(result, sightings, is_outlier)
+
   var terms = List<(Sighting, F64)>()
   for index, sighting in sightings {
     invariant identical(
@@ -236,9 +253,7 @@ fn fit_without(
     if not is_outlier[index] { terms.push((sighting, 1.0)) }
   }
 
-  var fit = Fit(problem(model, terms), start)
-  has_converged = fit.refine()
-  Judgment { is_outlier, fit, has_converged }
+  problem(model, terms)
 }
 
 // Each sighting comes with the share of its usual weight that it should have.

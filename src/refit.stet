@@ -151,38 +151,47 @@ pub fn run(
 
 // Rounds the fit to the set that's printed, or refuses it.
 fn conclude(start: Tle, sightings: [Sighting], judgment: Judgment) -> Refit {
-  // A satellite that was raised outlasts its old elements, but only a close fit shows that it was.
-  kept = judgment.fit.problem
-  at_start = kept.model.residuals(start.elements, sightings)
-  has_lost_too_many = are_too_many_lost(at_start, kept.model.fitted)
-  is_left_out = judgment.is_outlier.map(is_outlier => is_outlier and not has_lost_too_many)
-  first_lost = first_lost_line(sightings, at_start, is_left_out)
-  if first_lost is some(line_number) and not judgment.is_close() {
-    fail Refusal.no_position(line_number)
-  }
+  check_outlasting(start, sightings, judgment)
 
   // The search changed its weights as it went. So its whole way, to the elements as they'll be
   // printed, is considered as one more step.
   rounded = round_off(start, judgment.fit) else fail Refusal.unwritable
-  var whole_way = Fit(kept, start.elements)
-  refitted = if whole_way.consider(rounded.elements) { rounded } else { start }
+  var whole_way = Fit(judgment.fit.problem, start.elements)
+  is_better = whole_way.consider(rounded.elements)
+
+  // The starting set may be far better than any with no drag, and then it has other outliers.
+  model = judgment.fit.problem.model
+  printed = if model.is_drag_stopped and not is_better {
+    outliers.judge_as_given(model, start.elements, sightings)
+  } else {
+    Judgment { ..judgment, fit: whole_way }
+  }
 
   // Rounding can bring down an orbit that only just lasts until a sighting.
-  if whole_way.total == F64.infinity() { fail Refusal.unwritable }
+  if printed.fit.total == F64.infinity() { fail Refusal.unwritable }
 
   // It can also spoil a fit that was close.
-  printed = Judgment { ..judgment, fit: whole_way }
-  if first_lost is some(line_number) and not printed.is_close() {
-    fail Refusal.no_position(line_number)
-  }
+  check_outlasting(start, sightings, printed)
 
   Refit {
     start,
-    refitted,
+    refitted: if is_better { rounded } else { start },
     sightings,
-    is_outlier: judgment.is_outlier,
-    kept,
+    is_outlier: printed.is_outlier,
+    kept: printed.fit.problem,
     has_converged: judgment.has_converged,
+  }
+}
+
+// A satellite that was raised outlasts its old elements, but only a close fit shows that it was.
+fn check_outlasting(start: Tle, sightings: [Sighting], judgment: Judgment) {
+  model = judgment.fit.problem.model
+  at_start = model.residuals(start.elements, sightings)
+  has_lost_too_many = are_too_many_lost(at_start, model.fitted)
+  is_left_out = judgment.is_outlier.map(is_outlier => is_outlier and not has_lost_too_many)
+  if first_lost_line(sightings, at_start, is_left_out) is some(line_number)
+      and not judgment.is_close() {
+    fail Refusal.no_position(line_number)
   }
 }
 

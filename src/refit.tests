@@ -386,3 +386,24 @@ test "a mean motion or a drag term that's whole turns off is found with the rest
   expect run(start, watcher.model_for(truth).site, sightings, fitted).refitted.lines()
     == truth.lines()
 }
+
+test "a starting set that beats any with no drag is given back, with its own outliers" {
+  truth = watcher.with_drag(tle.parse(samples.delta_debris), -1e-3)
+  var sightings = watcher.sightings_after(truth, [(0.0, 3), (2.0, 3), (4.0, 3), (6.0, 3), (9.0, 3)])
+
+  // With no drag, the others are so far off that this blunder doesn't stand out.
+  sightings[4].seen.elevation += 0.5
+  fitted = watcher.choose(each("drag", "anomaly,drag", "anomaly,motion,drag"))
+  refit = run(truth, watcher.model_for(truth).site, sightings, fitted, no_negative_drag: true)
+  expect refit.refitted == truth and refit.excessive_miss() is none
+  expect refit.is_outlier == List.filled_by(15, index => index == 4)
+}
+
+test "a negative drag term in the starting set gives way to zero if that fits better" {
+  truth = watcher.with_drag(tle.parse(samples.delta_debris), -1e-6)
+  start = watcher.with_drag(truth, -1e-4)
+  sightings = watcher.exact_sightings(truth, 12)
+  fitted = watcher.choose(each("drag", "elements,drag"))
+  refit = run(start, watcher.model_for(truth).site, sightings, fitted, no_negative_drag: true)
+  expect refit.refitted.written(:drag) == " 00000-0"
+}
