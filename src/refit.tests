@@ -2,6 +2,7 @@ import math { tau }
 import random
 import ./choice { Quantity }
 import ./elements { Elements }
+import ./report
 import ./samples
 import ./sgp4 { Orbit }
 import ./sky { Direction }
@@ -281,7 +282,11 @@ test "whatever is chosen, sightings that fit no orbit give a set that's no worse
   )
 
   fitted = watcher.choice_number(number)
-  refit = run(start, watcher.model_for(start).site, sightings, fitted) catch :unwritable { return }
+  no_negative_drag = fitted.has(:drag) and each(false, true)
+  site = watcher.model_for(start).site
+  refit = run(start, site, sightings, fitted, no_negative_drag) catch :unwritable { return }
+  if no_negative_drag { expect refit.refitted.elements.drag >= 0.0 }
+
   printed = tle.parse(refit.refitted.lines().join("\n"))
   expect refit.kept.total(printed.elements) <= refit.kept.total(start.elements)
   for quantity in Quantity.all {
@@ -406,4 +411,81 @@ test "a negative drag term in the starting set gives way to zero if that fits be
   fitted = watcher.choose(each("drag", "elements,drag"))
   refit = run(start, watcher.model_for(truth).site, sightings, fitted, no_negative_drag: true)
   expect refit.refitted.written(:drag) == " 00000-0"
+}
+
+test "stopping at zero changes only a negative term, and does as well as typing in a zero" {
+  set_time_limit(120s)
+  var rng = random.new(u64(each(0..24)))
+  decay = [0.00001, -0.0001][rng.below(2)]
+  truth = watcher.with_decay(watcher.draw_low_orbit(edit rng), decay, 5.0)
+  days = List.filled_by(4, _ => 5.0 * rng.float()).sorted_by(day => day)
+  sightings =
+    watcher.with_noise(watcher.sightings_after(truth, days.map(day => (day, 3))), rng.next())
+  burned = watcher.before_burn(truth, [0.001, 0.08][rng.below(2)], tau * rng.float())
+  start = watcher.with_drag(burned, truth.elements.drag.abs())
+  (site, fitted) = (watcher.model_for(truth).site, watcher.choose("elements,drag"))
+
+  free = run(start, site, sightings, fitted)
+  found = run(start, site, sightings, fitted, no_negative_drag: true)
+  if free.refitted.elements.drag >= 0.0 {
+    expect report.of_refit(found) == report.of_refit(free)
+    return
+  }
+
+  by_hand = run(watcher.with_drag(start, 0.0), site, sightings)
+  expect found.refitted.written(:drag) == " 00000-0" and found.is_outlier == by_hand.is_outlier
+  expect found.kept.total(found.refitted.elements)
+    < by_hand.kept.total(by_hand.refitted.elements) + 0.1
+}
+
+test "whatever is chosen, the option leaves a held drag term negative, and stops a fitted one" {
+  set_time_limit(120s)
+  truth = watcher.with_drag(tle.parse(samples.delta_debris), -1e-6)
+  fitted = watcher.choice_number(each(1..128))
+  start = watcher.wrong_in(watcher.with_drag(truth, -1e-4), fitted)
+  if not fitted.has(:drag) {
+    sightings = watcher.exact_sightings(watcher.with_drag(truth, -1e-4), 6)
+    refit = run(start, watcher.model_for(truth).site, sightings, fitted, no_negative_drag: true)
+    expect refit.refitted.lines() == watcher.with_drag(truth, -1e-4).lines()
+    return
+  }
+
+  var sightings = watcher.exact_sightings(truth, 12)
+  sightings[4].seen.elevation += 3.0
+  refit = run(start, watcher.model_for(truth).site, sightings, fitted, no_negative_drag: true)
+  expect refit.refitted.written(:drag) == " 00000-0"
+  expect refit.is_outlier == List.filled_by(12, index => index == 4)
+  expect refit.kept.total(refit.refitted.elements)
+    < refit.kept.total(truth.elements.with_drag(0.0)) + 0.01
+}
+
+test "the outliers are those that zero misses, and the stopped term limits how many there are" {
+  truth = watcher.with_drag(tle.parse(samples.delta_debris), -1e-5)
+  start = watcher.with_drag(truth, 1e-4)
+
+  // Only the last sighting is late enough for the drag to show. With three things fitted, it can be
+  // left out of four sightings but not of three.
+  (early, left_out) = each((3, 1), (2, 0))
+  exact = watcher.sightings_after(truth, [(0.0, early), (20.0, 1)])
+  sightings = watcher.with_accuracy(exact, 0.01)
+  (site, fitted) = (watcher.model_for(truth).site, watcher.choose("anomaly,node,drag"))
+  expect not run(start, site, sightings, fitted).is_outlier.has(true)
+
+  refit = run(start, site, sightings, fitted, no_negative_drag: true)
+  expect refit.refitted.written(:drag) == " 00000-0"
+  expect refit.is_outlier.count(it => it) == left_out and not refit.is_outlier[..early].has(true)
+}
+
+test "when old elements come down too soon, it's the set with zero drag that has to be close" {
+  (drag, is_close) = each((-1e-9, true), (-1e-7, false), (-1e-3, false))
+  truth = watcher.with_drag(tle.parse(watcher.sinking), drag)
+  start = watcher.with_drag(truth, 4e-3)
+  sightings = watcher.sightings_after(truth, [(0.0, 3), (3.0, 3), (4.0, 3), (6.0, 3)])
+  (site, fitted) = (watcher.model_for(truth).site, watcher.choose("drag"))
+  expect run(start, site, sightings, fitted).refitted == truth
+  if is_close {
+    expect run(start, site, sightings, fitted, true).refitted.written(:drag) == " 00000-0"
+  } else {
+    expect run(start, site, sightings, fitted, true) fails :no_position(4)
+  }
 }

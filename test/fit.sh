@@ -4,12 +4,12 @@ set -eu
 
 cases=$(dirname "$0")/../src/cases
 
-# Takes a case, how often to repeat its sightings, and a list to fit.
+# Takes a case, how often to repeat its sightings, a list to fit, and any other option.
 run() {
   awk -v times="$2" '{ for (copy = 0; copy < times; copy++) print }' "$cases/$1.seen" > sightings
   began=$(date +%s)
   "$PROGRAM" "$cases/$1.tle" sightings --latitude 52.2 --longitude 0.12 --height 20 \
-    --accuracy 0.05 --days 0 --fit "$3" > out
+    --accuracy 0.05 --days 0 --fit "$3" ${4-} > out
   test $(($(date +%s) - began)) -lt 10
   grep -q '^Outliers: none$' out
 }
@@ -22,6 +22,9 @@ expect_same_set() {
 
 run with_drag 56 elements,drag
 expect_same_set with_drag
+
+run stopped_with_elements 56 elements,drag --no-negative-drag
+expect_same_set stopped_with_elements
 
 run one_pass 250 anomaly,node
 expect_same_set one_pass
