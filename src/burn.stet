@@ -50,6 +50,11 @@ pub fn search(
 // Searches again, with the drag term stopped at zero. The starting set may need its own drag term
 // to be anywhere near the sightings, so the fit in which that was free gives a start too.
 pub fn search_without_drag(start: Elements, free: Fit, sightings: [Sighting]) -> Judgment {
+  require sightings.size >= free.problem.model.fitted.min_sightings()
+  claim keeps_enough(result.is_outlier, free.problem.model.fitted.min_sightings())
+  claim identical(result.fit.problem.model, Model { ..free.problem.model, is_drag_stopped: true })
+  claim has_the_unmarked(result.fit.problem, sightings, result.is_outlier)
+
   model = Model { ..free.problem.model, is_drag_stopped: true }
   search(model, start.with_drag(0.0), sightings, hint: free.problem.without_drag(free.elements))
 }

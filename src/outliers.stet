@@ -189,6 +189,11 @@ pub fn settle(model: Model, start: Elements, sightings: [Sighting]) -> Judgment 
 
 // Marks the sightings that these elements miss, and leaves the elements as they are.
 pub fn judge_as_given(model: Model, elements: Elements, sightings: [Sighting]) -> Judgment {
+  require sightings.size >= model.fitted.min_sightings()
+  claim keeps_enough(result.is_outlier, model.fitted.min_sightings())
+  claim identical(result.fit.problem.model, model) and identical(result.fit.elements, elements)
+  claim has_the_unmarked(result.fit.problem, sightings, result.is_outlier)
+
   is_outlier = find_outliers(misses(model, elements, sightings), model.fitted.min_sightings())
   fit = Fit(problem_without(is_outlier, model, sightings), elements)
   Judgment { is_outlier, fit, has_converged: true }

@@ -29,6 +29,11 @@ pub type Refit {
   // What isn't fitted is printed as it was given, and has the value that it had.
   claim @refitted.keeps_what_is_held(@start, @kept.model.fitted)
 
+  // A drag term that stopped at zero is printed as zero, unless the starting set is given back.
+  claim if @kept.model.is_drag_stopped and @kept.model.fitted.has(:drag) {
+    @refitted.has_zero_drag() or identical(@refitted, @start)
+  }
+
   // The new elements give a position for every sighting that's kept. The starting ones may not.
   claim @kept.total(@refitted.elements) < F64.infinity()
 
@@ -105,6 +110,13 @@ pub fn run(
   spec m = fitted.min_sightings()
   claim (fails :too_few_sightings(_, _)) == (sightings.size < m)
 
+  // With the option, a fitted drag term is negative only in a starting set that's given back.
+  claim if succeeds and no_negative_drag and fitted.has(:drag) {
+    result.refitted.elements.drag >= 0.0 or identical(result.refitted, start)
+  }
+
+  claim if succeeds and result.kept.model.is_drag_stopped { no_negative_drag and fitted.has(:drag) }
+
   // Elements that have come down before too many of the sightings are refused, unless those are
   // enough to show a burn. Elements that last through all of them never are.
   spec model_at_start = Model { site, epoch: start.epoch, fitted }
@@ -149,8 +161,44 @@ pub fn run(
   conclude(start, sightings, burn.search_without_drag(start.elements, free.fit, sightings))
 }
 
+pub proof fn option_changes_only_a_negative_drag_term(
+  start: Tle,
+  site: Site,
+  sightings: [Sighting],
+  fitted: Choice,
+) {
+  claim if run(start, site, sightings, fitted, false) returns without
+      and (without.refitted.elements.drag >= 0.0 or not fitted.has(:drag)) {
+    run(start, site, sightings, fitted, true) returns found and identical(found, without)
+  }
+}
+
 // Rounds the fit to the set that's printed, or refuses it.
 fn conclude(start: Tle, sightings: [Sighting], judgment: Judgment) -> Refit {
+  proved require judgment.fit.problem.model.epoch == start.epoch
+  proved require outliers.has_the_unmarked(judgment.fit.problem, sightings, judgment.is_outlier)
+  proved require outliers.keeps_enough(
+    judgment.is_outlier,
+    judgment.fit.problem.model.fitted.min_sightings(),
+  )
+
+  claim if succeeds {
+    identical(result.start, start)
+      and identical(result.sightings[..], sightings)
+      and identical(result.kept.model, judgment.fit.problem.model)
+  }
+
+  spec at_start = judgment.fit.problem.model.residuals(start.elements, sightings)
+  claim never (fails :too_few_sightings(_, _))
+  claim if fails :no_position(_) { at_start.any(it => it is none) }
+  claim if succeeds {
+    every index, residual in at_start {
+      if residual is none and not result.is_outlier[index] {
+        result.kept.total(result.refitted.elements) <= 16.0 * F64(result.kept.sightings.size)
+      }
+    }
+  }
+
   check_outlasting(start, sightings, judgment)
 
   // The search changed its weights as it went. So its whole way, to the elements as they'll be
@@ -206,7 +254,17 @@ fn round_off(start: Tle, best: Fit) -> Tle? {
       and set.keeps_what_is_held(start, best.problem.model.fitted)
   }
 
+  claim if result is some(set)
+      and best.problem.model.is_drag_stopped
+      and best.problem.model.fitted.has(:drag) {
+    set.has_zero_drag()
+  }
+
   fitted = best.problem.model.fitted
+  if best.problem.model.is_drag_stopped {
+    return start.with_elements(best.elements.with_drag(0.0), fitted)
+  }
+
   rounded = try start.with_elements(best.elements, fitted)
   if not fitted.has(:drag) { return rounded }
 

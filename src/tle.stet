@@ -89,6 +89,7 @@ fn parse_epoch(field: Str) -> Moment? {
 // Reads a number such as -11606-4, which means -0.11606e-4.
 fn parse_drag(field: Str) -> F64? {
   require field.size == 8
+  claim if field == " 00000-0" { result == 0.0 }
 
   if field[0] is not ' ' | '+' | '-' { return none }
   digits = try field[1..6].parse_digits(10)
@@ -97,6 +98,8 @@ fn parse_drag(field: Str) -> F64? {
 }
 
 fn parse_elements(first_line: Str, line: Str) -> Elements {
+  claim if succeeds and first_line.bytes[53..61] == " 00000-0".bytes { result.drag == 0.0 }
+
   drag = parse_drag(first_line[53..61]) else fail Problem.bad_field("drag term")
   eccentricity = line[26..33].parse_digits(10) else fail Problem.bad_field("eccentricity")
   revolutions = parse_decimal(line[52..63], 8) else fail Problem.bad_field("mean motion")
@@ -191,12 +194,19 @@ pub spec fn Tle.keeps_what_is_held(self, other: Tle, fitted: Choice) -> Bool {
   }
 }
 
+pub spec fn Tle.has_zero_drag(self) -> Bool {
+  @first_line.bytes[53..61] == " 00000-0".bytes and @elements.drag == 0.0
+}
+
 // Returns the set with the fitted quantities taken from these elements, and rounded to the digits
 // that it has room for. The columns of the rest are copied. Returns none if one can't be written,
 // as when the eccentricity would round up to one.
 pub fn Tle.with_elements(self, elements: Elements, fitted: Choice) -> Tle? {
   claim if result is some(set) { set.differs_only_in_elements(self, fitted) }
   claim if result is some(set) { set.keeps_what_is_held(self, fitted) }
+  claim if result is some(set) and fitted.has(:drag) and elements.drag == 0.0 {
+    set.has_zero_drag()
+  }
 
   first_line = if fitted.has(:drag) {
     drag = try @columns_for(:drag, elements, fitted)
@@ -268,7 +278,11 @@ fn format(quantity: Quantity, elements: Elements) -> Text? {
 // Writes five digits, the first not zero, and an exponent of one digit. Returns none if the number
 // is too large for that.
 fn format_drag(drag: F64) -> Text? {
+  claim if drag == 0.0 { result == " 00000-0" }
+
   for exponent in -10..=9 {
+    invariant drag != 0.0 or exponent == -10
+
     digits =
       (drag.abs() * F64.from_decimal(1, 5 - exponent)).round().to_int(0, 99_999) else continue
     if exponent == -10 { return " 00000-0" }
