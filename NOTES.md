@@ -2,9 +2,9 @@
 
 ## Open questions
 - **With `--no-negative-drag`, may a starting set with a negative drag term be given back?** If it
-  fits the kept sightings better than any set with zero, using zero would break rule 6. So it's given
-  back as it was, with its negative term, which the fit didn't find. Typing a zero in the starting
-  set avoids that.
+  fits the kept sightings better than any set with zero, using zero would break rule 6. So it's
+  given back as it was, with its negative term, which the fit didn't find. Typing a zero in the
+  starting set avoids that.
 
 ## Rules that must always hold
 1. My azimuth error is in whole milli-degrees, from -180° up to but not including +180°, and differs
@@ -72,13 +72,14 @@ Here m is half the number of things that are fitted, rounded up, and n is the nu
   have a row for it, with each set's columns as written.
 - If rounding the drag term raises the total by over 0.05, the rest of what was chosen is fitted
   again to suit it.
-- With `--no-negative-drag`, the fit is first made as without it. If it ends on a negative term, as
-  that would be printed, or on one that's too negative to print, the term stops at zero. The rest of
-  what was chosen is then searched for again, and the sightings are judged again. A positive term
-  with another count of turns isn't looked for.
+- With `--no-negative-drag`, the fit is first made as without it. The term stops at zero if it
+  would be printed negative, or if the run would be refused with a best term that's negative. The
+  rest of what was chosen is then searched for again, and the sightings are judged again. A positive
+  term with another count of turns isn't looked for.
 - A term that stopped at zero counts as fitted, in m, in the comparison and in the stated timing.
-  The rules for a starting set that has come down, or that's no worse, apply to the set with zero.
-  If the starting set is then given back, the outliers are those that it misses.
+- If the starting set is no worse than the set with zero, it's given back as it was written, even as
+  ` 00000+0`, and the outliers are those that it misses. If it gives no position for a kept
+  sighting, a set with zero that misses by over 4 is refused like any other, and not just warned of.
 - The stated timing is one standard deviation of how early or late the satellite is, at the worst
   moment when it's above the horizon, by day or night, in the day after the last kept sighting. It's
   never less than a day's drift from the doubt in the mean motion, or if the drag term is fitted,

@@ -28,6 +28,7 @@ moves up to a degree a second.
 | `--height` | meters above the WGS 84 ellipsoid | 0 |
 | `--accuracy` | of sightings that don't give their own | 0.1 |
 | `--fit` | what to fit, as below | `elements` |
+| `--no-negative-drag` | stop a fitted drag term at zero, as below | off |
 | `--from`, `--days` | when to look for passes | now, 3 |
 | `--min-elevation` | the lowest that counts as visible | 10 |
 
@@ -49,6 +50,13 @@ how good those are.
   two,** above all if the first or last passes are called outliers without it. Three sightings on
   each of six passes within two weeks are enough, even if the drag term starts at zero or at twice
   the true one. Leave it out for a few passes or a high orbit, which say little about it.
+
+**For a satellite that can't climb,** such as a dead rocket body, add `--no-negative-drag`. A few
+passes often give a negative drag term by chance. The option uses zero in its place, and fits the
+rest of what you chose to suit that. The term still counts as fitted, and the timing allows for the
+same doubt in it. **Leave the option out for a satellite that's raising its orbit,** as zero can
+miss that widely. You never get a set that fits worse than the one you began with, so a starting set
+with a negative term is given back if it beats zero. A term that isn't fitted is left as it is.
 
 With `anomaly` fitted, the satellite may start anywhere along its orbit.
 
@@ -111,6 +119,11 @@ running time.
 - An element or drag term that isn't fitted has the same columns in the new set as in the starting
   one, and the same value in the new total. Reading `--fit`, and that the printed residuals and
   passes come from the new set, are only tested.
+- With `--no-negative-drag`, a fitted drag term in the new set is never negative, unless that's the
+  starting set given back. With the same exception, one that stopped is zero, written ` 00000-0`.
+  If a run without the option gives a set whose term is zero or more, or isn't fitted, the option
+  gives the same set, outliers and totals. Reading the option, and what it does to a run that would
+  be refused, are only tested.
 
 ## What's checked on every call
 
@@ -129,6 +142,9 @@ running time.
 - That each of the 127 choices finds the true set, and that the rest is still fitted when the best
   eccentricity or inclination is zero. That the drag term is found from zero or twice the true one,
   after a burn too, and how it's rounded and written.
+- That a drag term that stopped at zero leaves the rest fitted as well as typing in a zero does,
+  that the outliers go by the printed set, and that the timing has the same doubt as with a free
+  term.
 - That the timing uncertainty is the size of the real errors in the next day's passes, with the drag
   term fitted or not, grows with the scatter, and gives way to a warning above 30 s a day.
 - The derivatives, against finite differences, and the passes, against a second, simpler geometry
