@@ -80,56 +80,56 @@ unreadable file, and 3 if the output was lost.
 ## What's proved
 
 Apart from the wrapping itself, these speak of runs that finish. Nothing is proved about panics or
-running time.
+running time. Nor is it proved that the fit finds the best orbit, or marks the right outliers.
 
-- Wrapping an azimuth error gives whole milli-degrees from -180° up to but not including +180°,
-  congruent to the raw difference modulo 360°. Every residual's azimuth error is wrapped that way,
-  after the raw difference is rounded to the nearest milli-degree.
+Here n is the number of sightings, and m is half the number of things fitted, rounded up.
+
+- Each residual's azimuth error is in whole milli-degrees, from -180° up to but not including +180°.
+  It differs only by whole turns from the raw difference, rounded to the nearest milli-degree.
 - Every millisecond of the years 0 to 9999, written as above, is read as that millisecond.
-- Each line that has a field gives exactly one sighting, in order, or else the file is refused.
-  Splitting a line into fields and reading its angles are only tested.
-- Whatever is fitted, a step is accepted exactly when it leads to an ellipse with a lower total
-  weighted residual, and nothing else changes a fit's elements. A rejected step increases the
-  damping and leaves the elements untouched. A fit runs out of steps only after 500.
-- The elements that a fit holds always have an eccentricity from zero up to but not including one,
-  and a positive mean motion.
+- Each line that isn't blank or a comment gives exactly one sighting, in order, or else the file is
+  refused. Splitting a line into fields and reading its angles are only tested.
+- A step is accepted exactly when it leads to an ellipse with a lower total weighted residual, and
+  nothing else changes a fit's elements. A rejected step increases the damping and leaves the
+  elements untouched. A fit runs out of steps only after 500. A run makes several fits, with
+  different starts and weights, and this holds within each.
+- Throughout a fit, the eccentricity is at least zero and below one, and the mean motion is
+  positive.
 - A total is the sum of each residual's squared angle on the sky times its weight, or is infinite if
-  a residual is missing. Working out those angles is only tested.
-- The sightings that are kept for the totals are exactly those that aren't marked as outliers, each
-  weighted by one over the square of its own accuracy. Where m is half the number of things
-  fitted, rounded up, they're more than half of all and at least m, and at most (n - m) / 2 of n are
-  left out, however widely they miss. That the right ones are marked is only tested.
-- The new elements and drag term, after rounding to a TLE's digits, have a lower total over those
-  sightings than the starting ones, or else the starting set is given back. That the fit finds
-  better elements when there are some is only tested.
-- Sightings that were read are refused as too few just if there are under m. They're refused for
-  lack of a position if the starting elements give none for more than (n - m) / 2 of n, unless there
-  are enough passes of three of a low orbit, and never if they give one for all. That exception, and
-  the cases between, are only tested. The new elements give a position for every sighting that's
-  kept, and if the starting ones don't, the miss is within four. Nothing is proved about when a fit
-  is refused as one that a TLE can't hold.
-- When the miss is over four, the report's lines on reliability begin with the warning of it, and
-  not with "Timing is good". Nor do they begin with that if any of the six elements is held. Their
-  wording, and the miss that they print, are only tested.
-- The report holds the new set's two lines, and the elements, epoch and drag term that these
-  proofs speak of are exactly what the program's reader finds in those lines. They differ from the
-  starting lines only in the columns from the inclination to the mean motion, those of a fitted drag
-  term, and the checksums. That the reader and the writer use the standard columns, units and
-  checksum is only tested.
-- An element or drag term that isn't fitted has the same columns in the new set as in the starting
-  one, and the same value in the new total. Reading `--fit`, and that the printed residuals and
-  passes come from the new set, are only tested.
-- With `--no-negative-drag`, a fitted drag term in the new set is never negative, unless that's the
-  starting set given back. With the same exception, one that stopped is zero, written ` 00000-0`.
-  If a run without the option gives a set whose term is zero or more, or isn't fitted, the option
-  gives the same set, outliers and totals. Reading the option, and what it does to a run that would
-  be refused, are only tested.
+  a residual is missing. Working out those angles from the wrapped errors is only tested.
+- The totals count exactly the sightings that aren't marked as outliers, each weighted by one over
+  the square of its own accuracy. At most (n - m) / 2 are marked, however widely they miss, so more
+  than half, and at least m, are kept.
+- The new set, as rounded to a TLE's digits, has a lower total over the kept sightings than the
+  starting set, or else the starting set is given back.
+- Sightings are refused as too few exactly when there are fewer than m.
+- A run isn't refused for lack of a position if the starting set gives one for every sighting. It's
+  always refused if that set gives none for more than (n - m) / 2, unless a low orbit was seen on
+  enough passes to show a burn. Counting those passes, and the cases between, are only tested.
+  Nothing is proved about when a fit is refused as one that a TLE can't hold.
+- When the miss is over four, you get the warning of it in place of "Timing is good". You don't get
+  "Timing is good" if any of the six elements is held, either. The rest of the wording, and the miss
+  that's printed, are only tested.
+- The report holds the new set's two lines, and these proofs speak of the numbers that the program
+  reads back from them. Only the six elements, a fitted drag term and the checksums can differ from
+  the starting lines. That the columns, units and checksum are the standard ones is only tested.
+- An element or drag term that isn't fitted is printed as you gave it, and has that value in the new
+  total. That the printed residuals and passes come from the new set is only tested.
+- With `--no-negative-drag`, a fitted drag term is never negative, unless the starting set is given
+  back. Once the fit has stopped the term at zero, it's written ` 00000-0`, with the same exception.
+  That you get such a set whenever the term would be negative isn't proved: if the starting set
+  comes down before a kept sighting and zero misses by over four, the run is refused.
+- If a run without that option gives a set whose drag term is zero or more, or isn't fitted, the
+  option gives the same set, outliers and totals. What it does to a run that would be refused is
+  only tested.
 
 ## What's checked on every call
 
 - A timestamp is accepted only if its milliseconds print back as the same text. From that, it's
   proved that each sighting's time prints as it was written on the line that the sighting names.
 - A new element line is used only if it has 69 printable characters and can be read back.
+- The new set must give a position for every kept sighting. If the starting set doesn't, the miss
+  must also be within four. It's proved that a run is refused otherwise.
 
 ## What's only tested
 
@@ -149,7 +149,7 @@ running time.
   term fitted or not, grows with the scatter, and gives way to a warning above 30 s a day.
 - The derivatives, against finite differences, and the passes, against a second, simpler geometry
   that checks their ends to the second. That the search for them ends when the satellite comes down.
-- Reading the files, the options' defaults and the exit codes.
+- Reading the files and the options, the options' defaults, and the exit codes.
 - That the command prints the report, and the rest of what's in it: its rows, outlier marks and
   warnings, and its totals, which a test works out again from the printed lines.
 
