@@ -591,3 +591,17 @@ test "a drag term that's too negative for its columns stops at zero too" with sc
       == refusal(1, "seen: the best fit is an orbit that a two-line element set can't hold")
   })
 }
+
+test "outliers in the two latest sightings get a warning, unless the miss does" with scenarios {
+  (name, accuracy, list) = each(
+    ("burn_before_last_pass", 0.02, "elements"),
+    ("only_latest_outlier", 0.02, "elements"),
+    ("burn_with_held", 0.05, "anomaly,node"),
+    ("burn_with_wide_miss", 0.05, "anomaly,node"),
+  )
+
+  with_tool(() => {
+    expect run_case(name, accuracy, "--from 2027-01-16T00:00:00Z --fit {list}")
+      == CommandResult { stdout: case_file("{name}.report") }
+  })
+}
