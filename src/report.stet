@@ -6,7 +6,7 @@ import ./choice { Quantity }
 import ./passes { Forecast, Point, Search }
 import ./refit { Refit }
 import ./residuals { Residual }
-import ./sightings { Sighting }
+import ./sightings { Sighting, are_latest_two }
 import ./sky { Direction }
 import ./timestamp
 import ./tle { Tle }
@@ -82,6 +82,17 @@ fn reliability(refit: Refit) -> Text {
   claim every quantity: Quantity {
     if quantity is not :drag and not refit.kept.model.fitted.has(quantity) {
       not result.starts_with("Timing is good")
+    }
+  }
+
+  // Nor when the two latest sightings are both outliers. There's a warning in its place.
+  claim every last in 0..refit.sightings.size {
+    every before in 0..refit.sightings.size {
+      if are_latest_two(refit.sightings, last, before)
+          and refit.is_outlier[last]
+          and refit.is_outlier[before] {
+        result.starts_with("Warning: ")
+      }
     }
   }
 

@@ -9,6 +9,20 @@ pub type Accuracy = F64 where 1e-6 <= it <= 180.0, "must be from 0.000001 to 180
 
 pub data Sighting { line_number: Int, moment: Moment, seen: Direction<F64>, accuracy: Accuracy }
 
+// The latest sighting goes by time, and in a tie, by its place in the file.
+pub spec fn is_later(sightings: [Sighting], one: Int, other: Int) -> Bool {
+  0 <= one < sightings.size
+    and 0 <= other < sightings.size
+    and (sightings[one].moment > sightings[other].moment
+      or (sightings[one].moment == sightings[other].moment and one > other))
+}
+
+pub spec fn are_latest_two(sightings: [Sighting], last: Int, before: Int) -> Bool {
+  is_later(sightings, last, before) and every other in 0..sightings.size {
+    other == last or other == before or is_later(sightings, before, other)
+  }
+}
+
 pub table Mistake | message: Str {
   fields          | "expected a time, an azimuth, an elevation and an optional accuracy"
   time            | "the time must exist, and be written like 2027-01-05T17:42:04.500Z"
