@@ -22,6 +22,8 @@
 9. With `--no-negative-drag`, a drag term that the fit finds is never negative.
 10. Where the fit ends on a drag term of zero or more without that option, the option changes
     nothing.
+11. I'm never told that the timing is good when my two latest sightings are both outliers. Latest
+    goes by time, and in a tie, by the later line.
 
 ## Other rules
 Here m is half the number of things that are fitted, rounded up, and n is the number of sightings.
@@ -85,8 +87,10 @@ Here m is half the number of things that are fitted, rounded up, and n is the nu
   never less than a day's drift from the doubt in the mean motion, or if the drag term is fitted,
   than that day's drift from the doubt in both. It allows for the doubt in just what was fitted.
 - If any of the six elements is held, the report lists those that are in place of the timing.
-- The report warns in place of either if the timing would be over 30 s, or if the new elements bring
-  the satellite down within that day.
+- If the two latest sightings are both outliers, a warning that the orbit may have changed replaces
+  either.
+- Another warning replaces any of those if the timing would be over 30 s, or if the new elements
+  bring the satellite down within that day.
 - A miss of over 4, before rounding, gets its own warning in place of any of those, even if the
   starting set is given back. Another warning follows whichever is given if the last fit was still
   improving after 500 steps. The exit code is still 0.

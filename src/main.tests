@@ -605,3 +605,32 @@ test "outliers in the two latest sightings get a warning, unless the miss does" 
       == CommandResult { stdout: case_file("{name}.report") }
   })
 }
+
+test "of sightings at the same time, the later line is the later" with scenarios {
+  truth = tle.parse(samples.delta_debris)
+  var seen = watcher.exact_sightings(truth, 12)
+  seen += [seen[11], seen[11]]
+  (blunders, is_warned) = each(([12, 13], true), ([11, 12], false), ([11, 13], false))
+  for index in blunders { seen[index].seen.elevation += 3.0 }
+
+  // The last line of all is an earlier sighting.
+  seen.push(seen[0])
+  with_tool(() => {
+    write_file("seen", file_of(seen))
+    output = run_command("start.tle seen {site} --days 0").stdout
+    expect output.contains(": lines {blunders[0] + 1}, {blunders[1] + 1}\n")
+    expect output.contains("\nWarning: the latest sightings are outliers") == is_warned
+    expect output.contains("\nTiming is good") != is_warned
+  })
+}
+
+test "the warning that the orbit isn't pinned down comes before that of a burn" with scenarios {
+  var seen = watcher.sightings_after(tle.parse(samples.delta_debris), [(0.0, 10)])
+  for index in [8, 9] { seen[index].seen.elevation += 3.0 }
+  with_tool(() => {
+    write_file("seen", file_of(seen))
+    output = run_command("start.tle seen {site} --days 0").stdout
+    expect output.contains(": lines 9, 10\n") and output.count("Warning") == 1
+    expect output.contains("\nWarning: these sightings don't pin down the orbit")
+  })
+}

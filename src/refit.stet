@@ -4,7 +4,7 @@ import ./choice { Choice }
 import ./fit { Fit, Problem }
 import ./outliers { Judgment }
 import ./residuals { Model, Residual }
-import ./sightings { Sighting }
+import ./sightings { Sighting, are_latest_two, latest_two }
 import ./sky { Site }
 import ./tle { Tle }
 
@@ -50,6 +50,18 @@ pub fn Refit.excessive_miss(self) -> F64? {
 
   miss = (@kept.total(@refitted.elements) / F64(@kept.sightings.size)).sqrt()
   if miss > outliers.outlier_limit { miss } else { none }
+}
+
+// Says whether the two latest sightings are both outliers, as they are after a burn.
+pub fn Refit.ends_in_outliers(self) -> Bool {
+  claim result == any last in 0..@sightings.size {
+    any before in 0..@sightings.size {
+      are_latest_two(@sightings, last, before) and @is_outlier[last] and @is_outlier[before]
+    }
+  }
+
+  (last, before) = latest_two(@sightings) else return false
+  @is_outlier[last] and @is_outlier[before]
 }
 
 // If passes may be further off than this after a day, a watcher could well miss them.

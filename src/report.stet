@@ -102,7 +102,10 @@ fn reliability(refit: Refit) -> Text {
       + "so don't rely on the new elements.\n"
       + "Check the times, the angles, the site and the accuracy.\n"
   } else if refit.timing_seconds_per_day() is some(seconds) {
-    if held.is_empty() {
+    if refit.ends_in_outliers() {
+      "Warning: the latest sightings are outliers, so the orbit may have changed.\n"
+        + "Check their times, or fit again without the earlier sightings.\n"
+    } else if held.is_empty() {
       "Timing is good to about {seconds.to_fixed(2)} s for each day ahead, "
         + "unless the drag changes.\n"
     } else {

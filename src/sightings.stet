@@ -23,6 +23,32 @@ pub spec fn are_latest_two(sightings: [Sighting], last: Int, before: Int) -> Boo
   }
 }
 
+// Returns the indexes of the latest sighting and of the one before it.
+pub fn latest_two(sightings: [Sighting]) -> (Int, Int)? {
+  claim (result is none) == (sightings.size < 2)
+  claim if result is some((last, before)) { are_latest_two(sightings, last, before) }
+
+  if sightings.size < 2 { return none }
+
+  var last = 1, before = 0
+  if sightings[1].moment < sightings[0].moment { swap(edit last, edit before) }
+  for index in 2..sightings.size {
+    invariant last < index and before < index and is_later(sightings, last, before)
+    invariant every other in 0..index {
+      other == last or other == before or is_later(sightings, before, other)
+    }
+
+    if sightings[index].moment >= sightings[last].moment {
+      before = last
+      last = index
+    } else if sightings[index].moment >= sightings[before].moment {
+      before = index
+    }
+  }
+
+  (last, before)
+}
+
 pub table Mistake | message: Str {
   fields          | "expected a time, an azimuth, an elevation and an optional accuracy"
   time            | "the time must exist, and be written like 2027-01-05T17:42:04.500Z"
