@@ -634,3 +634,16 @@ test "the warning that the orbit isn't pinned down comes before that of a burn" 
     expect output.contains("\nWarning: these sightings don't pin down the orbit")
   })
 }
+
+test "a new orbit that's tilted by over five degrees gets a warning" with scenarios {
+  (name, accuracy, list) = each(
+    ("wrong_hour", 0.02, "elements"),
+    ("tilt_just_under", 0.1, "node"),
+    ("tilt_just_over", 0.1, "node"),
+  )
+
+  with_tool(() => {
+    expect run_case(name, accuracy, "--from 2027-01-16T00:00:00Z --fit {list}")
+      == CommandResult { stdout: case_file("{name}.report") }
+  })
+}
