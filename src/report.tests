@@ -1,0 +1,68 @@
+import math { tau }
+import random
+import ./elements { Classical }
+import ./refit
+import ./samples
+import ./sgp4
+import ./watcher
+
+fn with_plane(set: Tle, inclination: F64, node: F64) -> Tle {
+  watcher.with_values(set, Classical {
+    ..set.elements.values,
+    inclination: inclination.to_radians(),
+    node: node.to_radians(),
+  })
+}
+
+// Returns the angle between the poles of the two orbits, in degrees.
+fn tilt_by_hand(one: Tle, other: Tle) -> F64 {
+  poles = [one, other].map(set => {
+    Classical { node, inclination, .. } = set.elements.values
+    sgp4.direction(0.0, node, inclination).cross(sgp4.direction(tau / 4.0, node, inclination))
+  })
+
+  poles[0].cross(poles[1]).length().atan2(poles[0].dot(poles[1])).to_degrees()
+}
+
+fn tilt_warning(degrees: F64) -> Text {
+  "Warning: the new orbit is tilted {degrees.to_fixed(1)} degrees from the starting one.\n"
+    + "Check that the times are UTC, and check the date and the longitude.\n"
+}
+
+test "whatever else is said, the tilt is warned of last, and exactly when it's over five degrees" {
+  var rng = random.new(u64(each(0..60)))
+  truth = watcher.draw_low_orbit(edit rng)
+  Classical { inclination, node, .. } = truth.elements.values
+  start = with_plane(
+    truth,
+    inclination.to_degrees() + 10.0 * (rng.float() - 0.5),
+    node.to_degrees() + [12.0, 12.0, 360.0][rng.below(3)] * (rng.float() - 0.5),
+  )
+
+  // These draws lead to each of the other warnings too.
+  plan = List.filled_by([1, 4][rng.below(2)], day => (F64(day), 4))
+  var seen = watcher.sightings_after(truth, plan)
+  if rng.chance(0.3) {
+    for edit sighting in seen[seen.size - 2..] { sighting.seen.elevation += 3.0 }
+  }
+
+  fitted = watcher.choose(["elements", "inclination,node", "node"][rng.below(3)])
+  outcome = refit.run(start, watcher.model_for(truth).site, seen, fitted)
+  tilt = tilt_by_hand(start, outcome.refitted)
+  expect of_refit(outcome).contains("tilted") == (tilt > 5.0)
+  expect of_refit(outcome).contains("\n{tilt_warning(tilt)}\nResiduals") == (tilt > 5.0)
+}
+
+test "a tilt of just five degrees gets no warning, and one more in the last digit does" {
+  inclination = 45.0 + 1.7003 * F64(each(0..20))
+  (gap, is_warned) = each((5.0, false), (-5.0, false), (5.0001, true), (-5.0001, true))
+  truth = with_plane(tle.parse(samples.round_orbit), inclination, 100.0)
+  outcome = refit.run(
+    with_plane(truth, inclination + gap, 100.0),
+    watcher.model_for(truth).site,
+    watcher.sightings_after(truth, [(0.0, 3)]),
+    watcher.choose("inclination"),
+  )
+  expect outcome.refitted == truth
+  expect of_refit(outcome).contains(tilt_warning(5.0)) == is_warned
+}
