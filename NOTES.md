@@ -1,10 +1,9 @@
 # Notes
 
 ## Open questions
-- **With `--no-negative-drag`, may a starting set with a negative drag term be given back?** If it
-  fits the kept sightings better than any set with zero, using zero would break rule 6. So it's
-  given back as it was, with its negative term, which the fit didn't find. Typing a zero in the
-  starting set avoids that.
+- **Is an orbit that goes the other way around the same plane tilted?** It's taken to be, by 180°,
+  so the tilt runs from 0° to 180°. A polar orbit that's seen with a clock 12 hours off is then
+  warned of, where the smaller angle between the two planes could be under 5°.
 
 ## Rules that must always hold
 1. My azimuth error is in whole milli-degrees, from -180° up to but not including +180°, and differs
@@ -24,6 +23,8 @@
     nothing.
 11. I'm never told that the timing is good when my two latest sightings are both outliers. Latest
     goes by time, and in a tie, by the later line.
+12. I'm warned of the tilt exactly when it's over 5°, before rounding. The tilt is the angle between
+    the planes of the starting and printed sets, from their inclinations and nodes as written.
 
 ## Other rules
 Here m is half the number of things that are fitted, rounded up, and n is the number of sightings.
@@ -93,7 +94,7 @@ Here m is half the number of things that are fitted, rounded up, and n is the nu
   bring the satellite down within that day.
 - A miss of over 4, before rounding, gets its own warning in place of any of those, even if the
   starting set is given back. Another warning follows whichever is given if the last fit was still
-  improving after 500 steps. The exit code is still 0.
+  improving after 500 steps, and the tilt's comes last. The exit code is still 0.
 - A pass is visible while the satellite is high enough and sunlit, and the Sun is at least 6° below
   the horizon. Brightness isn't considered. Passes are found to the second, and are cut off at the
   ends of the search, which stops early at the first second when the elements give no position. A

@@ -8,6 +8,7 @@ import ./refit { Refit }
 import ./residuals { Residual }
 import ./sightings { Sighting, are_latest_two }
 import ./sky { Direction }
+import ./tilt
 import ./timestamp
 import ./tle { Tle }
 
@@ -17,7 +18,7 @@ pub fn of_refit(refit: Refit) -> Text {
   sections = [
     new_elements(refit.refitted),
     comparison(refit),
-    reliability(refit),
+    reliability(refit) + tilt_warning(refit),
     residual_table(refit),
     outlier_summary(refit),
   ]
@@ -121,6 +122,19 @@ fn reliability(refit: Refit) -> Text {
   }
 
   text
+}
+
+// A wrong hour, date or longitude turns the whole orbit, which then fits as well as the true one.
+fn tilt_warning(refit: Refit) -> Text {
+  claim if tilt.if_excessive(refit.start, refit.refitted) is none {
+    result.is_empty()
+  } else {
+    result.starts_with("Warning: the new orbit is tilted ")
+  }
+
+  degrees = tilt.if_excessive(refit.start, refit.refitted) else return ""
+  "Warning: the new orbit is tilted {degrees.to_fixed(1)} degrees from the starting one.\n"
+    + "Check that the times are UTC, and check the date and the longitude.\n"
 }
 
 fn residual_table(refit: Refit) -> Text {

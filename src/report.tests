@@ -24,7 +24,7 @@ fn tilt_by_hand(one: Tle, other: Tle) -> F64 {
   poles[0].cross(poles[1]).length().atan2(poles[0].dot(poles[1])).to_degrees()
 }
 
-fn tilt_warning(degrees: F64) -> Text {
+fn wording(degrees: F64) -> Text {
   "Warning: the new orbit is tilted {degrees.to_fixed(1)} degrees from the starting one.\n"
     + "Check that the times are UTC, and check the date and the longitude.\n"
 }
@@ -50,7 +50,7 @@ test "whatever else is said, the tilt is warned of last, and exactly when it's o
   outcome = refit.run(start, watcher.model_for(truth).site, seen, fitted)
   tilt = tilt_by_hand(start, outcome.refitted)
   expect of_refit(outcome).contains("tilted") == (tilt > 5.0)
-  expect of_refit(outcome).contains("\n{tilt_warning(tilt)}\nResiduals") == (tilt > 5.0)
+  expect of_refit(outcome).contains("\n{wording(tilt)}\nResiduals") == (tilt > 5.0)
 }
 
 test "a tilt of just five degrees gets no warning, and one more in the last digit does" {
@@ -64,5 +64,36 @@ test "a tilt of just five degrees gets no warning, and one more in the last digi
     watcher.choose("inclination"),
   )
   expect outcome.refitted == truth
-  expect of_refit(outcome).contains(tilt_warning(5.0)) == is_warned
+  expect of_refit(outcome).contains(wording(5.0)) == is_warned
+}
+
+test "the tilt is exact at five degrees, whichever way the planes differ" {
+  set = tle.parse(samples.round_orbit)
+  node = 0.0001 + 17.7003 * F64(each(0..21))
+
+  // Each has an inclination, and then another with how far its node is ahead. The last two numbers
+  // take that one digit further away.
+  (first, second, ahead, steeper, further) = each(
+    (51.6, 56.6, 0.0, 0.0, 0.0001),
+    (0.0001, 5.0001, 0.0, 0.0, 0.0001),
+    (0.0, 5.0, 77.7, 0.0001, 0.0),
+    (180.0, 175.0, 77.7, -0.0001, 0.0),
+    (1.2345, 3.7655, 180.0, 0.0001, 0.0),
+    (178.1, 176.9, 180.0, -0.0001, 0.0),
+    (90.0, 90.0, 5.0, 0.0, 0.0001),
+    (90.0, 90.0, -5.0, 0.0, -0.0001),
+  )
+
+  start = with_plane(set, first, node)
+  expect tilt.if_excessive(start, with_plane(set, second, node + ahead)) is none
+  over = tilt.if_excessive(start, with_plane(set, second + steeper, node + ahead + further))
+  expect over is some(degrees) and degrees.is_near(5.0, 1e-3)
+}
+
+test "an orbit that goes the other way around the same plane is tilted by half a turn" {
+  set = tle.parse(samples.round_orbit)
+  inclination = 7.5 * F64(each(0..=24))
+  backward = with_plane(set, 180.0 - inclination, 190.0)
+  expect tilt.if_excessive(with_plane(set, inclination, 10.0), backward) is some(degrees)
+    and degrees.is_near(180.0, 1e-4)
 }
