@@ -17,8 +17,16 @@ settled_digits() {
 
 settled_digits "$example/report.txt" > expected
 settled_digits out | diff expected -
-test "$(awk '/^total/ { printf "%.2f", $NF / 1000 }' out)" \
-  = "$(awk '/^total/ { print $NF }' "$example/report.txt")"
+
+# Their sum places the satellite, so that's the same to within the last digit.
+place() { awk 'NR == 4 { printf "%.0f", ($6 + $7) * 10000 }' "$1"; }
+gap=$(($(place out) - $(place "$example/report.txt")))
+test "${gap#-}" -le 1
+
+# Before rounding, the example's lowest total is 12.712088, and this one's is 1,000 times that.
+# Rounding the six elements adds less than 2.
+awk '/^total/ { loss = $NF - 12712.08 } END { exit !(0 < loss && loss < 2) }' out
+
 test "$(grep -c 'outlier$' out)" = 1000
 test "$(grep -c '05:34:39.877Z.*outlier$' out)" = 1000
 grep -q 'appears   2027-02-' out
