@@ -647,3 +647,36 @@ test "a new orbit that's tilted by over five degrees gets a warning" with scenar
       == CommandResult { stdout: case_file("{name}.report") }
   })
 }
+
+// Returns the total of the printed set.
+fn new_total(output: Str) -> F64 {
+  row = output.lines().first_where(line => line.starts_with("total")) else panic("no total")
+  row.words().last()?.to_float() else panic("not a number")
+}
+
+test "an epoch that's a year old doesn't spoil the fit of a camera's sightings" with scenarios {
+  start = """
+    1 99001U 85999B   26001.50000000  .00000000  00000-0  10652-3 0  9990
+    2 99001  50.1271 119.9645 0025680 152.8375 191.3199 13.58117492 12348
+    """
+  seen = """
+    2027-01-03T14:34:20.000Z 185.1949 15.0280
+    2027-01-03T14:39:00.000Z 132.5667 32.0979
+    2027-01-03T14:43:40.000Z 78.3082 15.7496
+    2027-01-04T13:33:00.000Z 143.7599 15.2807
+    2027-01-04T13:34:50.000Z 125.2270 16.9828
+    2027-01-04T13:36:40.000Z 106.6373 15.4376
+    2027-01-05T14:15:40.000Z 195.4171 16.5575
+    2027-01-05T14:20:40.000Z 132.4785 40.7374
+    2027-01-05T14:25:40.000Z 72.0691 15.8487
+    """
+  with_tool(() => {
+    write_file("start.tle", start)
+    write_file("seen", seen)
+    output =
+      run_command("start.tle seen --latitude 41 --longitude -121 --accuracy 0.002 --days 0").stdout
+    expect new_total(output) <= 16.11
+    expect output.contains("\nTiming is good") and output.contains("\nOutliers: none\n")
+    expect output.lines()[1] == start.lines()[0]
+  })
+}
