@@ -489,3 +489,20 @@ test "when old elements come down too soon, it's the set with zero drag that has
     expect run(start, site, sightings, fitted, true) fails :no_position(4)
   }
 }
+
+test "however old the epoch, the printed total is within 1 of the best unrounded fit's" {
+  set_time_limit(120s)
+  var rng = random.new(u64(each(0..20)))
+  age = each(1.0, 100.0, 365.0, 994.0)
+  truth = watcher.with_drag(watcher.draw_low_orbit(edit rng), [0.0, 1e-5, 1e-4][rng.below(3)])
+  days = List.filled_by(3, _ => age + 5.0 * rng.float()).sorted_by(day => day)
+  exact = watcher.sightings_after(truth, days.map(day => (day, 3)))
+  sightings = watcher.as_accurate_as(exact, 0.002, rng.next())
+  fitted = watcher.choose(["elements", "elements", "anomaly,node,motion"][rng.below(3)])
+  start = watcher.before_burn(truth, 0.001, rng.float())
+  refit = run(start, watcher.model_for(truth).site, sightings, fitted)
+
+  var best = Fit(refit.kept, truth.elements)
+  expect best.refine() and refit.is_outlier.count(it => it) == 0
+  expect refit.kept.total(refit.refitted.elements) < best.total + 1.0
+}

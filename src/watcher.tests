@@ -58,14 +58,14 @@ pub fn sightings_of_passes(truth: Tle, first_day: Int, pass_count: Int) -> List<
   sightings
 }
 
-pub fn with_noise(sightings: [Sighting], seed: u64) -> List<Sighting> {
+pub fn with_noise(sightings: [Sighting], seed: u64, noise: F64 = accuracy) -> List<Sighting> {
   var rng = random.new(seed)
   sightings.map(sighting => {
     Direction { azimuth, elevation } = sighting.seen
-    across = accuracy * rng.normal() / elevation.to_radians().cos()
+    across = noise * rng.normal() / elevation.to_radians().cos()
     seen = Direction {
       azimuth: (azimuth + across).floor_mod(360.0),
-      elevation: elevation + accuracy * rng.normal(),
+      elevation: elevation + noise * rng.normal(),
     }
 
     Sighting { ..sighting, seen }
@@ -75,6 +75,11 @@ pub fn with_noise(sightings: [Sighting], seed: u64) -> List<Sighting> {
 // Changes only the accuracy that the sightings state.
 pub fn with_accuracy(sightings: [Sighting], stated: F64) -> List<Sighting> {
   sightings.map(sighting => Sighting { ..sighting, accuracy: stated })
+}
+
+// Returns sightings that are this accurate, and say so.
+pub fn as_accurate_as(exact: [Sighting], degrees: F64, seed: u64) -> List<Sighting> {
+  with_noise(with_accuracy(exact, degrees), seed, degrees)
 }
 
 pub fn with_values(set: Tle, values: Classical<F64>) -> Tle {
