@@ -75,6 +75,9 @@ Here m is half the number of things that are fitted, rounded up, and n is the nu
   have a row for it, with each set's columns as written.
 - If rounding the drag term raises the total by over 0.05, the rest of what was chosen is fitted
   again to suit it.
+- If rounding each element to its nearest digit raises the total by over 0.005 for each kept
+  sighting, other last digits are tried, and the set with the lowest total is printed. Angles that
+  trade off, such as a round orbit's perigee and anomaly, may then move by many digits together.
 - With `--no-negative-drag`, the fit is first made as without it. The term stops at zero if it
   would be printed negative, or if the run would be refused with a best term that's negative. The
   rest of what was chosen is then searched for again, and the sightings are judged again. A positive

@@ -55,6 +55,18 @@ pub fn Elements.with_anomaly_of(self, other: Elements) -> Elements {
   Elements { ..self, values: Classical { ..@values, mean_anomaly: other.values.mean_anomaly } }
 }
 
+pub fn Elements.value(self, quantity: Quantity) -> F64 {
+  match quantity {
+    :inclination => @values.inclination
+    :node => @values.node
+    :eccentricity => @values.eccentricity
+    :perigee => @values.perigee
+    :anomaly => @values.mean_anomaly
+    :motion => @values.mean_motion
+    :drag => @drag
+  }
+}
+
 // Returns the same elements with this much added to one quantity, if they're still an ellipse.
 pub fn Elements.plus(self, quantity: Quantity, amount: F64) -> Elements? {
   var values = @values, drag = @drag

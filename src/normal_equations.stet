@@ -49,6 +49,17 @@ pub fn NormalEquations.expected_gain(self, damping: F64) -> F64? {
   gain
 }
 
+// Returns how much this step would add to the total, if the errors really were linear.
+pub fn NormalEquations.rise(self, step: [F64; 7]) -> F64 {
+  var rise = 0.0
+  for row in 0..7 {
+    rise -= 2.0 * @downhill[row] * step[row]
+    for column in 0..7 { rise += step[row] * @matrix[row][column] * step[column] }
+  }
+
+  rise
+}
+
 // Returns the variance of a quantity that has these slopes by the unknowns, if each weight is one
 // over the variance of its error.
 pub fn NormalEquations.variance(self, slopes: [F64; 7]) -> F64? {

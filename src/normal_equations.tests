@@ -56,3 +56,13 @@ test "the step of the others suits an unknown that's pinned" (seed: u64) {
     expect step[i].is_near(if i == pinned { 0.0 } else { wanted[i] }, 1e-9)
   }
 }
+
+test "the rise is what a step adds to the sum of squares" {
+  var equations = NormalEquations()
+  equations.add(1.0, [2.0, 1.0, 0.0, 0.0, 0.0, 0.0, 0.0], 3.0)
+  equations.add(-2.0, [0.0, 1.0, 0.0, 0.0, 0.0, 0.0, 4.0], 0.5)
+
+  // The errors become 2 and 5.
+  expect equations.rise([1.0, -1.0, 9.0, 0.0, 0.0, 0.0, 2.0])
+    == 3.0 * (4.0 - 1.0) + 0.5 * (25.0 - 4.0)
+}

@@ -1,9 +1,11 @@
 // From an element set and sightings to a new element set.
 import ./burn
 import ./choice { Choice }
+import ./elements { Elements }
 import ./fit { Fit, Problem }
 import ./outliers { Judgment }
 import ./residuals { Model, Residual }
+import ./rounding
 import ./sightings { Sighting, are_latest_two, latest_two }
 import ./sky { Site }
 import ./tle { Tle }
@@ -258,8 +260,11 @@ fn check_outlasting(start: Tle, sightings: [Sighting], judgment: Judgment) {
 // A total that's higher by no more than this is as good.
 const negligible_loss = 0.05
 
-// Returns the set with the fit's elements. Five digits of a heavy drag term can leave the satellite
-// well off its place, so then the rest is fitted again to suit the term as it's printed.
+// The same for each sighting, so that repeating them all doesn't change how a fit is rounded.
+const negligible_loss_each = 0.005
+
+// Returns the set with the fit's elements. Each is rounded to its nearest digit, unless that loses
+// something and other digits fit better.
 fn round_off(start: Tle, best: Fit) -> Tle? {
   claim if result is some(set) {
     set.differs_only_in_elements(start, best.problem.model.fitted)
@@ -273,19 +278,31 @@ fn round_off(start: Tle, best: Fit) -> Tle? {
   }
 
   fitted = best.problem.model.fitted
-  if best.problem.model.is_drag_stopped {
-    return start.with_elements(best.elements.with_drag(0.0), fitted)
-  }
+  elements = try with_printed_drag(start, best)
+  nearest = try start.with_elements(elements, fitted)
+  loss = best.problem.total(nearest.elements) - best.total
+  if loss <= negligible_loss_each * F64(best.problem.sightings.size) { return nearest }
 
-  rounded = try start.with_elements(best.elements, fitted)
-  if not fitted.has(:drag) { return rounded }
+  // An orbit so near the ground that rounding brings it down isn't worth saving.
+  if not loss.is_finite() { return nearest }
 
+  others =
+    rounding.propose(best.problem, elements).filter_map(it => start.with_elements(it, fitted))
+  ([nearest] + others).min_by(set => best.problem.total(set.elements))
+}
+
+// Returns the fit's elements with the drag term as it's printed. Five digits of a heavy one can
+// leave the satellite well off its place, so then the rest is fitted again to suit it.
+fn with_printed_drag(start: Tle, best: Fit) -> Elements? {
+  fitted = best.problem.model.fitted
+  if best.problem.model.is_drag_stopped { return best.elements.with_drag(0.0) }
+  if not fitted.has(:drag) { return best.elements }
+
+  rounded = best.elements.with_drag((try start.with_elements(best.elements, fitted)).elements.drag)
   rest = fitted.without(:drag) else return rounded
-  var again = Fit(best.problem.fitting(rest), best.elements.with_drag(rounded.elements.drag))
-  if again.total <= best.total + negligible_loss { return rounded }
-
-  _ = again.refine()
-  start.with_elements(again.elements, fitted)
+  var again = Fit(best.problem.fitting(rest), rounded)
+  if again.total > best.total + negligible_loss { _ = again.refine() }
+  again.elements
 }
 
 // Says whether more sightings have no residual than may be left out.
