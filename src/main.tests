@@ -680,3 +680,39 @@ test "an epoch that's a year old doesn't spoil the fit of a camera's sightings" 
     expect output.lines()[1] == start.lines()[0]
   })
 }
+
+test "a first pass that was timed late is left out" with scenarios {
+  with_tool(() => {
+    expect run_case("mistimed_pass", 0.015, "--from 2027-01-16T00:00:00Z")
+      == CommandResult { stdout: case_file("mistimed_pass.report") }
+  })
+}
+
+test "a last pass that was timed a minute late is left out, and warned of" with scenarios {
+  start = """
+    1 99001U 85999B   27001.50000000  .00000000  00000-0  34590-4 0  9999
+    2 99001  63.0421 210.2718 0020983 278.9396 156.8375 14.44472381 12347
+    """
+  seen = """
+    2027-01-04T10:15:01.257Z 334.200 22.447
+    2027-01-04T10:18:46.257Z 175.852 75.891
+    2027-01-04T10:22:31.257Z 157.978 16.086
+    2027-01-04T20:57:21.257Z 169.640 15.741
+    2027-01-04T20:58:06.257Z 162.515 19.911
+    2027-01-04T20:58:51.257Z 153.091 24.202
+    2027-01-08T19:40:01.257Z 154.968 15.117
+    2027-01-08T19:42:41.257Z 116.274 22.220
+    2027-01-08T19:45:21.257Z 77.194 15.424
+    2027-01-09T20:37:11.257Z 220.867 15.784
+    2027-01-09T20:41:11.257Z 293.453 51.762
+    2027-01-09T20:45:11.257Z 5.399 15.548
+    """
+  with_tool(() => {
+    write_file("start.tle", start)
+    write_file("seen", seen)
+    output = run_command("start.tle seen --latitude -7 --longitude 127 --days 0").stdout
+    expect output.contains("\nOutliers, left out of the fit: lines 10, 11, 12\n")
+    expect new_total(output) == 6.76
+    expect output.contains("\nWarning: the latest sightings are outliers")
+  })
+}
