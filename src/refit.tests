@@ -506,3 +506,54 @@ test "however old the epoch, the printed total is within 1 of the best unrounded
   expect best.refine() and refit.is_outlier.count(it => it) == 0
   expect refit.kept.total(refit.refitted.elements) < best.total + 1.0
 }
+
+// Says whether the first elements are clearly worse than the second, by NOTES.md's rule for
+// comparing fits of the six elements, and without the search's own code.
+fn is_clearly_worse(model: Model, one: Elements, other: Elements, sightings: [Sighting]) -> Bool {
+  both = [one, other].map(elements => {
+    residuals = model.residuals(elements, sightings)
+    List
+      .filled_by(
+        sightings.size,
+        index => (residuals[index]?.offset.length() else F64.infinity())
+          / sightings[index].accuracy,
+      )
+      .sorted_by(miss => miss)
+  })
+
+  middle = sightings.size / 2 + 1
+  scatter = max(min(both[0][middle], both[1][middle]) / 1.1774, 1.0)
+  totals = both.map(misses => misses.sum(miss => min(miss, 4.0 * scatter).powi(2)))
+  totals[0] > totals[1] + 9.0 * scatter * scatter and totals[0] > F64(sightings.size)
+}
+
+// Moves the times of these sightings, and expects as good an answer as from the others alone.
+fn expect_no_worse_than_without(
+  start: Tle,
+  take sightings: List<Sighting>,
+  from: Int,
+  to: Int,
+  late: Duration,
+) {
+  model = watcher.model_for(start)
+  without = run(start, model.site, sightings[..from] + sightings[to..]).refitted
+  for edit sighting in sightings[from..to] { sighting.moment += late }
+  found = run(start, model.site, sightings).refitted
+  expect not is_clearly_worse(model, found.elements, without.elements, sightings)
+}
+
+test "with a pass mistimed as a whole, the answer is never clearly worse than the fit without it" {
+  set_time_limit(120s)
+  var rng = random.new(u64(each(0..50)))
+  truth = watcher.draw_low_orbit(edit rng)
+  days = List.filled_by([4, 4, 4, 5, 8][rng.below(5)], _ => 6.0 * rng.float()).sorted_by(day => day)
+  plan = days.map(day => (day, [3, 3, 3, 4, 5, 40][rng.below(6)]))
+  accuracy = [0.002, 0.015, 0.1][rng.below(3)]
+  sightings = watcher.as_accurate_as(watcher.sightings_after(truth, plan), accuracy, rng.next())
+  start = watcher.before_burn(truth, [0.001, 0.1, -0.06][rng.below(3)], tau * rng.float())
+
+  pass = rng.below(plan.size)
+  from = plan[..pass].sum(it => it.1)
+  late = [2s, 10s, 1m, 1m, 10m, 1h, 24h][rng.below(7)] * [1, -1][rng.below(2)]
+  expect_no_worse_than_without(start, sightings, from, from + plan[pass].1, late)
+}
