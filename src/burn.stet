@@ -3,6 +3,7 @@ import math { pi }
 import ./choice { Choice }
 import ./elements { Elements }
 import ./fit { Fit }
+import ./omissions
 import ./outliers { Judgment, has_the_unmarked, keeps_enough }
 import ./proposals
 import ./residuals { Model }
@@ -18,8 +19,9 @@ pub fn is_sure_to_show(start: Elements, fitted: Choice, sightings: [Sighting]) -
     and sampling.by_pass(start, sightings).count(pass => pass.size >= 3) >= passes
 }
 
-// Returns the fit from the starting elements, unless one from another mean motion is to be
-// preferred.
+// Returns the fit of all the sightings, unless one that's found without some pass is clearly
+// better. The six elements can bend to suit a pass that was mistimed as a whole, and then it
+// doesn't stand out, or a good one does.
 pub fn search(
   model: Model,
   start: Elements,
@@ -31,20 +33,59 @@ pub fn search(
   claim identical(result.fit.problem.model, model)
   claim has_the_unmarked(result.fit.problem, sightings, result.is_outlier)
 
-  given: List<Elements> = if hint is some(other) { [start, other] } else { [start] }
-  sample = sampling.sample(start, sightings) else {
-    starts = given + proposals.propose(model, start, sightings)
-    fits = starts.map(elements => outliers.judge(model, elements, sightings))
-    return fits[choose(model, start, fits, sightings)]
+  // A fit from a wrong start is slow, and so is screening when more was chosen than the sightings
+  // settle. So only a sample's choice is carried on to all the sightings.
+  whole = match sampling.sample(start, sightings) {
+    some(sample) =>
+      outliers.settle(model, search_motions(model, start, sample, hint).fit.elements, sightings)
+    none => search_motions(model, start, sightings, hint)
   }
 
-  starts = given + proposals.propose(model, start, sample)
+  if model.fitted != choice.six_elements { return whole }
 
-  // A fit from a wrong start is slow, and so is screening when more was chosen than the sightings
-  // settle. So only the sample's choice is carried on to all the sightings.
-  sample_fits = starts.map(elements => outliers.judge(model, elements, sample))
-  chosen = choose(model, start, sample_fits, sample)
-  outliers.settle(model, sample_fits[chosen].fit.elements, sightings)
+  rivals = omissions.each_pass(model, start, sightings)
+    .filter_map(rest => fit_of_rest(model, start, rest))
+    .map(elements => outliers.judge_as_given(model, elements, sightings))
+  if rivals.is_empty() { return whole }
+
+  var best = whole
+  for rival in rivals { best = outliers.better(model, best, rival, sightings) }
+
+  // Fitting again takes in the good sightings that were left out. A pass that's only slightly
+  // mistimed can creep back that way too, so the rivals also stand as they are.
+  fits = [whole, outliers.settle(model, best.fit.elements, sightings), best] + rivals
+  is_contender = outliers.find_contenders(model, fits.map(it => it.fit.elements), sightings)
+  fits[is_contender.find(true) else panic("the best is a contender")]
+}
+
+// Returns the fit of what's left without a pass, if that's enough to settle the orbit. One that
+// crawls still has the mistimed pass, and would be slow to carry on from its sample.
+fn fit_of_rest(model: Model, start: Elements, rest: [Sighting]) -> Elements? {
+  if not is_sure_to_show(start, model.fitted, rest) { return none }
+
+  found = search_motions(model, start, sampling.sample(start, rest) else rest)
+  if not found.has_converged { return none }
+
+  outliers.settle(model, found.fit.elements, rest).fit.elements
+}
+
+// Returns the fit from the starting elements, unless one from another mean motion is to be
+// preferred.
+fn search_motions(
+  model: Model,
+  start: Elements,
+  sightings: [Sighting],
+  hint: Elements? = none,
+) -> Judgment {
+  require sightings.size >= model.fitted.min_sightings()
+  claim keeps_enough(result.is_outlier, model.fitted.min_sightings())
+  claim identical(result.fit.problem.model, model)
+  claim has_the_unmarked(result.fit.problem, sightings, result.is_outlier)
+
+  given: List<Elements> = if hint is some(other) { [start, other] } else { [start] }
+  starts = given + proposals.propose(model, start, sightings)
+  fits = starts.map(elements => outliers.judge(model, elements, sightings))
+  fits[choose(model, start, fits, sightings)]
 }
 
 // Searches again, with the drag term stopped at zero. The starting set may need its own drag term

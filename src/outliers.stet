@@ -116,7 +116,7 @@ fn head_start_from_circle(
 }
 
 // Returns the first, unless the second fits better.
-fn better(
+pub fn better(
   model: Model,
   take first: Judgment,
   take second: Judgment,
