@@ -747,3 +747,30 @@ test "a pass whose wrong date puts it in the time of another is left out" with s
       .contains("\nOutliers, left out of the fit: lines 1, 2, 3\n")
   })
 }
+
+test "a geostationary orbit keeps an inclination that's right" with scenarios {
+  start = """
+    1 99001U 85999B   27001.50000000  .00000000  00000-0  00000-0 0  9994
+    2 99001   0.0039 251.8475 0003764  81.9371 223.5770  1.00262929 12341
+    """
+  seen = """
+    2027-02-12T00:20:00.000Z 178.8033 75.9353
+    2027-02-12T03:20:00.000Z 178.8948 75.8334
+    2027-02-12T06:20:00.000Z 179.1159 75.7713
+    2027-02-18T00:20:00.000Z 180.7954 75.9240
+    2027-02-18T03:20:00.000Z 180.9104 75.8062
+    2027-02-18T06:20:00.000Z 181.0727 75.7453
+    2027-02-24T06:25:00.000Z 183.2848 75.7180
+    2027-02-24T08:55:00.000Z 183.4506 75.7372
+    2027-02-24T11:25:00.000Z 183.5573 75.8213
+    """
+  with_tool(() => {
+    write_file("start.tle", start)
+    write_file("seen", seen)
+    output =
+      run_command("start.tle seen --latitude 12 --longitude -85 --accuracy 0.002 --days 0").stdout
+    expect new_total(output) < 19.4
+    expect rows_of(output).any(row => row.starts_with("inclination (deg) 0.0039 0.00"))
+    expect output.contains("\nOutliers: none\n") and not output.contains("Warning")
+  })
+}
