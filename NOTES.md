@@ -49,6 +49,10 @@ Here m is half the number of things that are fitted, rounded up, and n is the nu
   the wrong side, it's zero.
 - If a fit of the eccentricity ends at 0.0001 or less, with a miss over 2, it's tried again with
   the eccentricity and perigee held at first. That fit is used only if it's clearly better.
+- A high orbit (225 minutes or more) whose fit has an inclination under 3° is fitted again from 24
+  other planes, if the inclination, node and perigee are all fitted. Of the fits that aren't clearly
+  worse than the best, one that ran out of steps comes last. Then one that's within 0.01° of the
+  starting inclination and 15° of the starting node stands, or else the one with the lowest total.
 - When fits are compared, an outlier counts as if it missed by just the limit for one. Two that
   differ by under half a turn over the sightings have the same mean motion, and then the fit from
   the starting set stands unless the other is clearly better.

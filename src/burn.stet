@@ -5,6 +5,7 @@ import ./elements { Elements }
 import ./fit { Fit }
 import ./omissions
 import ./outliers { Judgment, has_the_unmarked, keeps_enough }
+import ./planes
 import ./proposals
 import ./residuals { Model }
 import ./sampling
@@ -85,7 +86,7 @@ fn search_motions(
   given: List<Elements> = if hint is some(other) { [start, other] } else { [start] }
   starts = given + proposals.propose(model, start, sightings)
   fits = starts.map(elements => outliers.judge(model, elements, sightings))
-  fits[choose(model, start, fits, sightings)]
+  planes.search(model, start, fits[choose(model, start, fits, sightings)], sightings)
 }
 
 // Searches again, with the drag term stopped at zero. The starting set may need its own drag term
