@@ -38,6 +38,31 @@ report warns you when the sightings don't. It also warns, and gives no timing, w
 sightings miss by more than four times their accuracy. That *miss* is the square root of the new
 total weighted residual divided by the number of kept sightings.
 
+**Two more warnings** change neither the fit nor the exit code, and neither catches everything.
+
+- **If your two latest sightings are both outliers,** the orbit may have changed, and you get a
+  warning in place of the timing. Check their times, or fit again without the earlier sightings. A
+  burn before just one sighting may go unnoticed, and so may a small one that the fit takes up.
+- **If the new orbit is tilted over 5° from the starting one,** check that the times are UTC, and
+  check the date and the longitude. The tilt is the angle between the two planes. A small slip may
+  go unnoticed, and a very stale set may really be tilted.
+
+**A pass that's mistimed as a whole** can bend the orbit to suit it. For a low orbit, with
+`--fit elements` and four or more passes of three or more sightings within a week, you get an answer
+that isn't clearly worse than the fit without that pass. **Three passes can't settle which is
+wrong.** Nor is a pass left out if it holds about half of your sightings or more.
+
+**The epoch stays as given.** If it's old, the last digits of the elements are chosen together. For
+an ordinary low orbit, an epoch up to 1,000 days old and nine sightings good to 0.002°, that leaves
+the total within 1 of the best unrounded fit's. Finer or more sightings can lose more.
+
+**For a geostationary orbit,** the Sun and the Moon can bring different planes at the epoch to much
+the same place by your sightings. The fit tries many, if the inclination, node and perigee are all
+fitted. If your sightings can't tell two apart, it keeps the one with the starting plane, or else
+takes the lower total. So the set fits as well as the true one, but its inclination may still be off
+by some hundredths of a degree, and by up to 0.15° more for each month since the epoch. The node of
+so flat an orbit may be far off too. Sightings over more weeks help.
+
 **To choose what's fitted,** give `--fit` any of `inclination`, `node`, `eccentricity`, `perigee`,
 `anomaly`, `motion` and `drag`, with commas between. `elements` stands for the first six. The rest
 is held at its value for the epoch, and printed as you gave it. It takes half as many sightings as
@@ -55,8 +80,14 @@ how good those are.
 passes often give a negative drag term by chance. The option uses zero in its place, and fits the
 rest of what you chose to suit that. The term still counts as fitted, and the timing allows for the
 same doubt in it. **Leave the option out for a satellite that's raising its orbit,** as zero can
-miss that widely. You never get a set that fits worse than the one you began with, so a starting set
-with a negative term is given back if it beats zero. A term that isn't fitted is left as it is.
+miss that widely. If its starting set also comes down before a kept sighting, the option can turn a
+result into a refusal, which blames the starting elements. A term that isn't fitted is left as it
+is.
+
+You never get a set that fits worse than the one you began with. So even with that option, **a
+starting set with a negative term is given back if it beats zero,** and the report doesn't say why.
+Start from the old set, and not from a refit with a negative term, or type a zero (` 00000-0`) in
+its place and mend the checksum.
 
 With `anomaly` fitted, the satellite may start anywhere along its orbit.
 
@@ -64,15 +95,25 @@ With `anomaly` fitted, the satellite may start anywhere along its orbit.
 with the satellite anywhere along its orbit. For a low orbit, make at least three sightings on each
 of three or more passes within a week, or four if `drag` is fitted too, and fit all six elements.
 Fewer passes may fit several mean motions, as two that are weeks apart often do. Then you get the
-one that's nearest the starting one, which may not be the true one, and the stated timing doesn't
-allow for that. A mean motion counts as fitting if its miss is at most 1, or its total is within 9
-of the lowest. That 9 is scaled up if most sightings are worse than they say.
+one that's nearest the starting one, which may not be the true one. There's no warning, and the
+stated timing doesn't allow for that, so passes may be minutes off. A mean motion counts as fitting
+if its miss is at most 1, or its total is within 9 of the lowest. That 9 is scaled up if most
+sightings are worse than they say. Any other fit is *clearly worse*.
 
-**The fit may still stick where SGP4 jumps,** despite what's promised here for burns and drag.
-That's at an eccentricity of 0.5 for a half-day orbit, and under heavy drag at one of 0.0001 or at a
-perigee near 220 km. It can also miss when drag changes the mean motion by a quarter of a revolution
-a day or so between the epoch and the sightings. You then get a poorer fit than the true set, which
-doesn't always miss by enough for a warning.
+**The fit may still stick where SGP4 jumps,** or be rounded to the wrong side of a jump, despite
+what's promised here. The jumps are:
+
+- at an eccentricity of 0.5, for a half-day orbit.
+- at an eccentricity of 0.0001 or a perigee near 220 km, under heavy drag. Months of ordinary drag
+  since the epoch count as that, and then an eccentricity of up to about 0.0002 can stick.
+- at an inclination of 3° or about 11.5°, or a node of 0°, for a high orbit (225 minutes or more).
+
+It can also miss when drag changes the mean motion by a quarter of a revolution a day or so between
+the epoch and the sightings. You then get a poorer fit than the true set, which doesn't always miss
+by enough for a warning. If there is one, it blames the sightings.
+
+**Passes may be listed after the satellite has come down,** if that was before `--from`. The search
+only notices when the orbit next meets the ground.
 
 The exit code is 1 for files that are invalid or can't be fitted, 2 for a wrong option or an
 unreadable file, and 3 if the output was lost.
@@ -110,6 +151,11 @@ Here n is the number of sightings, and m is half the number of things fitted, ro
 - When the miss is over four, you get the warning of it in place of "Timing is good". You don't get
   "Timing is good" if any of the six elements is held, either. The rest of the wording, and the miss
   that's printed, are only tested.
+- When your two latest sightings are both outliers, you get a warning in place of "Timing is good"
+  or "No timing is given". Latest goes by time, and in a tie, by the later line. Which warning you
+  get is only tested, as is that you get none for this otherwise.
+- There's a warning of the tilt exactly when it's found to be over 5°. Working out the tilt,
+  comparing it with 5° and putting that warning in the report are only tested.
 - The report holds the new set's two lines, and these proofs speak of the numbers that the program
   reads back from them. Only the six elements, a fitted drag term and the checksums can differ from
   the starting lines. That the columns, units and checksum are the standard ones is only tested.
@@ -139,6 +185,10 @@ Here n is the number of sightings, and m is half the number of things fitted, ro
   after each fit. It hasn't been tried on real sightings.
 - That it finds the orbit after a burn as well as from the right mean motion, keeps the nearest of
   several that fit, and takes under ten seconds for 1,000 sightings.
+- That a mistimed pass leaves the answer not clearly worse than the fit without it, also among 1,000
+  sightings in under ten seconds. The fits are compared before they're rounded.
+- That an old epoch leaves the printed total within 1 of the best, and that a flat geostationary
+  orbit is fitted as well as by the true set.
 - That each of the 127 choices finds the true set, and that the rest is still fitted when the best
   eccentricity or inclination is zero. That the drag term is found from zero or twice the true one,
   after a burn too, and how it's rounded and written.

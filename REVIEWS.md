@@ -1,5 +1,9 @@
 # Reviews
 
+The owner has answered both reviews below. Bugs 1, 3 and 4 are fixed, and questions 1 and 2 have
+their warnings. Bugs 2 and 5 are accepted, and questions 3 to 7 stay as they were. README.md gives
+each.
+
 ## 2027-01-07, at cc92954
 
 I read all but the deep-space terms of SGP4, and ran the built program on some 18,000 simulated
