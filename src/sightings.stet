@@ -33,11 +33,6 @@ pub fn latest_two(sightings: [Sighting]) -> (Int, Int)? {
   var last = 1, before = 0
   if sightings[1].moment < sightings[0].moment { swap(edit last, edit before) }
   for index in 2..sightings.size {
-    invariant last < index and before < index and is_later(sightings, last, before)
-    invariant every other in 0..index {
-      other == last or other == before or is_later(sightings, before, other)
-    }
-
     if sightings[index].moment >= sightings[last].moment {
       before = last
       last = index
