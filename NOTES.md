@@ -58,8 +58,9 @@ Here m is half the number of things that are fitted, rounded up, and n is the nu
   the starting set stands unless the other is clearly better.
 - With just the six elements of a low orbit fitted, the search is made again without each pass of
   three or more sightings, if that leaves three such passes. Of over six, every sixth is left out at
-  once. A fit that's found so replaces the first only if it's clearly better over all the sightings.
-  It's then fitted to all that it doesn't miss, unless that makes it clearly worse.
+  once. The same goes for the two parts of what may be overlapping passes. A fit that's found so
+  replaces the first only if it's clearly better over all the sightings. It's then fitted to all
+  that it doesn't miss, unless that makes it clearly worse.
 - A sighting is an outlier if it misses by more than four times its accuracy, or proportionately
   more if most sightings are worse than they say. The best m don't count toward that "most", as any
   m can be fitted exactly. So at most (n - m) / 2 are outliers. More than half, and at least m, are

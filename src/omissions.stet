@@ -10,9 +10,14 @@ const max_omissions = 6
 
 // Returns lists of the sightings, such that each pass of three or more is missing from one of them.
 pub fn each_pass(model: Model, start: Elements, sightings: [Sighting]) -> List<List<Sighting>> {
-  suspects = sampling.by_pass(start, sightings)
-    .flat_map(pass => [pass] + overlapping(model, start, pass))
-    .filter(pass => pass.size >= 3)
+  passes = sampling.by_pass(start, sightings).filter(pass => pass.size >= 3)
+
+  // One pass that was seen in two bursts can look like two, so the parts don't replace the whole.
+  parts = passes.flat_map(pass => overlapping(model, start, pass))
+  without_each(passes, sightings) + without_each(parts, sightings)
+}
+
+fn without_each(suspects: [List<Sighting>], sightings: [Sighting]) -> List<List<Sighting>> {
   List.filled_by(min(suspects.size, max_omissions), first => {
     var omitted = Set<Moment>()
     for index in first..suspects.size by max_omissions {

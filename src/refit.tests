@@ -588,3 +588,14 @@ test "from any flat plane, a geostationary orbit is fitted as well as by the tru
   expect not refit.is_outlier.has(true)
   expect refit.kept.total(refit.refitted.elements) < refit.kept.total(truth.elements) + 0.5
 }
+
+test "a mistimed pass is left out even if each was seen in two bursts" {
+  set_time_limit(120s)
+  var rng = random.new(u64(each(0..8)))
+  truth = watcher.draw_low_orbit(edit rng)
+  filmed = watcher.sightings_after(truth, [0.0, 0.4, 4.0, 5.0].map(day => (day, 60)))
+  exact = filmed.filter(it => (it.line_number + 2) % 60 < 6)
+  sightings = watcher.as_accurate_as(exact, 0.015, rng.next())
+  from = 6 * rng.below(4)
+  expect_no_worse_than_without(watcher.drifted(truth, 1.0), sightings, from, from + 6, 10s)
+}
