@@ -1,10 +1,5 @@
 # Notes
 
-## Open questions
-- **Is an orbit that goes the other way around the same plane tilted?** It's taken to be, by 180°,
-  so the tilt runs from 0° to 180°. A polar orbit that's seen with a clock 12 hours off is then
-  warned of, where the smaller angle between the two planes could be under 5°.
-
 ## Rules that must always hold
 1. My azimuth error is in whole milli-degrees, from -180° up to but not including +180°, and differs
    from the raw difference only by whole turns.
@@ -24,7 +19,8 @@
 11. I'm never told that the timing is good when my two latest sightings are both outliers. Latest
     goes by time, and in a tie, by the later line.
 12. I'm warned of the tilt exactly when it's over 5°, before rounding. The tilt is the angle between
-    the planes of the starting and printed sets, from their inclinations and nodes as written.
+    the planes of the starting and printed sets, from their inclinations and nodes as written. It
+    runs from 0° to 180°, so an orbit that goes the other way around the same plane is warned of.
 
 ## Other rules
 Here m is half the number of things that are fitted, rounded up, and n is the number of sightings.
