@@ -1,5 +1,6 @@
 // These tests run the real main on a simulated machine.
 import server/scenarios { CommandResult, run_command, start_command, write_file }
+import ./cases { Case }
 import ./samples
 import ./sightings { Sighting }
 import ./timestamp
@@ -7,7 +8,7 @@ import ./watcher
 
 const site = "--latitude 35 --longitude -80 --height 90"
 
-fn with_tool(scene: fn()) {
+pub fn with_tool(scene: fn()) {
   scenarios.run(main, autostart: false, files: [("start.tle", samples.delta_debris)], scene)
 }
 
@@ -155,24 +156,17 @@ test "a sighting that has no position is an outlier, with dashes for a residual"
 }
 
 test "the report warns if the fit ran out of steps" with scenarios {
-  // No orbit is overhead at these three times, so the fit crawls.
-  crawling = """
-    2006-06-26T13:07:38.000Z 360 90
-    2006-06-26T14:03:33.000Z 153 90
-    2006-06-26T13:00:56.000Z 360 90 1e-6
-    """
-  sound = file_of(watcher.exact_sightings(tle.parse(samples.delta_debris), 6))
-  seen = each(copy crawling, sound)
-  with_tool(() => {
-    write_file("seen", seen)
-    result = run_command("start.tle seen {site} --days 0")
-    expect result.exit_code == 0
-    expect result.stdout.contains(
-      "\nWarning: the fit was still improving when it ran out of steps.\n"
-    ) == (seen == crawling)
-    expect result.stdout.contains("the site and the accuracy.\nWarning: the fit was still")
-      == (seen == crawling)
-  })
+  // No orbit is overhead at this case's three times, so the fit crawls.
+  crawling = cases.load("always_overhead")
+  sound = file_of(watcher.exact_sightings(tle.parse(crawling.start), 6))
+  case = each(crawling, Case { ..crawling, seen: sound })
+  result = case.run()
+  expect result.exit_code == 0
+  expect result.stdout.contains(
+    "\nWarning: the fit was still improving when it ran out of steps.\n"
+  ) == (case == crawling)
+  expect result.stdout.contains("the site and the accuracy.\nWarning: the fit was still")
+    == (case == crawling)
 }
 
 test "the report says when the search for passes stopped early" with scenarios {
@@ -249,63 +243,27 @@ test "output that nobody is left to read gives exit code 3" with scenarios {
   })
 }
 
-// The starting set and the site of the worked example.
-const example_set = """
-  1 99001U 85999B   26355.50000000  .00000210  00000-0  84000-4 0  9994
-  2 99001  70.9948  48.3873 0018400 112.4000 248.4430 14.14735111 12345
-  """
-const example_site = "--latitude 52.2 --longitude 0.12 --height 20 --accuracy 0.05"
-
 test "two morning passes don't vouch for the time of an evening one" with scenarios {
-  mornings = """
-    2027-01-04T04:05:54.346Z  117.24  29.89
-    2027-01-04T04:06:56.257Z  124.30  21.08
-    2027-01-05T05:34:16.740Z  217.95  26.53
-    2027-01-05T05:35:17.151Z  205.61  20.74
-    """
-  with_tool(() => {
-    write_file("example.tle", example_set)
-    write_file("seen", mornings)
-    result = run_command("example.tle seen {example_site} --from 2027-01-06T12:00:00Z --days 1")
-    rows = rows_of(result.stdout)
+  rows = rows_of(cases.load("two_mornings").run().stdout)
 
-    // The whole example, which has sightings of this pass, puts it at 18:26:09. So this is 13 s
-    // late, a day and a half after the last sighting.
-    expect rows.any(row => row.starts_with("1 appears 2027-01-06T18:26:22Z"))
-    timing = rows.first_where(row => row.starts_with("Timing is good")) else panic("no timing")
-    expect timing.words().get(5)?.to_float() is some(seconds) and 3.0 * 1.5 * seconds > 13.0
-  })
+  // The worked example, which has sightings of this pass too, puts it at 18:26:09. So this is 13 s
+  // late, a day and a half after the last sighting.
+  expect rows.any(row => row.starts_with("1 appears 2027-01-06T18:26:22Z"))
+  timing = rows.first_where(row => row.starts_with("Timing is good")) else panic("no timing")
+  expect timing.words().get(5)?.to_float() is some(seconds) and 3.0 * 1.5 * seconds > 13.0
 }
 
 test "an orbit that passes through the Earth gets a warning, however well it fits" with scenarios {
   // The last time is an hour late. Three sightings can still be fitted exactly.
-  mistimed = """
-    2027-01-03T06:01:39.673Z  257.01  30.55
-    2027-01-03T06:04:10.834Z  214.27  22.22
-    2027-01-06T19:29:28.783Z  139.08  28.14
-    """
-  with_tool(() => {
-    write_file("example.tle", example_set)
-    write_file("seen", mistimed)
-    output = run_command("example.tle seen {example_site} --days 0").stdout
-    expect rows_of(output).any(row => row.starts_with("eccentricity 0.0018400 0.41"))
-    expect output.contains("Warning: these sightings don't pin down the orbit")
-  })
+  output = cases.load("through_the_earth").run().stdout
+  expect rows_of(output).any(row => row.starts_with("eccentricity 0.0018400 0.41"))
+  expect output.contains("Warning: these sightings don't pin down the orbit")
 }
 
 test "three sightings that no orbit fits get a warning" with scenarios {
   // The second azimuth is half a turn off.
-  backwards = """
-    2027-01-03T06:01:39.673Z  257.01  30.55
-    2027-01-03T06:02:30.060Z   60.43  29.64
-    2027-01-05T05:34:16.740Z  217.95  26.53
-    """
-  with_tool(() => {
-    write_file("example.tle", example_set)
-    write_file("seen", backwards)
-    output = run_command("example.tle seen {example_site} --days 0").stdout
-    expect output.contains("Warning: the kept sightings miss by 1643.7 times their accuracy")
-  })
+  output = cases.load("backward_azimuth").run().stdout
+  expect output.contains("Warning: the kept sightings miss by 1643.7 times their accuracy")
 }
 
 test "a satellite that was raised is fitted past the end of its old elements" with scenarios {
@@ -336,87 +294,36 @@ test "a year that's mistyped by millennia doesn't hold up a geostationary fit" w
 
 test "a fit that has no position once it's rounded is refused" with scenarios {
   // This orbit is partly underground, and any fit is close to sightings as rough as these.
-  underground = """
-    1 99001U 85999B   27001.50000000  .00000000  00000-0  00000-0 0  9994
-    2 99001   0.0000 119.6156 9000000   2.7063 267.9542 16.40000000 12343
-    """
-  motionless = """
-    2027-01-28T14:42:17.000Z 180 40
-    2027-01-13T19:52:31.000Z 180 40
-    2027-01-05T22:08:20.000Z 180 40
-    2027-01-30T09:00:56.000Z 180 40
-    2027-01-03T15:10:47.000Z 180 40
-    2027-01-22T19:53:18.000Z 180 40
-    """
-  with_tool(() => {
-    write_file("odd.tle", underground)
-    write_file("seen", motionless)
-    expect run_command("odd.tle seen --latitude 45 --longitude 0 --accuracy 180")
-      == refusal(1, "seen: the best fit is an orbit that a two-line element set can't hold")
-  })
-}
-
-// The owner's cases. Each has a starting set, sightings and, unless it's refused, a report.
-const case_files = embed "cases/"
-
-fn case_file(name: Str) -> Text {
-  (_, contents) = case_files.first_where(file => file.0 == name) else panic("no {name}")
-  contents.utf8_lossy()
-}
-
-fn run_case(
-  name: Str,
-  accuracy: F64,
-  options: Str = "--from 2027-01-12T00:00:00Z",
-) -> CommandResult {
-  write_file("start.tle", case_file("{name}.tle"))
-  write_file("seen", case_file("{name}.seen"))
-  run_command(
-    "start.tle seen --latitude 52.2 --longitude 0.12 --height 20 --accuracy {accuracy} "
-      + "{options} --days 0"
-  )
+  expect cases.load("underground").run()
+    == refusal(1, "seen: the best fit is an orbit that a two-line element set can't hold")
 }
 
 test "a miss of over four times the accuracy gets a warning, and no timing" with scenarios {
-  (name, accuracy) = each(
-    ("missed_on_four_passes", 0.02),
-    ("missed_on_two_passes", 0.02),
-    ("miss_just_under", 0.006),
-    ("miss_just_over", 0.0059),
+  cases.expect_report(
+    each("missed_on_four_passes", "missed_on_two_passes", "miss_just_under", "miss_just_over")
   )
-
-  with_tool(() => {
-    expect run_case(name, accuracy) == CommandResult { stdout: case_file("{name}.report") }
-  })
 }
 
 test "elements that came down before a kept sighting need a miss within four" with scenarios {
   // The fit misses by 4.9 at the first accuracy, 4.004 at the second and 3.994 at the third.
   (accuracy, is_refused) = each((0.031, true), (0.0383, true), (0.0384, false))
-  with_tool(() => {
-    result = run_case("sinking", accuracy)
-    if is_refused {
-      expect result == refusal(
-        1,
-        "seen: line 9: the starting elements give no position then, as if it had come down",
-      )
-    } else {
-      expect result.exit_code == 0 and result.stdout.contains("\nOutliers: none\n")
-    }
-  })
+  result = cases.load("sinking").run("--accuracy {accuracy}")
+  if is_refused {
+    expect result == refusal(
+      1,
+      "seen: line 9: the starting elements give no position then, as if it had come down",
+    )
+  } else {
+    expect result.exit_code == 0 and result.stdout.contains("\nOutliers: none\n")
+  }
 }
 
 test "the orbit is found after a burn that raised or lowered it" with scenarios {
-  name = each("raised", "lowered")
-  with_tool(() => {
-    expect run_case(name, 0.02) == CommandResult { stdout: case_file("{name}.report") }
-  })
+  cases.expect_report(each("raised", "lowered"))
 }
 
 test "of the mean motions that fit two passes, the starting one is kept" with scenarios {
-  with_tool(() => {
-    expect run_case("weeks_apart", 0.1) == CommandResult { stdout: case_file("weeks_apart.report") }
-  })
+  cases.expect_report("weeks_apart")
 }
 
 test "a raised satellite is fitted though its old elements last for just one pass" with scenarios {
@@ -432,41 +339,23 @@ test "a raised satellite is fitted though its old elements last for just one pas
 }
 
 test "what's named is fitted, and the rest is copied" with scenarios {
-  (name, accuracy, list) = each(
-    ("one_pass", 0.05, "anomaly,node"),
-    ("one_sighting", 0.05, "motion"),
-    ("odd_columns", 0.1, "anomaly"),
-    ("with_drag", 0.02, "elements,drag"),
-    ("negative_drag", 0.1, "drag"),
-    ("wrong_node_held", 0.05, "anomaly"),
+  cases.expect_report(
+    each("one_pass", "one_sighting", "odd_columns", "with_drag", "negative_drag", "wrong_node_held")
   )
-
-  with_tool(() => {
-    expect run_case(name, accuracy, "--from 2027-01-16T00:00:00Z --fit {list}")
-      == CommandResult { stdout: case_file("{name}.report") }
-  })
 }
 
 test "too few sightings for what's named are refused" with scenarios {
-  lines = case_file("with_drag.seen").lines().map(line => "{line}\n")
-  with_tool(() => {
-    write_file("start.tle", case_file("with_drag.tle"))
-    write_file("three", lines[0] + lines[9] + lines[17])
-    expect run_command("start.tle three {example_site} --fit drag,elements,node")
-      == refusal(1, "three: --fit elements,drag needs at least 4 sightings, but there are 3")
-
-    write_file("empty", "")
-    expect run_command("start.tle empty {example_site} --fit anomaly,node")
-      == refusal(1, "empty: --fit node,anomaly needs at least 1 sighting, but there are 0")
-  })
+  case = cases.load("with_drag").without_option("--fit elements,drag")
+  expect case.with_only_lines([1, 10, 18]).run("--fit drag,elements,node")
+    == refusal(1, "seen: --fit elements,drag needs at least 4 sightings, but there are 3")
+  expect case.with_only_lines([]).run("--fit anomaly,node")
+    == refusal(1, "seen: --fit node,anomaly needs at least 1 sighting, but there are 0")
 }
 
 test "an empty or unknown name is refused, naming the option" with scenarios {
   option = each("--fit anomaly,speed", "--fit anomaly,", "--fit=")
-  with_tool(() => {
-    result = run_case("one_pass", 0.05, option)
-    expect result.exit_code == 2 and result.stdout == "" and result.stderr.contains("--fit")
-  })
+  result = cases.load("one_pass").without_option("--fit anomaly,node").run(option)
+  expect result.exit_code == 2 and result.stdout == "" and result.stderr.contains("--fit")
 }
 
 test "whether one pass pins the orbit down depends on what's fitted" with scenarios {
@@ -501,29 +390,10 @@ test "residuals, totals and passes are those of the printed set" with scenarios 
 }
 
 test "a wild drag term that suits most sightings by chance isn't preferred" with scenarios {
-  // These were made with a drag term of 13347-3. One of -18005-1 fits the first five.
-  start = """
-    1 28057U 03049A   06177.78615833  .00000060  00000-0  00000-0 0  1831
-    2 28057  59.3570 100.0635 0035473  89.3500 216.7777 15.96007541140555
-    """
-  seen = """
-    2006-06-26T19:14:21.188Z 212.1914 17.1796
-    2006-06-26T19:14:51.188Z 210.7642 25.5133
-    2006-06-26T19:15:21.188Z 207.4082 41.4148
-    2006-06-26T19:15:51.188Z 185.3136 72.6543
-    2006-06-29T03:15:49.311Z 318.9089 15.7416
-    2006-06-29T03:16:19.311Z 316.8566 23.4580
-    2006-06-29T03:16:49.311Z 311.9209 37.1938
-    2006-06-29T03:17:19.311Z 290.5873 63.5732
-    """
-  with_tool(() => {
-    write_file("start.tle", start)
-    write_file("seen", seen)
-    output = run_command("start.tle seen {site} --accuracy 0.05 --days 0 --fit drag").stdout
-    expect output.contains("\nOutliers: none\n")
-    expect rows_of(output)
-      .any(row => row.starts_with("drag term 00000-0 13") and row.ends_with("-3"))
-  })
+  // The sightings were made with a drag term of 13347-3. One of -18005-1 fits the first five.
+  output = cases.load("wild_drag").run().stdout
+  expect output.contains("\nOutliers: none\n")
+  expect rows_of(output).any(row => row.starts_with("drag term 00000-0 13") and row.ends_with("-3"))
 }
 
 test "a drag term that's too large for its columns is refused" with scenarios {
@@ -539,41 +409,37 @@ test "a drag term that's too large for its columns is refused" with scenarios {
 }
 
 test "--no-negative-drag stops a negative drag term at zero, and leaves any other" with scenarios {
-  (name, accuracy, list, would_be_negative) = each(
-    ("stopped_alone", 0.1, "drag", true),
-    ("stopped_with_blunder", 0.05, "motion,drag", true),
-    ("stopped_with_elements", 0.015, "elements,drag", true),
-    ("stopped_far_off", 0.1, "drag", true),
-    ("positive_drag", 0.1, "drag", false),
-    ("drag_held", 0.05, "anomaly,node", false),
+  (name, would_be_negative) = each(
+    ("stopped_alone", true),
+    ("stopped_with_blunder", true),
+    ("stopped_with_elements", true),
+    ("stopped_far_off", true),
+    ("positive_drag", false),
+    ("drag_held", false),
   )
 
-  options = "--from 2027-01-16T00:00:00Z --fit {list}"
-  with_tool(() => {
-    wanted = CommandResult { stdout: case_file("{name}.report") }
-    expect run_case(name, accuracy, "{options} --no-negative-drag") == wanted
-
-    without = run_case(name, accuracy, options)
-    expect if would_be_negative { without.stdout.lines()[1][53] == '-' } else { without == wanted }
-  })
+  cases.expect_report(name)
+  without = cases.load(name).without_option("--no-negative-drag").run()
+  if would_be_negative {
+    expect without.stdout.lines()[1][53] == '-'
+  } else {
+    expect without == cases.expected(name)
+  }
 }
 
 test "a drag term that would stop at zero counts toward the fewest sightings" with scenarios {
-  lines = case_file("stopped_with_elements.seen").lines().map(line => "{line}\n")
-  with_tool(() => {
-    write_file("start.tle", case_file("stopped_with_elements.tle"))
-    write_file("three", lines[0] + lines[9] + lines[17])
-    expect run_command("start.tle three {example_site} --fit elements,drag --no-negative-drag")
-      == refusal(1, "three: --fit elements,drag needs at least 4 sightings, but there are 3")
-  })
+  expect cases.load("stopped_with_elements").with_only_lines([1, 10, 18]).run()
+    == refusal(1, "seen: --fit elements,drag needs at least 4 sightings, but there are 3")
 }
 
 test "--no-negative-drag is in the help, and takes no value" with scenarios {
   with_tool(() => {
     expect run_command("--help").stdout.contains("--no-negative-drag ")
-    result = run_case("stopped_alone", 0.1, "--fit drag --no-negative-drag=yes")
-    expect result.exit_code == 2 and result.stderr.contains("--no-negative-drag")
   })
+
+  case = cases.load("stopped_alone").without_option("--no-negative-drag")
+  result = case.run("--no-negative-drag=yes")
+  expect result.exit_code == 2 and result.stderr.contains("--no-negative-drag")
 }
 
 test "a drag term that's too negative for its columns stops at zero too" with scenarios {
@@ -593,17 +459,9 @@ test "a drag term that's too negative for its columns stops at zero too" with sc
 }
 
 test "outliers in the two latest sightings get a warning, unless the miss does" with scenarios {
-  (name, accuracy, list) = each(
-    ("burn_before_last_pass", 0.02, "elements"),
-    ("only_latest_outlier", 0.02, "elements"),
-    ("burn_with_held", 0.05, "anomaly,node"),
-    ("burn_with_wide_miss", 0.05, "anomaly,node"),
+  cases.expect_report(
+    each("burn_before_last_pass", "only_latest_outlier", "burn_with_held", "burn_with_wide_miss")
   )
-
-  with_tool(() => {
-    expect run_case(name, accuracy, "--from 2027-01-16T00:00:00Z --fit {list}")
-      == CommandResult { stdout: case_file("{name}.report") }
-  })
 }
 
 test "of sightings at the same time, the later line is the later" with scenarios {
@@ -636,16 +494,7 @@ test "the warning that the orbit isn't pinned down comes before that of a burn" 
 }
 
 test "a new orbit that's tilted by over five degrees gets a warning" with scenarios {
-  (name, accuracy, list) = each(
-    ("wrong_hour", 0.02, "elements"),
-    ("tilt_just_under", 0.1, "node"),
-    ("tilt_just_over", 0.1, "node"),
-  )
-
-  with_tool(() => {
-    expect run_case(name, accuracy, "--from 2027-01-16T00:00:00Z --fit {list}")
-      == CommandResult { stdout: case_file("{name}.report") }
-  })
+  cases.expect_report(each("wrong_hour", "tilt_just_under", "tilt_just_over"))
 }
 
 // Returns the total of the printed set.
@@ -655,122 +504,33 @@ fn new_total(output: Str) -> F64 {
 }
 
 test "an epoch that's a year old doesn't spoil the fit of a camera's sightings" with scenarios {
-  start = """
-    1 99001U 85999B   26001.50000000  .00000000  00000-0  10652-3 0  9990
-    2 99001  50.1271 119.9645 0025680 152.8375 191.3199 13.58117492 12348
-    """
-  seen = """
-    2027-01-03T14:34:20.000Z 185.1949 15.0280
-    2027-01-03T14:39:00.000Z 132.5667 32.0979
-    2027-01-03T14:43:40.000Z 78.3082 15.7496
-    2027-01-04T13:33:00.000Z 143.7599 15.2807
-    2027-01-04T13:34:50.000Z 125.2270 16.9828
-    2027-01-04T13:36:40.000Z 106.6373 15.4376
-    2027-01-05T14:15:40.000Z 195.4171 16.5575
-    2027-01-05T14:20:40.000Z 132.4785 40.7374
-    2027-01-05T14:25:40.000Z 72.0691 15.8487
-    """
-  with_tool(() => {
-    write_file("start.tle", start)
-    write_file("seen", seen)
-    output =
-      run_command("start.tle seen --latitude 41 --longitude -121 --accuracy 0.002 --days 0").stdout
-    expect new_total(output) <= 16.11
-    expect output.contains("\nTiming is good") and output.contains("\nOutliers: none\n")
-    expect output.lines()[1] == start.lines()[0]
-  })
+  case = cases.load("old_epoch")
+  output = case.run().stdout
+  expect new_total(output) <= 16.11
+  expect output.contains("\nTiming is good") and output.contains("\nOutliers: none\n")
+  expect output.lines()[1] == case.start.lines()[0]
 }
 
 test "a first pass that was timed late is left out" with scenarios {
-  with_tool(() => {
-    expect run_case("mistimed_pass", 0.015, "--from 2027-01-16T00:00:00Z")
-      == CommandResult { stdout: case_file("mistimed_pass.report") }
-  })
+  cases.expect_report("mistimed_pass")
 }
 
 test "a last pass that was timed a minute late is left out, and warned of" with scenarios {
-  start = """
-    1 99001U 85999B   27001.50000000  .00000000  00000-0  34590-4 0  9999
-    2 99001  63.0421 210.2718 0020983 278.9396 156.8375 14.44472381 12347
-    """
-  seen = """
-    2027-01-04T10:15:01.257Z 334.200 22.447
-    2027-01-04T10:18:46.257Z 175.852 75.891
-    2027-01-04T10:22:31.257Z 157.978 16.086
-    2027-01-04T20:57:21.257Z 169.640 15.741
-    2027-01-04T20:58:06.257Z 162.515 19.911
-    2027-01-04T20:58:51.257Z 153.091 24.202
-    2027-01-08T19:40:01.257Z 154.968 15.117
-    2027-01-08T19:42:41.257Z 116.274 22.220
-    2027-01-08T19:45:21.257Z 77.194 15.424
-    2027-01-09T20:37:11.257Z 220.867 15.784
-    2027-01-09T20:41:11.257Z 293.453 51.762
-    2027-01-09T20:45:11.257Z 5.399 15.548
-    """
-  with_tool(() => {
-    write_file("start.tle", start)
-    write_file("seen", seen)
-    output = run_command("start.tle seen --latitude -7 --longitude 127 --days 0").stdout
-    expect output.contains("\nOutliers, left out of the fit: lines 10, 11, 12\n")
-    expect new_total(output) == 6.76
-    expect output.contains("\nWarning: the latest sightings are outliers")
-  })
+  output = cases.load("mistimed_last_pass").run().stdout
+  expect output.contains("\nOutliers, left out of the fit: lines 10, 11, 12\n")
+  expect new_total(output) == 6.76
+  expect output.contains("\nWarning: the latest sightings are outliers")
 }
 
 test "a pass whose wrong date puts it in the time of another is left out" with scenarios {
-  start = """
-    1 28057U 03049A   06177.78615833  .00000060  00000-0  35940-4 0  1836
-    2 28057  64.6282 185.3935 0732445 353.9901 122.0496 12.47422692140559
-    """
-
-  // The first three are two days late.
-  seen = """
-    2006-08-09T22:44:20.977Z 10.679 17.288
-    2006-08-09T22:48:55.977Z 42.298 20.493
-    2006-08-09T22:53:30.977Z 69.682 15.005
-    2006-08-09T22:45:06.411Z 0.955 17.359
-    2006-08-09T22:51:36.411Z 48.115 26.144
-    2006-08-09T22:58:06.411Z 87.174 14.912
-    2006-08-11T14:37:03.201Z 182.194 17.515
-    2006-08-11T14:42:28.201Z 88.916 50.203
-    2006-08-11T14:47:53.201Z 40.278 14.918
-    2006-08-11T16:37:13.201Z 271.724 17.506
-    2006-08-11T16:39:33.201Z 296.338 26.183
-    2006-08-11T16:41:53.201Z 327.138 27.686
-    2006-08-11T16:44:13.201Z 351.887 22.067
-    2006-08-11T16:46:33.201Z 7.387 14.551
-    """
-  with_tool(() => {
-    write_file("start.tle", start)
-    write_file("seen", seen)
-    expect run_command("start.tle seen {site} --days 0").stdout
-      .contains("\nOutliers, left out of the fit: lines 1, 2, 3\n")
-  })
+  // The first three sightings are two days late.
+  output = cases.load("overlapping_passes").run().stdout
+  expect output.contains("\nOutliers, left out of the fit: lines 1, 2, 3\n")
 }
 
 test "a geostationary orbit keeps an inclination that's right" with scenarios {
-  start = """
-    1 99001U 85999B   27001.50000000  .00000000  00000-0  00000-0 0  9994
-    2 99001   0.0039 251.8475 0003764  81.9371 223.5770  1.00262929 12341
-    """
-  seen = """
-    2027-02-12T00:20:00.000Z 178.8033 75.9353
-    2027-02-12T03:20:00.000Z 178.8948 75.8334
-    2027-02-12T06:20:00.000Z 179.1159 75.7713
-    2027-02-18T00:20:00.000Z 180.7954 75.9240
-    2027-02-18T03:20:00.000Z 180.9104 75.8062
-    2027-02-18T06:20:00.000Z 181.0727 75.7453
-    2027-02-24T06:25:00.000Z 183.2848 75.7180
-    2027-02-24T08:55:00.000Z 183.4506 75.7372
-    2027-02-24T11:25:00.000Z 183.5573 75.8213
-    """
-  with_tool(() => {
-    write_file("start.tle", start)
-    write_file("seen", seen)
-    output =
-      run_command("start.tle seen --latitude 12 --longitude -85 --accuracy 0.002 --days 0").stdout
-    expect new_total(output) < 19.4
-    expect rows_of(output).any(row => row.starts_with("inclination (deg) 0.0039 0.00"))
-    expect output.contains("\nOutliers: none\n") and not output.contains("Warning")
-  })
+  output = cases.load("geostationary").run().stdout
+  expect new_total(output) < 19.4
+  expect rows_of(output).any(row => row.starts_with("inclination (deg) 0.0039 0.00"))
+  expect output.contains("\nOutliers: none\n") and not output.contains("Warning")
 }

@@ -1,0 +1,1 @@
+--latitude -7 --longitude 127 --days 0

@@ -1,0 +1,1 @@
+--latitude 45 --longitude 0 --accuracy 180
