@@ -534,3 +534,40 @@ test "a geostationary orbit keeps an inclination that's right" with scenarios {
   expect rows_of(output).any(row => row.starts_with("inclination (deg) 0.0039 0.00"))
   expect output.contains("\nOutliers: none\n") and not output.contains("Warning")
 }
+
+test "a name, comments, CR LF, a sighting's accuracy and a southern site are read" with scenarios {
+  cases.expect_report("southern_site")
+}
+
+test "errors across north are wrapped, and a pass that has begun is cut off" with scenarios {
+  cases.expect_report("across_north")
+}
+
+test "a fall stops the search for passes, and leaves a later sighting no residual" with scenarios {
+  cases.expect_report("fall_in_search")
+}
+
+test "a starting set that the rounded fit doesn't beat is given back" with scenarios {
+  cases.expect_report("given_back")
+}
+
+test "a week's passes above the least elevation are listed" with scenarios {
+  cases.expect_report("week_of_passes")
+}
+
+test "an orbit that goes the other way around gets the warning of a tilt" with scenarios {
+  cases.expect_report("reversed_orbit")
+}
+
+test "a time with two decimals is refused, and comments and blanks count as lines" with scenarios {
+  case = cases.load("across_north")
+  seen = "# by stopwatch\n\n" + case.seen.replace("58.588Z", "58.58Z")
+  expect Case { ..case, seen }.run()
+    == refusal(1, "seen: line 3: the time must exist, and be written like 2027-01-05T17:42:04.500Z")
+}
+
+test "a starting set with the wrong checksum is refused" with scenarios {
+  case = cases.load("across_north")
+  expect Case { ..case, start: case.start.replace("71.0271", "71.0272") }.run()
+    == refusal(1, "start.tle: element line 2 has the wrong checksum")
+}
