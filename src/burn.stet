@@ -4,7 +4,7 @@ import ./choice { Choice }
 import ./elements { Elements }
 import ./fit { Fit }
 import ./omissions
-import ./outliers { Judgment, has_the_unmarked, keeps_enough }
+import ./outliers { Judgment }
 import ./planes
 import ./proposals
 import ./residuals { Model }
@@ -30,9 +30,7 @@ pub fn search(
   hint: Elements? = none,
 ) -> Judgment {
   require sightings.size >= model.fitted.min_sightings()
-  claim keeps_enough(result.is_outlier, model.fitted.min_sightings())
-  claim identical(result.fit.problem.model, model)
-  claim has_the_unmarked(result.fit.problem, sightings, result.is_outlier)
+  claim result.is_sound(model, sightings)
 
   // A fit from a wrong start is slow, and so is screening when more was chosen than the sightings
   // settle. So only a sample's choice is carried on to all the sightings.
@@ -79,9 +77,7 @@ fn search_motions(
   hint: Elements? = none,
 ) -> Judgment {
   require sightings.size >= model.fitted.min_sightings()
-  claim keeps_enough(result.is_outlier, model.fitted.min_sightings())
-  claim identical(result.fit.problem.model, model)
-  claim has_the_unmarked(result.fit.problem, sightings, result.is_outlier)
+  claim result.is_sound(model, sightings)
 
   given: List<Elements> = if hint is some(other) { [start, other] } else { [start] }
   starts = given + proposals.propose(model, start, sightings)
@@ -93,9 +89,7 @@ fn search_motions(
 // to be anywhere near the sightings, so the fit in which that was free gives a start too.
 pub fn search_without_drag(start: Elements, free: Fit, sightings: [Sighting]) -> Judgment {
   require sightings.size >= free.problem.model.fitted.min_sightings()
-  claim keeps_enough(result.is_outlier, free.problem.model.fitted.min_sightings())
-  claim identical(result.fit.problem.model, Model { ..free.problem.model, is_drag_stopped: true })
-  claim has_the_unmarked(result.fit.problem, sightings, result.is_outlier)
+  claim result.is_sound(Model { ..free.problem.model, is_drag_stopped: true }, sightings)
 
   model = Model { ..free.problem.model, is_drag_stopped: true }
   search(model, start.with_drag(0.0), sightings, hint: free.problem.without_drag(free.elements))

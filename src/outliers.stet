@@ -42,9 +42,17 @@ pub fn Judgment.is_close(self) -> Bool {
   @fit.total <= outlier_limit * outlier_limit * F64(@fit.problem.sightings.size)
 }
 
+// What every stage of the search promises: it has fitted this model to enough of these sightings,
+// and has marked just the rest.
+pub spec fn Judgment.is_sound(self, model: Model, sightings: [Sighting]) -> Bool {
+  identical(@fit.problem.model, model)
+    and keeps_enough(@is_outlier, model.fitted.min_sightings())
+    and has_the_unmarked(@fit.problem, sightings, @is_outlier)
+}
+
 // More than half of the sightings are kept, and at least `fewest`. At most half of the others
 // aren't.
-pub spec fn keeps_enough(is_outlier: [Bool], fewest: Int) -> Bool {
+spec fn keeps_enough(is_outlier: [Bool], fewest: Int) -> Bool {
   kept = is_outlier.count(it => not it)
   kept >= fewest
     and 2 * kept > is_outlier.size
@@ -74,9 +82,7 @@ pub spec fn has_the_unmarked(kept: Problem, sightings: [Sighting], is_outlier: [
 // Fits the sightings that agree, and marks the rest.
 pub fn judge(model: Model, start: Elements, sightings: [Sighting]) -> Judgment {
   require sightings.size >= model.fitted.min_sightings()
-  claim keeps_enough(result.is_outlier, model.fitted.min_sightings())
-  claim identical(result.fit.problem.model, model)
-  claim has_the_unmarked(result.fit.problem, sightings, result.is_outlier)
+  claim result.is_sound(model, sightings)
 
   // Neither opening always works. Screening can be trapped by a sighting with the wrong date, and
   // judging at once can shut out a good pass that the drifted elements miss widely.
@@ -169,9 +175,7 @@ fn align(model: Model, start: Elements, sightings: [Sighting]) -> Elements {
 
 // Fits and judges in turn, from elements that are already near most of the sightings.
 pub fn settle(model: Model, start: Elements, sightings: [Sighting]) -> Judgment {
-  claim keeps_enough(result.is_outlier, model.fitted.min_sightings())
-  claim identical(result.fit.problem.model, model)
-  claim has_the_unmarked(result.fit.problem, sightings, result.is_outlier)
+  claim result.is_sound(model, sightings)
 
   fewest = model.fitted.min_sightings()
   is_first_outlier = find_outliers(misses(model, start, sightings), fewest)
@@ -190,9 +194,7 @@ pub fn settle(model: Model, start: Elements, sightings: [Sighting]) -> Judgment 
 // Marks the sightings that these elements miss, and leaves the elements as they are.
 pub fn judge_as_given(model: Model, elements: Elements, sightings: [Sighting]) -> Judgment {
   require sightings.size >= model.fitted.min_sightings()
-  claim keeps_enough(result.is_outlier, model.fitted.min_sightings())
-  claim identical(result.fit.problem.model, model) and identical(result.fit.elements, elements)
-  claim has_the_unmarked(result.fit.problem, sightings, result.is_outlier)
+  claim result.is_sound(model, sightings) and identical(result.fit.elements, elements)
 
   is_outlier = find_outliers(misses(model, elements, sightings), model.fitted.min_sightings())
   fit = Fit(problem_without(is_outlier, model, sightings), elements)

@@ -5,7 +5,7 @@
 // no small step leads from one to another.
 import ./elements { Classical, Elements }
 import ./leads { shorter_way }
-import ./outliers { Judgment, has_the_unmarked, keeps_enough, outlier_limit }
+import ./outliers { Judgment, outlier_limit }
 import ./residuals { Model }
 import ./sgp4
 import ./sightings { Sighting }
@@ -27,13 +27,8 @@ const same_total = 0.1
 // Returns the fit with the lowest total, unless one that the sightings can't tell from it has kept
 // the starting plane. Of equal ones, the first stands.
 pub fn search(model: Model, start: Elements, first: Judgment, sightings: [Sighting]) -> Judgment {
-  proved require keeps_enough(first.is_outlier, model.fitted.min_sightings())
-  proved require identical(first.fit.problem.model, model)
-  proved require has_the_unmarked(first.fit.problem, sightings, first.is_outlier)
-
-  claim keeps_enough(result.is_outlier, model.fitted.min_sightings())
-  claim identical(result.fit.problem.model, model)
-  claim has_the_unmarked(result.fit.problem, sightings, result.is_outlier)
+  proved require first.is_sound(model, sightings)
+  claim result.is_sound(model, sightings)
 
   others = starts(model, first.fit.elements)
   if others.is_empty() { return first }

@@ -190,11 +190,7 @@ pub proof fn option_changes_only_a_negative_drag_term(
 // Rounds the fit to the set that's printed, or refuses it.
 fn conclude(start: Tle, sightings: [Sighting], judgment: Judgment) -> Refit {
   proved require judgment.fit.problem.model.epoch == start.epoch
-  proved require outliers.has_the_unmarked(judgment.fit.problem, sightings, judgment.is_outlier)
-  proved require outliers.keeps_enough(
-    judgment.is_outlier,
-    judgment.fit.problem.model.fitted.min_sightings(),
-  )
+  proved require judgment.is_sound(judgment.fit.problem.model, sightings)
 
   claim if succeeds {
     identical(result.start, start)
