@@ -3,18 +3,27 @@ import ./elements { Elements }
 import ./leads { lead, shorter_way }
 import ./residuals { Model }
 import ./sampling
+import ./sgp4
 import ./sightings { Sighting }
 
 // Each costs a search. With more passes than this, there are enough to leave out several at once.
 const max_omissions = 6
 
-// Returns lists of the sightings, such that each pass of three or more is missing from one of them.
+// It takes this many full passes to settle the six elements, and so to show that another is wrong.
+const min_passes_left = 3
+
+// Returns the sightings without each full pass in turn, where enough are left to do without it.
+// Only a low orbit's passes are left out.
 pub fn each_pass(model: Model, start: Elements, sightings: [Sighting]) -> List<List<Sighting>> {
-  passes = sampling.by_pass(start, sightings).filter(pass => pass.size >= 3)
+  if sgp4.is_in_deep_space(start.values) { return [] }
+
+  passes = sampling.full_passes(start, sightings)
 
   // One pass that was seen in two bursts can look like two, so the parts don't replace the whole.
   parts = passes.flat_map(pass => overlapping(model, start, pass))
-  without_each(passes, sightings) + without_each(parts, sightings)
+  var rests = without_each(passes, sightings) + without_each(parts, sightings)
+  rests.retain(rest => sampling.full_passes(start, rest).size >= min_passes_left)
+  rests
 }
 
 fn without_each(suspects: [List<Sighting>], sightings: [Sighting]) -> List<List<Sighting>> {

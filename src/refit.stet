@@ -3,6 +3,7 @@ import ./burn
 import ./choice { Choice }
 import ./elements { Elements }
 import ./fit { Fit, Problem }
+import ./orbit_search
 import ./outliers { Judgment }
 import ./residuals { Model, Residual }
 import ./rounding
@@ -162,7 +163,7 @@ pub fn run(
     fail Refusal.no_position(sightings[first].line_number)
   }
 
-  free = burn.search(model, start.elements, sightings)
+  free = orbit_search.run(model, start.elements, sightings)
   if not (no_negative_drag and fitted.has(:drag)) { return conclude(start, sightings, free) }
 
   // What counts is the term as it would be printed. If nothing would be, it's the fit's own.
@@ -172,7 +173,7 @@ pub fn run(
   }
 
   if as_without is some(refit) and refit.refitted.elements.drag >= 0.0 { return refit }
-  conclude(start, sightings, burn.search_without_drag(start.elements, free.fit, sightings))
+  conclude(start, sightings, orbit_search.run_without_drag(start.elements, free.fit, sightings))
 }
 
 pub proof fn option_changes_only_a_negative_drag_term(

@@ -184,7 +184,7 @@ test "the elements make up for the digits that a heavy drag term loses" {
   sightings = watcher.with_noise(exact, each(1, 2, 3))
   model = watcher.model_for(truth, watcher.choose(each("elements,drag", "anomaly,motion,drag")))
   refit = run(truth, model.site, sightings, model.fitted)
-  unrounded = burn.search(model, truth.elements, sightings).fit
+  unrounded = orbit_search.run(model, truth.elements, sightings).fit
 
   // Rounding the drag term alone can cost over 100 here, and rounding the six elements 0.15.
   expect refit.kept.total(refit.refitted.elements) < unrounded.total + 0.2
@@ -238,7 +238,7 @@ test "when old elements come down too soon, it's the rounded fit that has to be 
   // An orbit that's a millisecond late fits these exactly, but a TLE has too few digits for it.
   var sightings = watcher.with_accuracy(exact, 1e-5)
   for edit sighting in sightings { sighting.moment += 1ms }
-  expect burn.search(watcher.model_for(truth), start.elements, sightings).is_close()
+  expect orbit_search.run(watcher.model_for(truth), start.elements, sightings).is_close()
   expect run(start, watcher.model_for(truth).site, sightings) fails :no_position(13)
 }
 

@@ -51,6 +51,11 @@ pub fn by_pass(elements: Elements, sightings: [Sighting]) -> List<List<Sighting>
   passes
 }
 
+// Returns the passes that have three or more sightings.
+pub fn full_passes(elements: Elements, sightings: [Sighting]) -> List<List<Sighting>> {
+  by_pass(elements, sightings).filter(pass => pass.size >= 3)
+}
+
 // Sightings that are further than this from the middle one may well have the wrong date, and the
 // search takes longer the more time they span.
 const max_reach = 24h * 60
