@@ -2,7 +2,7 @@
 import math { pi }
 import ./choice { Choice }
 import ./elements { Elements }
-import ./outliers
+import ./ranking
 import ./residuals { Model }
 import ./sampling
 import ./sgp4
@@ -24,7 +24,7 @@ pub fn find_nearest_motion(
   found: [Elements],
   sightings: [Sighting],
 ) -> Int {
-  is_contender = outliers.find_contenders(model, found, sightings)
+  is_contender = ranking.find_contenders(model, found, sightings)
   minutes = sampling.middle_stretch(sightings).minutes
   var chosen = is_contender.find(true) else panic("the best is a contender")
   for index, elements in found {

@@ -22,6 +22,15 @@ const max_steps = 500
 pub data Problem { model: Model, sightings: List<Sighting>, weights: List<F64> }
   where sightings.size == weights.size
 
+// Each sighting comes with the share of its usual weight that it should have.
+pub fn Problem.weighted(model: Model, terms: [(Sighting, F64)]) -> Problem {
+  Problem {
+    model,
+    sightings: terms.map(((sighting, _)) => sighting),
+    weights: terms.map(((sighting, share)) => share / sighting.accuracy.powi(2)),
+  }
+}
+
 // Adds up each residual's weight times its squared angle on the sky, in order.
 spec fn sum_of_squares(residuals: [Residual<F64>?], weights: [F64]) -> F64 {
   last = residuals.size - 1

@@ -3,10 +3,10 @@
 //
 // 1. If there are many sightings, take a sample (sampling.stet).
 // 2. Propose more starts, with other mean motions and drag terms (proposals.stet).
-// 3. Fit from each start, and mark the outliers (outliers.stet).
+// 3. Fit from each start, and mark the outliers (openings.stet).
 // 4. Of the good fits, keep the one whose mean motion is nearest the starting one (burn.stet).
 // 5. If that orbit is high and flat, try other planes (planes.stet).
-// 6. Carry a sample's fit on to all the sightings.
+// 6. Carry a sample's fit on to all the sightings (outliers.stet).
 // 7. Search again without each pass, in case one was mistimed (omissions.stet).
 //
 // If the drag term then has to stop at zero, `run_without_drag` goes through them all again.
@@ -15,9 +15,11 @@ import ./choice
 import ./elements { Elements }
 import ./fit { Fit }
 import ./omissions
+import ./openings
 import ./outliers { Judgment }
 import ./planes
 import ./proposals
+import ./ranking
 import ./residuals { Model }
 import ./sampling
 import ./sightings { Sighting }
@@ -71,7 +73,7 @@ fn make_draft(
   searched = sample else sightings
   given: List<Elements> = if extra_start is some(extra) { [start, extra] } else { [start] }
   starts = given + proposals.propose(model, start, searched)
-  fits = starts.map(elements => outliers.judge(model, elements, searched))
+  fits = starts.map(elements => openings.fit_from(model, elements, searched))
   nearest = burn.find_nearest_motion(model, start, fits.map(it => it.fit.elements), searched)
   judgment = planes.search(model, start, fits[nearest], searched)
   Draft { judgment, is_of_sample: sample is not none }
@@ -97,12 +99,12 @@ fn try_without_each_pass(
   if rivals.is_empty() { return whole }
 
   var best = whole
-  for rival in rivals { best = outliers.better(model, best, rival, sightings) }
+  for rival in rivals { best = ranking.better(model, best, rival, sightings) }
 
   // Fitting again takes in the good sightings that were left out. A pass that's only slightly
   // mistimed can creep back that way too, so the rivals also stand as they are.
   fits = [whole, outliers.settle(model, best.fit.elements, sightings), best] + rivals
-  is_contender = outliers.find_contenders(model, fits.map(it => it.fit.elements), sightings)
+  is_contender = ranking.find_contenders(model, fits.map(it => it.fit.elements), sightings)
   fits[is_contender.find(true) else panic("the best is a contender")]
 }
 

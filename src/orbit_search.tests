@@ -33,7 +33,7 @@ test "one pass, or a start that needs no search, is fitted just as it would be w
   sightings = watcher.with_noise(watcher.sightings_after(truth, plan), 1)
   start = watcher.before_burn(truth, error, 0.1).elements
   sample = sampling.sample(start, sightings)
-  var from_start = outliers.judge(model, start, sample else sightings)
+  var from_start = openings.fit_from(model, start, sample else sightings)
   if sample is not none {
     from_start = outliers.settle(model, from_start.fit.elements, sightings)
   }

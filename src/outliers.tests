@@ -1,3 +1,4 @@
+import ./openings { fit_from }
 import ./samples
 import ./tle
 import ./watcher
@@ -29,7 +30,7 @@ test "blunders are found, and don't pull the orbit, however far it has drifted" 
   for index in [0, 7, 17] { spoil(edit sightings[index], blunder) }
 
   start = watcher.drifted(truth, each(0.0, 20.0, 170.0))
-  judgment = judge(watcher.model_for(truth), start.elements, sightings)
+  judgment = fit_from(watcher.model_for(truth), start.elements, sightings)
   expect outlier_lines(judgment) == [1, 8, 18]
   expect judgment.fit.problem.sightings == sightings.filter(it => it.line_number is not 1 | 8 | 18)
   expect judgment.has_converged
@@ -42,7 +43,7 @@ test "honest sightings are all kept, even if they're less accurate than they say
   accuracy = each(watcher.accuracy, watcher.accuracy / 10.0)
   for edit sighting in sightings { sighting.accuracy = accuracy }
 
-  judgment = judge(watcher.model_for(truth), watcher.drifted(truth, 5.0).elements, sightings)
+  judgment = fit_from(watcher.model_for(truth), watcher.drifted(truth, 5.0).elements, sightings)
   expect outlier_lines(judgment).is_empty()
 }
 
@@ -52,7 +53,7 @@ test "a rough sighting is judged and weighted by its own accuracy" {
   spoil(edit sightings[5], :wrong_star)
   sightings[5].accuracy = 2.0
 
-  judgment = judge(watcher.model_for(truth), watcher.drifted(truth, 5.0).elements, sightings)
+  judgment = fit_from(watcher.model_for(truth), watcher.drifted(truth, 5.0).elements, sightings)
   expect outlier_lines(judgment).is_empty()
   expect watcher.worst_error_km(truth, judgment.fit.elements) < 0.05
 }
@@ -61,7 +62,7 @@ test "a sighting from after the satellite came down is an outlier" {
   truth = tle.parse(samples.low_perigee)
   var sightings = watcher.exact_sightings(truth, 12)
   sightings[3].moment += 24h * 3650
-  expect outlier_lines(judge(watcher.model_for(truth), truth.elements, sightings)) == [4]
+  expect outlier_lines(fit_from(watcher.model_for(truth), truth.elements, sightings)) == [4]
 }
 
 test "blunders that hide behind larger ones are found by judging again" {
@@ -98,7 +99,7 @@ test "the outliers are those that the last fit misses, even when it's a close ca
     watcher.with_noise(watcher.sightings_of_passes(truth, 0, pass_count), u64(each(0..20)))
   sightings[index].seen.elevation += degrees
 
-  judgment = judge(model, watcher.drifted(truth, 5.0).elements, sightings)
+  judgment = fit_from(model, watcher.drifted(truth, 5.0).elements, sightings)
   expect judgment.is_outlier == find_outliers(misses(model, judgment.fit.elements, sightings), 3)
 }
 
@@ -139,18 +140,4 @@ test "infinite misses are outliers, unless there are too many to leave out" {
     fewest,
   )
   expect verdicts == List.filled_by(size, index => index < lost and lost <= most_left_out)
-}
-
-test "elements contend if their total is within 9 of the best, or they miss by at most 1" {
-  truth = tle.parse(samples.delta_debris)
-  model = watcher.model_for(truth)
-  (count, limit) = each((6, 9.0), (20, 20.0))
-  exact = watcher.exact_sightings(truth, count)
-  rival = truth.elements.advanced(1e-4)
-
-  // The truth's total is zero, and the stated accuracy sets the rival's.
-  (share, is_contender) = each((0.99, true), (1.01, false))
-  total = misses(model, rival, exact).sum(miss => miss * miss)
-  sightings = watcher.with_accuracy(exact, watcher.accuracy * (total / (share * limit)).sqrt())
-  expect find_contenders(model, [rival, truth.elements], sightings) == [is_contender, true]
 }

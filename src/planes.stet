@@ -5,7 +5,9 @@
 // no small step leads from one to another.
 import ./elements { Classical, Elements }
 import ./leads { shorter_way }
-import ./outliers { Judgment, outlier_limit }
+import ./misses { outlier_limit }
+import ./outliers { Judgment }
+import ./ranking
 import ./residuals { Model }
 import ./sgp4
 import ./sightings { Sighting }
@@ -34,7 +36,7 @@ pub fn search(model: Model, start: Elements, first: Judgment, sightings: [Sighti
   if others.is_empty() { return first }
 
   fits = [first] + others.map(elements => outliers.settle(model, elements, sightings))
-  is_contender = outliers.find_contenders(model, fits.map(it => it.fit.elements), sightings)
+  is_contender = ranking.find_contenders(model, fits.map(it => it.fit.elements), sightings)
   ranks = List.filled_by(fits.size, index => {
     Judgment { fit, is_outlier, has_converged } = fits[index]
     total = fit.total + outlier_limit.powi(2) * F64(is_outlier.count(it => it))

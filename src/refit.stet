@@ -3,6 +3,7 @@ import ./burn
 import ./choice { Choice }
 import ./elements { Elements }
 import ./fit { Fit, Problem }
+import ./misses
 import ./orbit_search
 import ./outliers { Judgment }
 import ./residuals { Model, Residual }
@@ -52,7 +53,7 @@ pub fn Refit.excessive_miss(self) -> F64? {
     == ((@kept.total(@refitted.elements) / F64(@kept.sightings.size)).sqrt() > 4.0)
 
   miss = (@kept.total(@refitted.elements) / F64(@kept.sightings.size)).sqrt()
-  if miss > outliers.outlier_limit { miss } else { none }
+  if miss > misses.outlier_limit { miss } else { none }
 }
 
 // Says whether the two latest sightings are both outliers, as they are after a burn.
