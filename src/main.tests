@@ -571,3 +571,8 @@ test "a starting set with the wrong checksum is refused" with scenarios {
   expect Case { ..case, start: case.start.replace("71.0271", "71.0272") }.run()
     == refusal(1, "start.tle: element line 2 has the wrong checksum")
 }
+
+test "among planes, a wide scatter doesn't make an outlier cost more" with scenarios {
+  // If it did, line 12 would be kept, by a plane whose node is 100 degrees from the starting one.
+  cases.expect_report("geostationary_outlier")
+}

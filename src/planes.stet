@@ -38,16 +38,22 @@ pub fn search(model: Model, start: Elements, first: Judgment, sightings: [Sighti
   fits = [first] + others.map(elements => outliers.settle(model, elements, sightings))
   is_contender = ranking.find_contenders(model, fits.map(it => it.fit.elements), sightings)
   ranks = List.filled_by(fits.size, index => {
-    Judgment { fit, is_outlier, has_converged } = fits[index]
-    total = fit.total + outlier_limit.powi(2) * F64(is_outlier.count(it => it))
+    Judgment { fit, has_converged, .. } = fits[index]
 
     // A fit that crawls may be on the edge of a jump, and lose what it has gained once it's
     // rounded.
     doubts = (not is_contender[index], not has_converged, not has_same_plane(fit.elements, start))
-    (doubts, (total / same_total).round())
+    (doubts, (total_with_outliers(fits[index]) / same_total).round())
   })
 
   fits[ranks.find_min_by(rank => rank) else panic("there's the first")]
+}
+
+// This only orders the contenders, which were found with the scatter allowed for. So an outlier
+// costs the same here whatever the scatter, unlike in ranking.stet's `capped_total`. For sightings
+// that are worse than they say, that one would favor a plane that bends to keep a blunder.
+fn total_with_outliers(judgment: Judgment) -> F64 {
+  judgment.fit.total + outlier_limit.powi(2) * F64(judgment.is_outlier.count(it => it))
 }
 
 fn has_same_plane(one: Elements, other: Elements) -> Bool {
