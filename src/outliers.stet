@@ -13,13 +13,6 @@ pub data Judgment {
   has_converged: Bool,
 }
 
-// On average, the kept sightings are within the limit for their stated accuracy.
-pub fn Judgment.is_close(self) -> Bool {
-  claim result == (@fit.total <= 16.0 * F64(@fit.problem.sightings.size))
-
-  @fit.total <= outlier_limit * outlier_limit * F64(@fit.problem.sightings.size)
-}
-
 // What every stage of the search promises: it has fitted this model to enough of these sightings,
 // and has marked just the rest.
 pub spec fn Judgment.is_sound(self, model: Model, sightings: [Sighting]) -> Bool {

@@ -1,9 +1,9 @@
 // From an element set and sightings to a new element set.
 import ./burn
 import ./choice { Choice }
+import ./closeness
 import ./elements { Elements }
 import ./fit { Fit, Problem }
-import ./misses
 import ./orbit_search
 import ./outliers { Judgment }
 import ./residuals { Model, Residual }
@@ -52,8 +52,7 @@ pub fn Refit.excessive_miss(self) -> F64? {
   claim (result is not none)
     == ((@kept.total(@refitted.elements) / F64(@kept.sightings.size)).sqrt() > 4.0)
 
-  miss = (@kept.total(@refitted.elements) / F64(@kept.sightings.size)).sqrt()
-  if miss > misses.outlier_limit { miss } else { none }
+  closeness.excessive_miss(@kept.total(@refitted.elements), @kept.sightings.size)
 }
 
 // Says whether the two latest sightings are both outliers, as they are after a burn.
@@ -250,7 +249,7 @@ fn check_outlasting(start: Tle, sightings: [Sighting], judgment: Judgment) {
   has_lost_too_many = are_too_many_lost(at_start, model.fitted)
   is_left_out = judgment.is_outlier.map(is_outlier => is_outlier and not has_lost_too_many)
   if first_lost_line(sightings, at_start, is_left_out) is some(line_number)
-      and not judgment.is_close() {
+      and not closeness.is_close(judgment.fit.total, judgment.fit.problem.sightings.size) {
     fail Refusal.no_position(line_number)
   }
 }

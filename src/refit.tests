@@ -238,7 +238,8 @@ test "when old elements come down too soon, it's the rounded fit that has to be 
   // An orbit that's a millisecond late fits these exactly, but a TLE has too few digits for it.
   var sightings = watcher.with_accuracy(exact, 1e-5)
   for edit sighting in sightings { sighting.moment += 1ms }
-  expect orbit_search.run(watcher.model_for(truth), start.elements, sightings).is_close()
+  unrounded = orbit_search.run(watcher.model_for(truth), start.elements, sightings).fit
+  expect closeness.is_close(unrounded.total, unrounded.problem.sightings.size)
   expect run(start, watcher.model_for(truth).site, sightings) fails :no_position(13)
 }
 
