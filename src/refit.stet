@@ -2,7 +2,6 @@
 import ./burn
 import ./choice { Choice }
 import ./closeness
-import ./elements { Elements }
 import ./fit { Fit, Problem }
 import ./orbit_search
 import ./outliers { Judgment }
@@ -214,7 +213,7 @@ fn conclude(start: Tle, sightings: [Sighting], judgment: Judgment) -> Refit {
 
   // The search changed its weights as it went. So its whole way, to the elements as they'll be
   // printed, is considered as one more step.
-  rounded = round_off(start, judgment.fit) else fail Refusal.unwritable
+  rounded = rounding.round_off(start, judgment.fit) else fail Refusal.unwritable
   var whole_way = Fit(judgment.fit.problem, start.elements)
   is_better = whole_way.consider(rounded.elements)
 
@@ -252,54 +251,6 @@ fn check_outlasting(start: Tle, sightings: [Sighting], judgment: Judgment) {
       and not closeness.is_close(judgment.fit.total, judgment.fit.problem.sightings.size) {
     fail Refusal.no_position(line_number)
   }
-}
-
-// A total that's higher by no more than this is as good.
-const negligible_loss = 0.05
-
-// The same for each sighting, so that repeating them all doesn't change how a fit is rounded.
-const negligible_loss_each = 0.005
-
-// Returns the set with the fit's elements. Each is rounded to its nearest digit, unless that loses
-// something and other digits fit better.
-fn round_off(start: Tle, best: Fit) -> Tle? {
-  claim if result is some(set) {
-    set.differs_only_in_elements(start, best.problem.model.fitted)
-      and set.keeps_what_is_held(start, best.problem.model.fitted)
-  }
-
-  claim if result is some(set)
-      and best.problem.model.is_drag_stopped
-      and best.problem.model.fitted.has(:drag) {
-    set.has_zero_drag()
-  }
-
-  fitted = best.problem.model.fitted
-  elements = try with_printed_drag(start, best)
-  nearest = try start.with_elements(elements, fitted)
-  loss = best.problem.total(nearest.elements) - best.total
-  if loss <= negligible_loss_each * F64(best.problem.sightings.size) { return nearest }
-
-  // An orbit so near the ground that rounding brings it down isn't worth saving.
-  if not loss.is_finite() { return nearest }
-
-  others =
-    rounding.propose(best.problem, elements).filter_map(it => start.with_elements(it, fitted))
-  ([nearest] + others).min_by(set => best.problem.total(set.elements))
-}
-
-// Returns the fit's elements with the drag term as it's printed. Five digits of a heavy one can
-// leave the satellite well off its place, so then the rest is fitted again to suit it.
-fn with_printed_drag(start: Tle, best: Fit) -> Elements? {
-  fitted = best.problem.model.fitted
-  if best.problem.model.is_drag_stopped { return best.elements.with_drag(0.0) }
-  if not fitted.has(:drag) { return best.elements }
-
-  rounded = best.elements.with_drag((try start.with_elements(best.elements, fitted)).elements.drag)
-  rest = fitted.without(:drag) else return rounded
-  var again = Fit(best.problem.fitting(rest), rounded)
-  if again.total > best.total + negligible_loss { _ = again.refine() }
-  again.elements
 }
 
 // Says whether more sightings have no residual than may be left out.

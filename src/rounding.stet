@@ -1,15 +1,23 @@
-// Chooses the last digits of the six elements together.
+// Rounds a fit to the digits of an element set: first the drag term, and then the six elements.
 //
 // Long after the epoch, the last digit of the inclination or the mean motion moves the satellite as
-// far as dozens of an angle's. So the elements are rounded in turn, and each makes up for those
-// before it.
+// far as dozens of an angle's. So if the nearest digits lose something, the elements are rounded in
+// turn, and each makes up for those before it.
 import math { tau }
 import extra/dual { Dual }
 import ./choice { Quantity }
 import ./elements { Classical, Elements }
-import ./fit { Problem }
+import ./fit { Fit, Problem }
 import ./normal_equations { NormalEquations }
 import ./sgp4 { Orbit }
+import ./tle { Tle }
+
+// Rounding the drag term may add this much to the total before the rest is fitted again.
+const max_drag_loss = 0.05
+
+// The elements' nearest digits may add this much for each sighting before others are tried. So
+// repeating all the sightings doesn't change whether they are.
+const max_loss_per_sighting = 0.005
 
 const angle_digit = 1e-4.to_radians()
 
@@ -36,9 +44,50 @@ const max_proposals = 30
 // How many digits each element has moved, and the equations for those that are yet to be rounded.
 data Trial { shifts: [F64; 7], rest: NormalEquations }
 
+// Returns the set with the fit's elements. Each is rounded to its nearest digit, unless that loses
+// something and other digits fit better.
+pub fn round_off(start: Tle, best: Fit) -> Tle? {
+  claim if result is some(set) {
+    set.differs_only_in_elements(start, best.problem.model.fitted)
+      and set.keeps_what_is_held(start, best.problem.model.fitted)
+  }
+
+  claim if result is some(set)
+      and best.problem.model.is_drag_stopped
+      and best.problem.model.fitted.has(:drag) {
+    set.has_zero_drag()
+  }
+
+  fitted = best.problem.model.fitted
+  elements = try with_printed_drag(start, best)
+  nearest = try start.with_elements(elements, fitted)
+  loss = best.problem.total(nearest.elements) - best.total
+  if loss <= max_loss_per_sighting * F64(best.problem.sightings.size) { return nearest }
+
+  // An orbit so near the ground that rounding brings it down isn't worth saving.
+  if not loss.is_finite() { return nearest }
+
+  others = propose(best.problem, elements).filter_map(it => start.with_elements(it, fitted))
+  ([nearest] + others).min_by(set => best.problem.total(set.elements))
+}
+
+// Returns the fit's elements with the drag term as it's printed. Five digits of a heavy one can
+// leave the satellite well off its place, so then the rest is fitted again to suit it.
+fn with_printed_drag(start: Tle, best: Fit) -> Elements? {
+  fitted = best.problem.model.fitted
+  if best.problem.model.is_drag_stopped { return best.elements.with_drag(0.0) }
+  if not fitted.has(:drag) { return best.elements }
+
+  rounded = best.elements.with_drag((try start.with_elements(best.elements, fitted)).elements.drag)
+  rest = fitted.without(:drag) else return rounded
+  var again = Fit(best.problem.fitting(rest), rounded)
+  if again.total > best.total + max_drag_loss { _ = again.refine() }
+  again.elements
+}
+
 // Returns elements near the best ones, whose fitted values lose nothing when they're written. Of
 // those that are tried, they add least to the total as far as the slopes can tell.
-pub fn propose(problem: Problem, best: Elements) -> List<Elements> {
+fn propose(problem: Problem, best: Elements) -> List<Elements> {
   claim every proposal in result { identical(proposal.drag, best.drag) }
 
   fitted = columns.filter(column => problem.model.fitted.has(column.quantity))
