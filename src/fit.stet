@@ -1,6 +1,6 @@
-// Damped least squares (Levenberg-Marquardt). The derivatives only propose steps. `Fit.consider`
-// decides on each one, and is the only code that changes a fit.
-import vectors { vec3 }
+// A least-squares problem, with its total and its slopes, and the damped steps that solve it
+// (Levenberg-Marquardt). The slopes only propose steps. `Fit.consider` decides on each one, and is
+// the only code that changes a fit.
 import extra/dual { Dual, Elementary }
 import ./choice { Choice, Quantity }
 import ./elements { Elements }
@@ -71,20 +71,20 @@ fn Problem.anchor(self, elements: Elements) -> Anchor {
 }
 
 // The problem as it would be if the residuals kept the slopes that they have at some elements.
-data Linearized { anchor: Anchor, around: Equinoctial<F64>, equations: NormalEquations }
+pub data Linearized { anchor: Anchor, around: Equinoctial<F64>, equations: NormalEquations }
 
 // Returns the same elements as dual numbers, so that what's made from them has a slope by each.
-fn variables(around: Equinoctial<F64>) -> Equinoctial<Dual<F64, 7>> {
+pub fn variables(around: Equinoctial<F64>) -> Equinoctial<Dual<F64, 7>> {
   Equinoctial.from_array(Dual.variables(around.array()))
 }
 
-fn Problem.orbit<T: Elementary>(self, anchor: Anchor, set: Equinoctial<T>) -> Orbit<T> {
+pub fn Problem.orbit<T: Elementary>(self, anchor: Anchor, set: Equinoctial<T>) -> Orbit<T> {
   (values, drag) = anchor.classical(set)
   Orbit(@model.epoch, drag, values)
 }
 
 // A sighting that has no residual here gives no hint of which way to step, so it's left out.
-fn Problem.linearize(self, elements: Elements) -> Linearized {
+pub fn Problem.linearize(self, elements: Elements) -> Linearized {
   anchor = @anchor(elements)
   around = anchor.equinoctial(elements)
   var equations = NormalEquations()
@@ -147,56 +147,6 @@ fn Linearized.propose(self, damping: F64) -> Elements? {
 // This asks about an almost undamped step, as a damped one can gain little far from the best fit.
 fn Linearized.has_little_to_gain(self, total: F64) -> Bool {
   @equations.expected_gain(min_damping) is some(gain) and gain < 1e-8 * (1.0 + total)
-}
-
-// Returns the standard deviation of the mean motion that the sightings leave, as a fraction of it.
-// A fitted drag term makes that change with time, so then it's of the average over the day after
-// the last sighting. Returns none if they don't settle it at all.
-pub fn Problem.mean_motion_uncertainty(self, elements: Elements) -> F64? {
-  linearized = @linearize(elements)
-  (values, drag) = linearized.anchor.classical(variables(linearized.around))
-  var mean_motion = values.mean_motion
-  if @model.fitted.has(:drag) {
-    last = @model.minutes_to(try @last_moment())
-    before = sgp4.steady_drift(values, drag, last).mean_anomaly
-    mean_motion = (sgp4.steady_drift(values, drag, last + 1440.0).mean_anomaly - before) / 1440.0
-  }
-
-  variance = try linearized.equations.variance(mean_motion.d)
-  (variance * @excess_variance(elements)).sqrt() / elements.values.mean_motion
-}
-
-// Returns the standard deviation of how early or late the satellite is, in seconds. It's the worst
-// at any minute in the day after the last sighting when the satellite is above the horizon. Returns
-// none if the sightings don't settle that at all, or if the satellite comes down in that day.
-pub fn Problem.pass_time_uncertainty(self, elements: Elements) -> F64? {
-  last = try @last_moment()
-  linearized = @linearize(elements)
-  var orbit = @orbit(linearized.anchor, variables(linearized.around))
-  var worst = 0.0
-  for minute in 0..=24 * 60 {
-    moment = last + 1m * minute
-    position_km = try orbit.position_km(moment)
-    if @model.site.direction_to(position_km, moment).elevation.v < 0.0 { continue }
-
-    // Only the position varies with the elements here. Its velocity just says which way is ahead.
-    moved_km = (try orbit.position_km(moment + 1s)) - position_km
-    velocity = vec3(moved_km.x.v, moved_km.y.v, moved_km.z.v)
-    lead = position_km.x * velocity.x + position_km.y * velocity.y + position_km.z * velocity.z
-    seconds_ahead = lead / velocity.length_squared()
-    worst = max(worst, (try linearized.equations.variance(seconds_ahead.d)).sqrt())
-  }
-
-  worst * @excess_variance(elements).sqrt()
-}
-
-fn Problem.last_moment(self) -> Moment? { @sightings.map(sighting => sighting.moment).max() }
-
-// Sightings that scatter more than they claim to leave this many times more variance. The
-// fewest may have no number to spare, but what's left of their total is still a miss.
-fn Problem.excess_variance(self, elements: Elements) -> F64 {
-  spare_numbers = max(2 * @sightings.size - @model.fitted.count(), 1)
-  max(@total(elements) / F64(spare_numbers), 1.0)
 }
 
 pub type Fit {

@@ -6,7 +6,7 @@ import ./samples
 import ./tle { Tle }
 import ./watcher
 
-fn problem_for(
+pub fn problem_for(
   truth: Tle,
   take sightings: List<Sighting>,
   fitted: Choice = choice.six_elements,
@@ -15,7 +15,7 @@ fn problem_for(
   Problem { model: watcher.model_for(truth, fitted), sightings, weights }
 }
 
-fn exact_problem(truth: Tle, fitted: Choice = choice.six_elements) -> Problem {
+pub fn exact_problem(truth: Tle, fitted: Choice = choice.six_elements) -> Problem {
   problem_for(truth, watcher.exact_sightings(truth, 20), fitted)
 }
 
@@ -161,49 +161,6 @@ test "a worse step, an equal one and one to nowhere are rejected" {
   expect fit.consider(truth.elements) and fit.total < 1e-12
 }
 
-test "the uncertainty grows with the scatter, once that's more than the sightings state" {
-  truth = tle.parse(samples.delta_debris)
-  exact = watcher.exact_sightings(truth, 11)
-  as_stated = problem_for(truth, exact).mean_motion_uncertainty(truth.elements) else panic("loose")
-
-  // Eleven sightings have 16 numbers to spare, so a total of 16 is just what they state.
-  (miss, growth) = each((2.0, 1.0), (4.0, 1.0), (6.0, 1.5), (40.0, 10.0))
-  var scattered = exact
-  scattered[5].seen.elevation += miss * watcher.accuracy
-  found = problem_for(truth, scattered).mean_motion_uncertainty(truth.elements) else panic("loose")
-  expect (found / as_stated).is_near(growth, 0.01 * growth)
-}
-
-test "each thing that's fitted leaves one number fewer to spare" {
-  truth = tle.parse(samples.delta_debris)
-  (list, spare) = each(("motion", 21.0), ("anomaly,node", 20.0), ("elements,drag", 15.0))
-  var sightings = watcher.exact_sightings(truth, 11)
-  sightings[5].seen.elevation += 10.0 * watcher.accuracy
-  problem = problem_for(truth, sightings, watcher.choose(list))
-  expect problem.excess_variance(truth.elements).is_near(100.0 / spare, 1e-6)
-}
-
-test "however few the sightings, the uncertainty grows at least as their average miss does" {
-  truth = tle.parse(samples.delta_debris)
-  count = each(3..=8)
-  exact = problem_for(truth, watcher.exact_sightings(truth, count))
-  miss = each(10.0, 300.0)
-  var scattered = copy exact
-  scattered.sightings[each(0, count - 1)].seen.elevation -= miss * watcher.accuracy
-
-  // Each sighting gives two numbers.
-  average_miss = miss / F64(2 * count).sqrt()
-  as_stated = exact.pass_time_uncertainty(truth.elements) else panic("loose")
-  found = scattered.pass_time_uncertainty(truth.elements) else panic("loose")
-  expect found >= average_miss * as_stated
-}
-
-test "three sightings, which have no number to spare, still have an uncertainty" {
-  truth = tle.parse(samples.delta_debris)
-  problem = problem_for(truth, watcher.exact_sightings(truth, 3))
-  expect problem.mean_motion_uncertainty(truth.elements) is some(fraction) and 0.0 < fraction < 1e-4
-}
-
 test "the derivatives match finite differences" {
   truth = tle.parse(each(samples.vanguard, samples.delta_debris, samples.flat_transfer))
   fitted = watcher.choose(
@@ -247,16 +204,4 @@ test "a drag term that has stopped stays, and the rest is fitted as if it were h
 
   var held = Fit(exact_problem(truth, rest), start)
   expect held.refine() and fit.total.is_near(held.total, 1e-4)
-}
-
-test "a drag term that has stopped leaves the same doubt as one that's free" {
-  truth = watcher.with_drag(tle.parse(samples.delta_debris), 0.0)
-  free = exact_problem(truth, watcher.choose("elements,drag"))
-  stopped = Problem { ..free, model: Model { ..free.model, is_drag_stopped: true } }
-  seconds = stopped.pass_time_uncertainty(truth.elements) else panic("loose")
-  expect free.pass_time_uncertainty(truth.elements) == seconds
-  expect exact_problem(truth).pass_time_uncertainty(truth.elements) is some(held)
-    and seconds > 2.0 * held
-  expect stopped.mean_motion_uncertainty(truth.elements)
-    == free.mean_motion_uncertainty(truth.elements)
 }

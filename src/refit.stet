@@ -66,20 +66,6 @@ pub fn Refit.ends_in_outliers(self) -> Bool {
   @is_outlier[last] and @is_outlier[before]
 }
 
-// If passes may be further off than this after a day, a watcher could well miss them.
-const max_useful_seconds_per_day = 30.0
-
-// Returns how early or late the satellite may run for each day of prediction, as one standard
-// deviation. Returns none if that's so much that the new elements shouldn't be relied on.
-pub fn Refit.timing_seconds_per_day(self) -> F64? {
-  drift = (try @kept.mean_motion_uncertainty(@refitted.elements)) * 86_400.0
-
-  // Passes on one part of an orbit can settle its period and still leave its shape loose, and then
-  // a pass on another part is much further off than the drift alone would make it.
-  seconds = max(drift, try @kept.pass_time_uncertainty(@refitted.elements))
-  if seconds <= max_useful_seconds_per_day { seconds } else { none }
-}
-
 pub type Refusal =
   | too_few_sightings(fitted: Choice, count: Int)
   | no_position(line_number: Int)

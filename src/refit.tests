@@ -4,7 +4,6 @@ import ./choice { Quantity }
 import ./elements { Elements }
 import ./report
 import ./samples
-import ./sgp4 { Orbit }
 import ./sky { Direction }
 import ./tle
 import ./watcher
@@ -32,90 +31,6 @@ test "two passes are enough, even two months after the epoch" {
   refit = run(watcher.drifted(truth, 10.0), watcher.model_for(truth).site, sightings)
   expect refit.has_converged and not refit.is_outlier.has(true)
   expect refit.kept.total(refit.refitted.elements) <= refit.kept.total(truth.elements)
-}
-
-test "the timing uncertainty is the size of the real errors, even if the watcher overstates" {
-  truth = tle.parse(samples.delta_debris)
-  stated_accuracy = each(watcher.accuracy, watcher.accuracy / 10.0)
-  exact = watcher.with_accuracy(watcher.sightings_of_passes(truth, 0, 3), stated_accuracy)
-  var motion_squares = 0.0, timing_squares = 0.0
-  for seed in 0..30 {
-    refit = run(truth, watcher.model_for(truth).site, watcher.with_noise(exact, u64(seed)))
-    elements = refit.refitted.elements
-    ratio = elements.values.mean_motion / truth.elements.values.mean_motion
-    fraction = refit.kept.mean_motion_uncertainty(elements) else panic("not pinned down")
-    motion_squares += ((ratio - 1.0) / fraction).powi(2)
-
-    stated = refit.timing_seconds_per_day() else panic("not pinned down")
-    timing_squares += (watcher.worst_timing_error(truth, elements, exact) / stated).powi(2)
-  }
-
-  expect 0.6 < (motion_squares / 30.0).sqrt() < 1.4
-  expect 0.6 < (timing_squares / 30.0).sqrt() < 1.4
-}
-
-// Returns how many seconds the elements put the satellite ahead of the truth.
-fn seconds_ahead(truth: Tle, elements: Elements, moment: Moment) -> F64 {
-  var true_orbit = Orbit(truth.epoch, truth.elements.drag, truth.elements.values)
-  var orbit = Orbit(truth.epoch, elements.drag, elements.values)
-  (some(now), some(next), some(found)) = (
-    true_orbit.position_km(moment),
-    true_orbit.position_km(moment + 1s),
-    orbit.position_km(moment),
-  ) else panic("it fell")
-  (found - now).dot(next - now) / (next - now).length_squared()
-}
-
-test "with the drag term fitted, the timing and the next day's drift match the real errors" {
-  truth = tle.parse(samples.delta_debris)
-  site = watcher.model_for(truth).site
-
-  // The mean motion is far less sure at this distant epoch than in the day after the sightings.
-  exact = watcher.sightings_after(truth, [(20.0, 4), (21.0, 4), (22.0, 4), (23.0, 4)])
-  last = exact[15].moment
-  var drift_squares = 0.0, timing_squares = 0.0
-  for seed in 0..30 {
-    refit = run(truth, site, watcher.with_noise(exact, u64(seed)), watcher.choose("elements,drag"))
-    elements = refit.refitted.elements
-    fraction = refit.kept.mean_motion_uncertainty(elements) else panic("not pinned down")
-
-    // This is a whole number of orbits later, and within 4% of a day.
-    later = last + 1ms * (15 * 5_551_000)
-    drift = seconds_ahead(truth, elements, later) - seconds_ahead(truth, elements, last)
-    drift_squares += (drift / (fraction * 86_400.0)).powi(2)
-
-    stated = refit.timing_seconds_per_day() else panic("not pinned down")
-    timing_squares += (watcher.worst_timing_error(truth, elements, exact) / stated).powi(2)
-  }
-
-  expect 0.6 < (drift_squares / 30.0).sqrt() < 1.4
-  expect 0.6 < (timing_squares / 30.0).sqrt() < 1.4
-}
-
-test "no pass of the next day is much further off than the stated timing" {
-  truth = tle.parse(each(samples.delta_debris, samples.vanguard, samples.molniya))
-  passes = watcher.sightings_of_passes(truth, each(0, 9, 20), each(2, 3, 5))
-  stated_accuracy = each(watcher.accuracy, watcher.accuracy / 10.0)
-  for seed in 0..3 {
-    noisy = watcher.with_noise(watcher.with_accuracy(passes, stated_accuracy), u64(seed))
-    sightings = if seed == 0 { noisy.reversed() } else { noisy }
-    refit = run(watcher.drifted(truth, 1.0), watcher.model_for(truth).site, sightings)
-    stated = refit.timing_seconds_per_day() else continue
-    expect watcher.worst_timing_error(truth, refit.refitted.elements, sightings) < 5.0 * stated
-  }
-}
-
-test "the timing is given up to 30 s a day, and no further" {
-  truth = tle.parse(samples.delta_debris)
-  site = watcher.model_for(truth).site
-  exact = watcher.sightings_of_passes(truth, 0, 2)
-  usual = run(truth, site, exact).timing_seconds_per_day() else panic("not pinned down")
-
-  // For exact sightings, the uncertainty is in proportion to their stated accuracy.
-  just_under = run(truth, site, watcher.with_accuracy(exact, watcher.accuracy * 29.99 / usual))
-  just_over = run(truth, site, watcher.with_accuracy(exact, watcher.accuracy * 30.01 / usual))
-  expect just_under.timing_seconds_per_day() is some(seconds) and seconds.is_near(29.99, 1e-3)
-  expect just_over.timing_seconds_per_day() is none
 }
 
 test "too few sightings are refused" {

@@ -10,6 +10,7 @@ import ./sightings { Sighting, are_latest_two }
 import ./sky { Direction }
 import ./tilt
 import ./timestamp
+import ./timing
 import ./tle { Tle }
 
 pub fn of_refit(refit: Refit) -> Text {
@@ -102,7 +103,7 @@ fn reliability(refit: Refit) -> Text {
     "Warning: the kept sightings miss by {times.to_fixed(1)} times their accuracy, "
       + "so don't rely on the new elements.\n"
       + "Check the times, the angles, the site and the accuracy.\n"
-  } else if refit.timing_seconds_per_day() is some(seconds) {
+  } else if timing.seconds_per_day(refit.kept, refit.refitted.elements) is some(seconds) {
     if refit.ends_in_outliers() {
       "Warning: the latest sightings are outliers, so the orbit may have changed.\n"
         + "Check their times, or fit again without the earlier sightings.\n"
