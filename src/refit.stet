@@ -22,7 +22,8 @@ pub type Refit {
 }
   claim outliers.has_the_unmarked(@kept, @sightings, @is_outlier)
   claim @kept.sightings.size >= @kept.model.fitted.min_sightings()
-  claim 2 * @kept.sightings.size > @sightings.size
+
+  // At most half of the sightings beyond the fewest are left out, so over half of all are kept.
   claim 2 * @kept.sightings.size >= @sightings.size + @kept.model.fitted.min_sightings()
 
   // The totals are for the epoch of both sets.
@@ -231,6 +232,10 @@ fn conclude(start: Tle, sightings: [Sighting], judgment: Judgment) -> Refit {
 fn check_outlasting(start: Tle, sightings: [Sighting], judgment: Judgment) {
   model = judgment.fit.problem.model
   at_start = model.residuals(start.elements, sightings)
+
+  // An outlier needs no position. But if too many have none, some of them must have been kept, so
+  // the marks could only change which line is named. They're ignored then, to name the first of
+  // them all, as `run` does when it refuses before the search.
   has_lost_too_many = are_too_many_lost(at_start, model.fitted)
   is_left_out = judgment.is_outlier.map(is_outlier => is_outlier and not has_lost_too_many)
   if first_lost_line(sightings, at_start, is_left_out) is some(line_number)
