@@ -19,7 +19,7 @@ pub fn of_refit(refit: Refit) -> Text {
   sections = [
     new_elements(refit.refitted),
     comparison(refit),
-    reliability(refit) + tilt_warning(refit),
+    reliability(refit),
     residual_table(refit),
     outlier_summary(refit),
   ]
@@ -74,6 +74,7 @@ fn shown_total(refit: Refit, set: Tle) -> Text {
   if total.is_finite() { total.to_fixed(2) } else { "-" }
 }
 
+// Says how far to rely on the new elements: one verdict, and then up to two more warnings.
 fn reliability(refit: Refit) -> Text {
   // The timing is never called good when the kept sightings miss by over four times their accuracy.
   spec miss = (refit.kept.total(refit.refitted.elements) / F64(refit.kept.sightings.size)).sqrt()
@@ -98,31 +99,38 @@ fn reliability(refit: Refit) -> Text {
     }
   }
 
-  held = refit.kept.model.fitted.held_elements().map(quantity => quantity.name)
-  var text = if refit.excessive_miss() is some(times) {
-    "Warning: the kept sightings miss by {times.to_fixed(1)} times their accuracy, "
+  verdict(refit) + steps_warning(refit) + tilt_warning(refit)
+}
+
+// Returns the first of these five messages that applies.
+fn verdict(refit: Refit) -> Text {
+  if refit.excessive_miss() is some(times) {
+    return "Warning: the kept sightings miss by {times.to_fixed(1)} times their accuracy, "
       + "so don't rely on the new elements.\n"
       + "Check the times, the angles, the site and the accuracy.\n"
-  } else if timing.seconds_per_day(refit.kept, refit.refitted.elements) is some(seconds) {
-    if refit.ends_in_outliers() {
-      "Warning: the latest sightings are outliers, so the orbit may have changed.\n"
-        + "Check their times, or fit again without the earlier sightings.\n"
-    } else if held.is_empty() {
-      "Timing is good to about {seconds.to_fixed(2)} s for each day ahead, "
-        + "unless the drag changes.\n"
-    } else {
-      "No timing is given, as it depends on what was held: {held.join(", ")}.\n"
-    }
-  } else {
-    "Warning: these sightings don't pin down the orbit, so the new elements may predict worse\n"
+  }
+
+  seconds = timing.seconds_per_day(refit.kept, refit.refitted.elements)
+    else return "Warning: these sightings don't pin down the orbit, "
+      + "so the new elements may predict worse\n"
       + "than the old ones. Add sightings from another pass.\n"
+
+  if refit.ends_in_outliers() {
+    return "Warning: the latest sightings are outliers, so the orbit may have changed.\n"
+      + "Check their times, or fit again without the earlier sightings.\n"
   }
 
-  if not refit.has_converged {
-    text += "Warning: the fit was still improving when it ran out of steps.\n"
+  held = refit.kept.model.fitted.held_elements().map(quantity => quantity.name)
+  if not held.is_empty() {
+    return "No timing is given, as it depends on what was held: {held.join(", ")}.\n"
   }
 
-  text
+  "Timing is good to about {seconds.to_fixed(2)} s for each day ahead, unless the drag changes.\n"
+}
+
+fn steps_warning(refit: Refit) -> Text {
+  if refit.has_converged { return "" }
+  "Warning: the fit was still improving when it ran out of steps.\n"
 }
 
 // A wrong hour, date or longitude turns the whole orbit, which then fits as well as the true one.
