@@ -1,4 +1,5 @@
 // The six mean elements of an orbit, and its drag term.
+import math { tau }
 import ./choice { Quantity }
 
 // Angles are in radians. T is a float, or a dual number when derivatives are wanted too.
@@ -9,6 +10,13 @@ pub data Classical<T: Float> {
   perigee: T,  // the argument of perigee
   mean_anomaly: T,
   mean_motion: T,  // radians a minute
+}
+
+pub const minutes_per_day = 1440.0
+
+// Converts a mean motion from the unit that it's published in.
+pub fn radians_per_minute(revolutions_per_day: F64) -> F64 {
+  revolutions_per_day * tau / minutes_per_day
 }
 
 // Returns the same numbers as another type, such as dual numbers with no slope.

@@ -118,10 +118,10 @@ pub fn Anchor.classical<T: Elementary>(self, set: Equinoctial<T>) -> (Classical<
   held = @held.values
   (eccentricity, fitted_perigee) =
     length_and_angle(set.perigee_x, set.perigee_y, @has_free_perigee())
-  (tilt, fitted_node) = length_and_angle(set.node_x, set.node_y, @has_free_node())
+  (node_length, fitted_node) = length_and_angle(set.node_x, set.node_y, @has_free_node())
   drag = @pick(:drag, set.drag, T(@held.drag))
   var values = Classical {
-    inclination: @pick(:inclination, 2.0 * tilt.atan(), T(held.inclination)),
+    inclination: @pick(:inclination, 2.0 * node_length.atan(), T(held.inclination)),
     node: T(held.node),
     eccentricity: @pick(:eccentricity, eccentricity, T(held.eccentricity)),
     perigee: T(held.perigee),

@@ -2,16 +2,15 @@
 //
 // A wrong mean motion puts the satellite further off along its orbit at each pass, and no small
 // step mends that. With the right one, it's ahead of the elements by the same angle at every pass.
-import math { tau }
-import ./elements { Elements }
+import ./elements { Elements, radians_per_minute }
 import ./leads { lead, shorter_way }
 import ./residuals { Model }
 import ./sampling
 import ./sightings { Sighting }
 import ./turns
 
-// The starting mean motion may be this far off either way, which is 0.1 revolutions a day.
-const max_change = 0.1 * tau / 1440.0
+// The starting mean motion may be this far off either way.
+const max_change = radians_per_minute(revolutions_per_day: 0.1)
 
 // From one mean motion to the next, the last sighting moves at most this far against the first.
 const step_angle = 4.0.to_radians()

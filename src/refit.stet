@@ -28,7 +28,7 @@ pub type Refit {
 
   // The totals are for the epoch of both sets.
   claim @kept.model.epoch == @start.epoch and @refitted.epoch == @start.epoch
-  claim @refitted.differs_only_in_elements(@start, @kept.model.fitted)
+  claim @refitted.differs_only_in_elements_or_drag(@start, @kept.model.fitted)
 
   // What isn't fitted is printed as it was given, and has the value that it had.
   claim @refitted.keeps_what_is_held(@start, @kept.model.fitted)

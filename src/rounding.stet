@@ -3,10 +3,9 @@
 // Long after the epoch, the last digit of the inclination or the mean motion moves the satellite as
 // far as dozens of an angle's. So if the nearest digits lose something, the elements are rounded in
 // turn, and each makes up for those before it.
-import math { tau }
 import extra/dual { Dual }
 import ./choice { Quantity }
-import ./elements { Classical, Elements }
+import ./elements { Classical, Elements, radians_per_minute }
 import ./fit { Fit, Problem }
 import ./normal_equations { NormalEquations }
 import ./sgp4 { Orbit }
@@ -20,6 +19,7 @@ const max_drag_loss = 0.05
 const max_loss_per_sighting = 0.005
 
 const angle_digit = 1e-4.to_radians()
+const motion_digit = radians_per_minute(revolutions_per_day: 1e-8)
 
 // What an element's last digit is worth, and how many of its nearest values are tried.
 data Column { quantity: Quantity, digit: F64, tries: Int } where quantity is not :drag
@@ -28,7 +28,7 @@ data Column { quantity: Quantity, digit: F64, tries: Int } where quantity is not
 const columns = [
   Column { quantity: :inclination, digit: angle_digit, tries: 3 },
   Column { quantity: :eccentricity, digit: 1e-7, tries: 5 },
-  Column { quantity: :motion, digit: 1e-8 * tau / 1440.0, tries: 80 },
+  Column { quantity: :motion, digit: motion_digit, tries: 80 },
   Column { quantity: :node, digit: angle_digit, tries: 2 },
   Column { quantity: :perigee, digit: angle_digit, tries: 1 },
   Column { quantity: :anomaly, digit: angle_digit, tries: 1 },
@@ -48,7 +48,7 @@ data Trial { shifts: [F64; 7], rest: NormalEquations }
 // something and other digits fit better.
 pub fn round_off(start: Tle, best: Fit) -> Tle? {
   claim if result is some(set) {
-    set.differs_only_in_elements(start, best.problem.model.fitted)
+    set.differs_only_in_elements_or_drag(start, best.problem.model.fitted)
       and set.keeps_what_is_held(start, best.problem.model.fitted)
   }
 

@@ -116,7 +116,7 @@ fn drag_terms<T: Elementary>(mean: Classical<T>, b_star: T) -> Drag<T> {
   a = semi_major_axis(n)
   beta2 = 1.0 - e * e
   (sin_i, theta) = mean.inclination.sin_cos()
-  tilt = 3.0 * theta * theta - 1.0
+  j2_factor = 3.0 * theta * theta - 1.0
 
   // The air's density falls with the fourth power of the height above s.
   perigee_km = (a * (1.0 - e) - 1.0) * radius_km
@@ -132,9 +132,9 @@ fn drag_terms<T: Elementary>(mean: Classical<T>, b_star: T) -> Drag<T> {
 
   c1 = scale * n * (
     a * (1.0 + 1.5 * eta2 + e_eta * (4.0 + eta2))
-      + 0.375 * j2 * xi / psi2 * tilt * (8.0 + 3.0 * eta2 * (8.0 + eta2))
+      + 0.375 * j2 * xi / psi2 * j2_factor * (8.0 + 3.0 * eta2 * (8.0 + eta2))
   )
-  c4_oblateness = -3.0 * tilt * (1.0 - 2.0 * e_eta + eta2 * (1.5 - 0.5 * e_eta))
+  c4_oblateness = -3.0 * j2_factor * (1.0 - 2.0 * e_eta + eta2 * (1.5 - 0.5 * e_eta))
     + 0.75 * sin_i * sin_i * (2.0 * eta2 - e_eta * (1.0 + eta2)) * (2.0 * mean.perigee).cos()
   eccentricity_rate = 2.0 * n * scale * a * beta2
     * (eta * (2.0 + 0.5 * eta2) + e * (0.5 + 2.0 * eta2) - j2 * xi / (a * psi2) * c4_oblateness)
@@ -171,7 +171,7 @@ fn Drag.lead<T: Float>(self, t: F64) -> T {
 }
 
 // Returns how far the Earth's shape and drag turn each angle in `t` minutes. That depends on the
-// orbit's size, shape and tilt, and not on the three angles themselves.
+// orbit's size, shape and inclination, and not on the three angles themselves.
 pub fn steady_drift<T: Elementary>(elements: Classical<T>, b_star: T, t: F64) -> Angles<T> {
   mean = Classical { ..elements, mean_motion: brouwer_mean_motion(elements) }
   rates = secular_rates(mean)

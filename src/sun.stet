@@ -12,8 +12,8 @@ pub fn position_km(moment: Moment) -> Vec3<F64> {
   anomaly = (357.528 + 0.9856003 * days).to_radians()
   longitude = 280.460 + 0.9856474 * days + 1.915 * anomaly.sin() + 0.020 * (2.0 * anomaly).sin()
   (sin_longitude, cos_longitude) = longitude.to_radians().sin_cos()
-  (sin_tilt, cos_tilt) = (23.439 - 0.0000004 * days).to_radians().sin_cos()
-  vec3(cos_longitude, cos_tilt * sin_longitude, sin_tilt * sin_longitude) * distance_km
+  (sin_obliquity, cos_obliquity) = (23.439 - 0.0000004 * days).to_radians().sin_cos()
+  vec3(cos_longitude, cos_obliquity * sin_longitude, sin_obliquity * sin_longitude) * distance_km
 }
 
 // The Earth's shadow is taken to be a cylinder, whose edge is where half of the Sun is hidden.

@@ -86,7 +86,7 @@ fn moon(day: F64) -> Body {
 
 fn body_terms<T: Elementary>(body: Body, mean: Classical<T>) -> BodyTerms<T> {
   (sin_g, cos_g) = body.orbit.perigee.sin_cos()
-  (sin_tilt, cos_tilt) = body.orbit.inclination.sin_cos()
+  (sin_body_i, cos_body_i) = body.orbit.inclination.sin_cos()
   (sin_h, cos_h) = (mean.node - body.orbit.node).sin_cos()
   (sin_i, cos_i) = mean.inclination.sin_cos()
   (sin_w, cos_w) = mean.perigee.sin_cos()
@@ -94,14 +94,14 @@ fn body_terms<T: Elementary>(body: Body, mean: Classical<T>) -> BodyTerms<T> {
   beta2 = 1.0 - e2
 
   // The direction cosines between the body's orbit and the satellite's.
-  a1 = cos_g * cos_h + sin_g * cos_tilt * sin_h
-  a3 = cos_g * cos_tilt * sin_h - sin_g * cos_h
-  a7 = sin_g * cos_tilt * cos_h - cos_g * sin_h
-  a9 = sin_g * sin_h + cos_g * cos_tilt * cos_h
-  a2 = cos_i * a7 + sin_i * (sin_g * sin_tilt)
-  a4 = cos_i * a9 + sin_i * (cos_g * sin_tilt)
-  a5 = cos_i * (sin_g * sin_tilt) - sin_i * a7
-  a6 = cos_i * (cos_g * sin_tilt) - sin_i * a9
+  a1 = cos_g * cos_h + sin_g * cos_body_i * sin_h
+  a3 = cos_g * cos_body_i * sin_h - sin_g * cos_h
+  a7 = sin_g * cos_body_i * cos_h - cos_g * sin_h
+  a9 = sin_g * sin_h + cos_g * cos_body_i * cos_h
+  a2 = cos_i * a7 + sin_i * (sin_g * sin_body_i)
+  a4 = cos_i * a9 + sin_i * (cos_g * sin_body_i)
+  a5 = cos_i * (sin_g * sin_body_i) - sin_i * a7
+  a6 = cos_i * (cos_g * sin_body_i) - sin_i * a9
   (x1, x2) = (a1 * cos_w + a2 * sin_w, a3 * cos_w + a4 * sin_w)
   (x3, x4) = (a2 * cos_w - a1 * sin_w, a4 * cos_w - a3 * sin_w)
   (x5, x6, x7, x8) = (a5 * sin_w, a6 * sin_w, a5 * cos_w, a6 * cos_w)

@@ -2,10 +2,9 @@
 import math { tau }
 import time
 import ./choice { Choice, Quantity }
-import ./elements { Classical, Elements }
+import ./elements { Classical, Elements, minutes_per_day, radians_per_minute }
 
 const line_size = 69
-const minutes_per_day = 1440.0
 
 pub type Tle {
   pub readonly epoch: Moment,
@@ -21,14 +20,14 @@ pub type Tle {
   claim parse_elements(@first_line, @second_line) returns found and identical(found, @elements)
   claim parse_epoch(@first_line[18..32]) == @epoch
 
-pub type Problem =
+pub type Mistake =
   | not_one_set
   | bad_line(Int)
   | bad_checksum(Int)
   | different_satellites
   | bad_field(Text)
 
-pub Problem is Shown {
+pub Mistake is Shown {
   fn text(self) -> Text {
     match self {
       :not_one_set => "expected one two-line element set, with or without a name above it"
@@ -42,16 +41,16 @@ pub Problem is Shown {
 
 pub fn parse(text: Str) -> Tle {
   lines = text.lines().map(line => line.trim_end()).filter(line => not line.is_empty())
-  if lines.size is not 2..=3 { fail Problem.not_one_set }
+  if lines.size is not 2..=3 { fail Mistake.not_one_set }
 
   first_line = lines[lines.size - 2]
   second_line = lines[lines.size - 1]
   check_line(first_line, 1)
   check_line(second_line, 2)
-  if first_line[2..7] != second_line[2..7] { fail Problem.different_satellites }
+  if first_line[2..7] != second_line[2..7] { fail Mistake.different_satellites }
 
   Tle {
-    epoch: parse_epoch(first_line[18..32]) else fail Problem.bad_field("epoch"),
+    epoch: parse_epoch(first_line[18..32]) else fail Mistake.bad_field("epoch"),
     elements: parse_elements(first_line, second_line),
     name: if lines.size == 3 { lines[0] } else { none },
     first_line,
@@ -62,10 +61,10 @@ pub fn parse(text: Str) -> Tle {
 fn check_line(line: Str, number: Int) {
   is_printable = line.bytes.all(byte => byte is ' '..='~')
   if line.size != line_size or not is_printable or not line.starts_with("{number} ") {
-    fail Problem.bad_line(number)
+    fail Mistake.bad_line(number)
   }
 
-  if with_checksum(line[..line_size - 1]) != line { fail Problem.bad_checksum(number) }
+  if with_checksum(line[..line_size - 1]) != line { fail Mistake.bad_checksum(number) }
 }
 
 // The checksum is the last digit of the sum of the digits, in which a minus sign counts as one.
@@ -100,24 +99,24 @@ fn parse_drag(field: Str) -> F64? {
 fn parse_elements(first_line: Str, line: Str) -> Elements {
   claim if succeeds and first_line.bytes[53..61] == " 00000-0".bytes { result.drag == 0.0 }
 
-  drag = parse_drag(first_line[53..61]) else fail Problem.bad_field("drag term")
-  eccentricity = line[26..33].parse_digits(10) else fail Problem.bad_field("eccentricity")
-  revolutions = parse_decimal(line[52..63], 8) else fail Problem.bad_field("mean motion")
+  drag = parse_drag(first_line[53..61]) else fail Mistake.bad_field("drag term")
+  eccentricity = line[26..33].parse_digits(10) else fail Mistake.bad_field("eccentricity")
+  revolutions = parse_decimal(line[52..63], 8) else fail Mistake.bad_field("mean motion")
   values = Classical {
     inclination: parse_angle(line[8..16], 180.0, "inclination"),
     node: parse_angle(line[17..25], 360.0, "ascending node"),
     eccentricity: F64.from_decimal(eccentricity, -7),
     perigee: parse_angle(line[34..42], 360.0, "argument of perigee"),
     mean_anomaly: parse_angle(line[43..51], 360.0, "mean anomaly"),
-    mean_motion: revolutions * tau / minutes_per_day,
+    mean_motion: radians_per_minute(revolutions),
   }
 
-  Elements.of(values, drag) else fail Problem.bad_field("mean motion")
+  Elements.of(values, drag) else fail Mistake.bad_field("mean motion")
 }
 
 fn parse_angle(field: Str, max_degrees: F64, name: Str) -> F64 {
-  degrees = parse_decimal(field, 4) else fail Problem.bad_field(name)
-  if degrees > max_degrees { fail Problem.bad_field(name) }
+  degrees = parse_decimal(field, 4) else fail Mistake.bad_field(name)
+  if degrees > max_degrees { fail Mistake.bad_field(name) }
   degrees.to_radians()
 }
 
@@ -143,7 +142,7 @@ pub fn Tle.written(self, quantity: Quantity) -> Str {
 
 // All is the same but the columns of the six elements, those of a fitted drag term, and the
 // checksums.
-pub spec fn Tle.differs_only_in_elements(self, other: Tle, fitted: Choice) -> Bool {
+pub spec fn Tle.differs_only_in_elements_or_drag(self, other: Tle, fitted: Choice) -> Bool {
   @name == other.name
     and (fitted.has(:drag) or @first_line == other.first_line)
     and @first_line.bytes[..53] == other.first_line.bytes[..53]
@@ -202,7 +201,7 @@ pub spec fn Tle.has_zero_drag(self) -> Bool {
 // that it has room for. The columns of the rest are copied. Returns none if one can't be written,
 // as when the eccentricity would round up to one.
 pub fn Tle.with_elements(self, elements: Elements, fitted: Choice) -> Tle? {
-  claim if result is some(set) { set.differs_only_in_elements(self, fitted) }
+  claim if result is some(set) { set.differs_only_in_elements_or_drag(self, fitted) }
   claim if result is some(set) { set.keeps_what_is_held(self, fitted) }
   claim if result is some(set) and fitted.has(:drag) and elements.drag == 0.0 {
     set.has_zero_drag()

@@ -54,10 +54,10 @@ test "a damaged set is refused" {
 }
 
 test "each kind of damage has its own message" {
-  expect Problem.bad_line(2).text() == "element line 2 must begin with 2 and have 69 characters"
-  expect Problem.bad_checksum(1).text() == "element line 1 has the wrong checksum"
-  expect Problem.different_satellites.text() == "the two lines have different catalog numbers"
-  expect Problem.bad_field("epoch").text() == "the epoch isn't valid"
+  expect Mistake.bad_line(2).text() == "element line 2 must begin with 2 and have 69 characters"
+  expect Mistake.bad_checksum(1).text() == "element line 1 has the wrong checksum"
+  expect Mistake.different_satellites.text() == "the two lines have different catalog numbers"
+  expect Mistake.bad_field("epoch").text() == "the epoch isn't valid"
 }
 
 test "a set with any one character changed is refused, or else kept as it is" {
@@ -88,7 +88,7 @@ test "elements that would round to something other than an ellipse aren't writte
 }
 
 // Each is a count of the last digit that its columns have room for.
-type Tilt = Int where 0 <= it <= 1_800_000
+type Inclination = Int where 0 <= it <= 1_800_000
 type Angle = Int where 0 <= it < 3_600_000
 type Shape = Int where 0 <= it <= 9_999_999
 type Motion = Int where 1 <= it <= 9_999_999_999
@@ -98,14 +98,14 @@ fn with_point(digits: Int, places: Int) -> Text {
 }
 
 test "each element is rounded to the nearest digit, in its own columns, and read from there" (
-  tilt: Tilt,
+  inclination: Inclination,
   angles: [Angle; 3],
   shape: Shape,
   motion: Motion,
 ) {
   off = each(-0.49, 0.0, 0.49)
   set = with_values(Classical {
-    inclination: ((F64(tilt) + off) / 1e4).to_radians(),
+    inclination: ((F64(inclination) + off) / 1e4).to_radians(),
     node: ((F64(angles[0]) + off) / 1e4).to_radians(),
     eccentricity: (F64(shape) + off).abs() / 1e7,
     perigee: ((F64(angles[1]) + off) / 1e4).to_radians(),
@@ -116,7 +116,7 @@ test "each element is rounded to the nearest digit, in its own columns, and read
   line = set.lines()[1]
   values = set.elements.values
   for (from, digits, radians) in [
-    (8, Int(tilt), values.inclination),
+    (8, Int(inclination), values.inclination),
     (17, Int(angles[0]), values.node),
     (34, Int(angles[1]), values.perigee),
     (43, Int(angles[2]), values.mean_anomaly),

@@ -5,7 +5,7 @@
 // motion too.
 import math { pi, tau }
 import extra/dual { Dual, Elementary }
-import ./elements { Classical, Elements, constant }
+import ./elements { Classical, Elements, constant, radians_per_minute }
 import ./leads { lead }
 import ./normal_equations { NormalEquations }
 import ./residuals { Model }
@@ -13,9 +13,9 @@ import ./sampling
 import ./sgp4
 import ./sightings { Sighting }
 
-// In radians a minute. A burn gives up to 0.1 revolutions a day, and a low satellite has come down
-// before drag gives it one more.
-const max_change = 1.1 * tau / 1440.0
+// A burn gives up to 0.1 revolutions a day, and a low satellite has come down before drag gives it
+// one more.
+const max_change = radians_per_minute(revolutions_per_day: 1.1)
 
 // With this many passes to choose from, any two may be blunders.
 const marked_passes = 5

@@ -148,7 +148,7 @@ pub fn before_raising(truth: Tle, extra_revolutions_per_day: F64) -> Tle {
   with_values(truth, Classical { ..values, mean_motion })
 }
 
-// Returns a low orbit of any tilt that the watcher can see, whose perigee is over 300 km up.
+// Returns a low orbit of any inclination that the watcher can see, whose perigee is over 300 km up.
 pub fn draw_low_orbit(edit rng: random.Rng) -> Tle {
   revolutions_per_day = 12.0 + 3.6 * rng.float()
   radius_km = 42_241.0 / revolutions_per_day.pow(2.0 / 3.0)
