@@ -56,7 +56,7 @@ test "whatever is chosen is led back to the truth, and the rest is untouched" {
 test "noisy sightings are fitted at least as well as the truth fits them" {
   truth = tle.parse(samples.delta_debris)
   problem =
-    problem_for(truth, watcher.with_noise(watcher.exact_sightings(truth, 20), each(1, 2, 3)))
+    problem_for(truth, watcher.with_noisy_angles(watcher.exact_sightings(truth, 20), each(1, 2, 3)))
   var fit = Fit(problem, watcher.drifted(truth, 1.0).elements)
   expect fit.refine()
   expect fit.total <= problem.total(truth.elements)

@@ -71,7 +71,7 @@ test "the printed totals are those of the printed sets, over the unmarked rows" 
   start = watcher.drifted(truth, 2.0).lines().join("\n")
 
   // They're out of order, and of three accuracies. Two are blunders.
-  var seen = watcher.with_noise(watcher.exact_sightings(truth, 14), 1).reversed()
+  var seen = watcher.with_noisy_angles(watcher.exact_sightings(truth, 14), 1).reversed()
   for index in 0..seen.size { seen[index].accuracy = [0.05, 0.1, 0.3][index % 3] }
   for index in [0, 8] { seen[index].seen.elevation -= 5.0 }
   lines = seen.map(it => "{file_of([it]).trim_end()} {it.accuracy}\n")
@@ -95,7 +95,7 @@ test "the printed totals are those of the printed sets, over the unmarked rows" 
 }
 
 test "one pass, or one moment, gets a warning, and two passes don't" with scenarios {
-  two_passes = watcher.sightings_of_passes(tle.parse(samples.delta_debris), 0, 2)
+  two_passes = watcher.daily_passes(tle.parse(samples.delta_debris), 0, 2)
   seen = each(two_passes, copy two_passes[..6], List.filled(3, two_passes[0]))
   with_tool(() => {
     write_file("seen", file_of(seen))
@@ -200,7 +200,7 @@ test "passes are looked for from now, unless a time is given" with scenarios {
 }
 
 test "an option that's left out has the default that README.md gives" with scenarios {
-  seen = watcher.with_noise(watcher.exact_sightings(tle.parse(samples.delta_debris), 6), 1)
+  seen = watcher.with_noisy_angles(watcher.exact_sightings(tle.parse(samples.delta_debris), 6), 1)
   command = "start.tle seen --latitude 35 --longitude -80 --from 2006-06-29T00:00:00Z"
   with_tool(() => {
     write_file("seen", file_of(seen))
@@ -270,7 +270,7 @@ test "a satellite that was raised is fitted past the end of its old elements" wi
   truth = tle.parse(watcher.sinking)
 
   // The old elements come down between the second pass and the third.
-  seen = watcher.sightings_of_passes(truth, 0, 2) + watcher.sightings_of_passes(truth, 5, 1)
+  seen = watcher.daily_passes(truth, 0, 2) + watcher.daily_passes(truth, 5, 1)
   with_tool(() => {
     write_file("old.tle", watcher.before_raising(truth, 0.06).lines().join("\n"))
     write_file("seen", file_of(seen))
@@ -361,7 +361,7 @@ test "an empty or unknown name is refused, naming the option" with scenarios {
 test "whether one pass pins the orbit down depends on what's fitted" with scenarios {
   (list, is_pinned) = each(("anomaly,node", true), ("anomaly,motion,eccentricity,perigee", false))
   with_tool(() => {
-    write_file("seen", file_of(watcher.sightings_of_passes(tle.parse(samples.delta_debris), 0, 1)))
+    write_file("seen", file_of(watcher.daily_passes(tle.parse(samples.delta_debris), 0, 1)))
     output = run_command("start.tle seen {site} --days 0 --fit {list}").stdout
     expect output.contains("\nNo timing is given, as it depends on what was held: ") == is_pinned
     expect output.contains("\nWarning: these sightings don't pin down the orbit") != is_pinned
@@ -370,7 +370,8 @@ test "whether one pass pins the orbit down depends on what's fitted" with scenar
 
 test "residuals, totals and passes are those of the printed set" with scenarios {
   truth = watcher.with_drag(tle.parse(samples.delta_debris), 1.2345e-3)
-  seen = watcher.with_noise(watcher.sightings_after(truth, [(0.0, 3), (5.0, 3), (9.0, 3)]), 1)
+  seen =
+    watcher.with_noisy_angles(watcher.sightings_after(truth, [(0.0, 3), (5.0, 3), (9.0, 3)]), 1)
   list = each("drag", "anomaly,node,drag")
   options = "seen {site} --from 2006-07-05T00:00:00Z --days 10"
   with_tool(() => {

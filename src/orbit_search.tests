@@ -15,7 +15,7 @@ test "the nearest mean motion that fits is kept, but not a nearer one that doesn
   (turns_off, nearest) = each((0.0, 0.0), (0.45, 0.0), (0.55, 1.0), (-1.45, -1.0), (-1.55, -2.0))
   (accuracy, kept) = each((1.0, nearest), (0.001, 0.0))
   start = watcher.before_burn(truth, turns_off * turn, 1.0).elements
-  found = run(watcher.model_for(truth), start, watcher.with_accuracy(exact, accuracy))
+  found = run(watcher.model_for(truth), start, watcher.with_stated_accuracy(exact, accuracy))
   expect (revolutions_off(truth, found) / turn).is_near(kept, 0.05)
   expect not found.is_outlier.has(true)
 }
@@ -30,7 +30,7 @@ test "one pass, or a start that needs no search, is fitted just as it would be w
     (copy [(0.0, 30), (1.0, 30), (3.0, 30)][..], 0.001),
   )
 
-  sightings = watcher.with_noise(watcher.sightings_after(truth, plan), 1)
+  sightings = watcher.with_noisy_angles(watcher.sightings_after(truth, plan), 1)
   start = watcher.before_burn(truth, error, 0.1).elements
   sample = sampling.sample(start, sightings)
   var from_start = openings.fit_from(model, start, sample else sightings)
@@ -45,7 +45,7 @@ test "two glimpses count beside a pass that was filmed" {
   truth = tle.parse(samples.round_orbit)
   exact = watcher.sightings_after(truth, [(0.0, 3), (2.5, 300), (6.0, 3)])
   start = watcher.before_burn(truth, each(-0.1, 0.07), 3.0).elements
-  found = run(watcher.model_for(truth), start, watcher.with_noise(exact, 1))
+  found = run(watcher.model_for(truth), start, watcher.with_noisy_angles(exact, 1))
   expect revolutions_off(truth, found).abs() < 1e-4
   expect not found.is_outlier[..3].has(true) and not found.is_outlier[303..].has(true)
 }
@@ -67,7 +67,7 @@ test "glimpses count beside a pass that was filmed when the drag term is fitted 
   set_time_limit(120s)
   truth = watcher.with_drag(tle.parse(samples.delta_debris), 2e-3)
   plan = [(0.0, 3), (2.5, 300), (4.0, 3), (9.0, 3), (11.0, 1), (13.0, 3)]
-  var sightings = watcher.with_noise(watcher.sightings_after(truth, plan), 1)
+  var sightings = watcher.with_noisy_angles(watcher.sightings_after(truth, plan), 1)
   sightings[100].seen.elevation += 3.0
   start = watcher.before_burn(watcher.with_drag(truth, 0.0), each(-0.1, 0.0, 0.07), 3.0).elements
   found = run(watcher.model_for(truth, watcher.choose("elements,drag")), start, sightings)

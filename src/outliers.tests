@@ -25,7 +25,7 @@ fn outlier_lines(judgment: Judgment) -> List<Int> {
 
 test "blunders are found, and don't pull the orbit, however far it has drifted" {
   truth = tle.parse(each(samples.vanguard, samples.delta_debris))
-  var sightings = watcher.with_noise(watcher.exact_sightings(truth, 18), 1)
+  var sightings = watcher.with_noisy_angles(watcher.exact_sightings(truth, 18), 1)
   blunder = each(Blunder.all)
   for index in [0, 7, 17] { spoil(edit sightings[index], blunder) }
 
@@ -39,7 +39,8 @@ test "blunders are found, and don't pull the orbit, however far it has drifted" 
 
 test "honest sightings are all kept, even if they're less accurate than they say" {
   truth = tle.parse(samples.delta_debris)
-  var sightings = watcher.with_noise(watcher.exact_sightings(truth, each(3, 4, 20)), each(1, 2))
+  var sightings =
+    watcher.with_noisy_angles(watcher.exact_sightings(truth, each(3, 4, 20)), each(1, 2))
   accuracy = each(watcher.accuracy, watcher.accuracy / 10.0)
   for edit sighting in sightings { sighting.accuracy = accuracy }
 
@@ -67,7 +68,7 @@ test "a sighting from after the satellite came down is an outlier" {
 
 test "blunders that hide behind larger ones are found by judging again" {
   truth = tle.parse(samples.delta_debris)
-  var sightings = watcher.with_noise(watcher.exact_sightings(truth, 18), 1)
+  var sightings = watcher.with_noisy_angles(watcher.exact_sightings(truth, 18), 1)
   sightings[2].seen.elevation += 25.0
   sightings[9].seen.elevation += 5.0
   sightings[14].seen.elevation += 0.5
@@ -96,7 +97,7 @@ test "the outliers are those that the last fit misses, even when it's a close ca
   // With seeds 1 and 17, the first fit of the kept sightings overturns a verdict.
   (pass_count, index, degrees) = each((2, 0, 0.2), (3, 2, 0.3))
   var sightings =
-    watcher.with_noise(watcher.sightings_of_passes(truth, 0, pass_count), u64(each(0..20)))
+    watcher.with_noisy_angles(watcher.daily_passes(truth, 0, pass_count), u64(each(0..20)))
   sightings[index].seen.elevation += degrees
 
   judgment = fit_from(model, watcher.drifted(truth, 5.0).elements, sightings)

@@ -12,6 +12,7 @@ test "elements contend if their total is within 9 of the best, or they miss by a
   // The truth's total is zero, and the stated accuracy sets the rival's.
   (share, is_contender) = each((0.99, true), (1.01, false))
   total = misses(model, rival, exact).sum(miss => miss * miss)
-  sightings = watcher.with_accuracy(exact, watcher.accuracy * (total / (share * limit)).sqrt())
+  sightings =
+    watcher.with_stated_accuracy(exact, watcher.accuracy * (total / (share * limit)).sqrt())
   expect find_contenders(model, [rival, truth.elements], sightings) == [is_contender, true]
 }

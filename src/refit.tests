@@ -6,29 +6,25 @@ import ./report
 import ./samples
 import ./sky { Direction }
 import ./tle
-import ./watcher
+import ./watcher { site }
 
 test "exact sightings give back the true set, digit for digit" {
   truth = tle.parse(each(samples.vanguard, samples.delta_debris, samples.low_perigee))
   start = each(truth, watcher.drifted(truth, 30.0))
-  refit = run(start, watcher.model_for(truth).site, watcher.exact_sightings(truth, 12))
+  refit = run(start, watcher.site, watcher.exact_sightings(truth, 12))
   expect refit.refitted.lines() == truth.lines()
 }
 
 test "high orbits are recovered too" {
   truth = tle.parse(each(samples.flat_transfer, samples.molniya, samples.geostationary))
-  refit = run(
-    watcher.drifted(truth, 10.0),
-    watcher.model_for(truth).site,
-    watcher.exact_sightings(truth, 12),
-  )
+  refit = run(watcher.drifted(truth, 10.0), watcher.site, watcher.exact_sightings(truth, 12))
   expect watcher.worst_error_km(truth, refit.refitted.elements) < 0.1
 }
 
 test "two passes are enough, even two months after the epoch" {
   truth = tle.parse(samples.delta_debris)
-  sightings = watcher.with_noise(watcher.sightings_of_passes(truth, 60, 2), each(1, 2, 3))
-  refit = run(watcher.drifted(truth, 10.0), watcher.model_for(truth).site, sightings)
+  sightings = watcher.with_noisy_angles(watcher.daily_passes(truth, 60, 2), each(1, 2, 3))
+  refit = run(watcher.drifted(truth, 10.0), watcher.site, sightings)
   expect refit.has_converged and not refit.is_outlier.has(true)
   expect refit.kept.total(refit.refitted.elements) <= refit.kept.total(truth.elements)
 }
@@ -36,12 +32,11 @@ test "two passes are enough, even two months after the epoch" {
 test "too few sightings are refused" {
   truth = tle.parse(samples.vanguard)
   sightings = watcher.exact_sightings(truth, each(0, 2))
-  expect run(truth, watcher.model_for(truth).site, sightings) fails :too_few_sightings(_, _)
+  expect run(truth, watcher.site, sightings) fails :too_few_sightings(_, _)
 }
 
 test "it takes half as many sightings as things are fitted, rounded up" {
   truth = tle.parse(samples.vanguard)
-  site = watcher.model_for(truth).site
   (list, fewest) = each(
     ("drag", 1),
     ("anomaly,node", 1),
@@ -52,7 +47,7 @@ test "it takes half as many sightings as things are fitted, rounded up" {
   )
 
   fitted = watcher.choose(list)
-  expect run(truth, site, watcher.exact_sightings(truth, fewest), fitted).refitted == truth
+  expect run(truth, watcher.site, watcher.exact_sightings(truth, fewest), fitted).refitted == truth
   expect run(
     truth,
     site,
@@ -66,7 +61,7 @@ test "whatever is chosen, the true set comes back digit for digit, in spite of a
   fitted = watcher.choice_number(each(1..128))
   var sightings = watcher.exact_sightings(truth, 12)
   sightings[4].seen.elevation += 3.0
-  refit = run(watcher.wrong_in(truth, fitted), watcher.model_for(truth).site, sightings, fitted)
+  refit = run(watcher.wrong_in(truth, fitted), watcher.site, sightings, fitted)
   expect refit.refitted.lines() == truth.lines()
   expect refit.is_outlier == List.filled_by(12, index => index == 4)
 }
@@ -89,16 +84,15 @@ test "the satellite may start anywhere along its orbit, if what's wrong is fitte
   fitted = watcher.choose(quantity.name + others)
   wrong = truth.elements.plus(quantity, amount * each(-2.5, 1.0, 2.0)) else panic("not an ellipse")
   start = truth.with_elements(wrong, fitted) else panic("can't be written")
-  expect run(start, watcher.model_for(truth).site, sightings, fitted).refitted.lines()
-    == truth.lines()
+  expect run(start, watcher.site, sightings, fitted).refitted.lines() == truth.lines()
 }
 
 test "the elements make up for the digits that a heavy drag term loses" {
   truth = watcher.with_drag(tle.parse(samples.delta_debris), 1.2345e-3)
   exact = watcher.sightings_after(truth, [(40.0, 3), (42.0, 3), (45.0, 3), (49.0, 3)])
-  sightings = watcher.with_noise(exact, each(1, 2, 3))
+  sightings = watcher.with_noisy_angles(exact, each(1, 2, 3))
   model = watcher.model_for(truth, watcher.choose(each("elements,drag", "anomaly,motion,drag")))
-  refit = run(truth, model.site, sightings, model.fitted)
+  refit = run(truth, watcher.site, sightings, model.fitted)
   unrounded = orbit_search.run(model, truth.elements, sightings).fit
 
   // Rounding the drag term alone can cost over 100 here, and rounding the six elements 0.15.
@@ -109,7 +103,7 @@ test "elements that have come down before the sightings are refused" {
   truth = tle.parse(samples.low_perigee)
   var sightings = watcher.exact_sightings(truth, 5)
   for edit sighting in sightings { sighting.moment += 24h * 3650 }
-  expect run(truth, watcher.model_for(truth).site, sightings) fails :no_position(1)
+  expect run(truth, watcher.site, sightings) fails :no_position(1)
 }
 
 test "elements that lose too many sightings are refused, short of three good passes of three" {
@@ -122,26 +116,25 @@ test "elements that lose too many sightings are refused, short of three good pas
     (copy [(0.0, 3), (4.0, 3), (5.0, 3)][..], watcher.accuracy / 20.0),
   )
 
-  noisy = watcher.with_noise(watcher.sightings_after(truth, plan), 1)
-  sightings = watcher.with_accuracy(noisy, stated_accuracy)
-  expect run(start, watcher.model_for(truth).site, sightings) fails :no_position(4)
+  noisy = watcher.with_noisy_angles(watcher.sightings_after(truth, plan), 1)
+  sightings = watcher.with_stated_accuracy(noisy, stated_accuracy)
+  expect run(start, watcher.site, sightings) fails :no_position(4)
 }
 
 test "when old elements come down too soon, a good fit is given and a bad one never is" {
   truth = tle.parse(watcher.sinking)
   model = watcher.model_for(truth)
-  exact =
-    watcher.sightings_of_passes(truth, 0, each(2, 3)) + watcher.sightings_of_passes(truth, 5, 1)
-  sightings = watcher.with_noise(exact, 1)
+  exact = watcher.daily_passes(truth, 0, each(2, 3)) + watcher.daily_passes(truth, 5, 1)
+  sightings = watcher.with_noisy_angles(exact, 1)
   close = 2.0 * F64(2 * sightings.size)  // twice what the noise explains
   start = watcher.before_raising(truth, 0.05 + 0.005 * F64(each(0..10)))
-  refit = run(start, model.site, sightings)
+  refit = run(start, watcher.site, sightings)
   expect refit.kept.total(refit.refitted.elements) < close
 
   // No orbit fits these within four times what they state.
-  overstated = watcher.with_accuracy(sightings, watcher.accuracy / 10.0)
+  overstated = watcher.with_stated_accuracy(sightings, watcher.accuracy / 10.0)
   if refit.kept.total(start.elements) == F64.infinity() {
-    expect run(start, model.site, overstated) fails :no_position(_)
+    expect run(start, watcher.site, overstated) fails :no_position(_)
   }
 }
 
@@ -151,11 +144,11 @@ test "when old elements come down too soon, it's the rounded fit that has to be 
   start = watcher.before_raising(truth, 0.06)
 
   // An orbit that's a millisecond late fits these exactly, but a TLE has too few digits for it.
-  var sightings = watcher.with_accuracy(exact, 1e-5)
+  var sightings = watcher.with_stated_accuracy(exact, 1e-5)
   for edit sighting in sightings { sighting.moment += 1ms }
   unrounded = orbit_search.run(watcher.model_for(truth), start.elements, sightings).fit
   expect closeness.is_close(unrounded.total, unrounded.problem.sightings.size)
-  expect run(start, watcher.model_for(truth).site, sightings) fails :no_position(13)
+  expect run(start, watcher.site, sightings) fails :no_position(13)
 }
 
 data Nonsense { minute: i16, azimuth: u8, elevation: i8 }
@@ -178,7 +171,7 @@ test "sightings that fit no orbit still give a valid set that's no worse" (
   set_time_limit(120s)
   start = tle.parse(samples.delta_debris)
   sightings = nonsense.map(it => it.sighting(start.epoch))
-  refit = run(start, watcher.model_for(start).site, sightings)
+  refit = run(start, watcher.site, sightings)
   printed = tle.parse(refit.refitted.lines().join("\n"))
   expect refit.kept.total(printed.elements) <= refit.kept.total(start.elements)
 }
@@ -199,8 +192,7 @@ test "whatever is chosen, sightings that fit no orbit give a set that's no worse
 
   fitted = watcher.choice_number(number)
   no_negative_drag = fitted.has(:drag) and each(false, true)
-  site = watcher.model_for(start).site
-  refit = run(start, site, sightings, fitted, no_negative_drag) catch :unwritable { return }
+  refit = run(start, watcher.site, sightings, fitted, no_negative_drag) catch :unwritable { return }
   if no_negative_drag { expect refit.refitted.elements.drag >= 0.0 }
 
   printed = tle.parse(refit.refitted.lines().join("\n"))
@@ -217,9 +209,8 @@ fn expect_as_good_as_from_truth(
   sightings: [Sighting],
   list: Str = "elements",
 ) {
-  site = watcher.model_for(truth).site
-  wanted = run(truth, site, sightings, watcher.choose(list))
-  found = run(start, site, sightings, watcher.choose(list))
+  wanted = run(truth, watcher.site, sightings, watcher.choose(list))
+  found = run(start, watcher.site, sightings, watcher.choose(list))
   expect found.is_outlier == wanted.is_outlier
   expect found.kept.total(found.refitted.elements)
     < wanted.kept.total(wanted.refitted.elements) + 0.1
@@ -231,7 +222,7 @@ test "a mean motion up to 0.1 off fits three passes in a week as well as the rig
   first_day = [0.0, 3.0, 40.0][rng.below(3)]
   days = List.filled_by(rng.between(3, 5), _ => first_day + 6.0 * rng.float()).sorted_by(day => day)
   exact = watcher.sightings_after(truth, days.map(day => (day, rng.between(3, 5))))
-  var sightings = watcher.with_noise(exact, rng.next())
+  var sightings = watcher.with_noisy_angles(exact, rng.next())
   rng.shuffle(edit sightings)
   if rng.chance(0.3) { sightings[0].seen.elevation += 3.0 }
   if rng.chance(0.3) { sightings[1].moment += 24h * [1, 30, 365][rng.below(3)] }
@@ -251,7 +242,7 @@ test "three passes of three are fitted however soon the old elements come down" 
   days = List.filled_by(3, _ => 2.0 + 3.0 * rng.float()).sorted_by(day => day)
   exact = watcher.sightings_after(truth, days.map(day => (day, 3)))
   start = watcher.before_burn(truth, 0.06 + 0.04 * rng.float(), tau * rng.float())
-  expect_as_good_as_from_truth(truth, start, watcher.with_noise(exact, rng.next()))
+  expect_as_good_as_from_truth(truth, start, watcher.with_noisy_angles(exact, rng.next()))
 }
 
 test "six passes in two weeks are fitted as well from no drag, or twice the true one" {
@@ -266,7 +257,7 @@ test "six passes in two weeks are fitted as well from no drag, or twice the true
   expect_as_good_as_from_truth(
     truth,
     watcher.drifted(start, 360.0 * rng.float()),
-    watcher.with_noise(exact, rng.next()),
+    watcher.with_noisy_angles(exact, rng.next()),
     "elements,drag",
   )
 }
@@ -279,7 +270,7 @@ test "with the drag term fitted too, four passes in a week find the orbit after 
   truth = watcher.with_decay(watcher.draw_low_orbit(edit rng), decay, first_day + 7.0)
   days = List.filled_by(4, _ => first_day + 6.0 * rng.float()).sorted_by(day => day)
   exact = watcher.sightings_after(truth, days.map(day => (day, 3)))
-  var sightings = watcher.with_noise(exact, rng.next())
+  var sightings = watcher.with_noisy_angles(exact, rng.next())
   if rng.chance(0.3) { sightings[rng.below(12)].seen.elevation += 3.0 }
 
   start = watcher.with_drag(truth, [0.0, 1.0, 2.0][rng.below(3)] * truth.elements.drag)
@@ -295,7 +286,7 @@ test "the drag term is found though twice it would bring the satellite down befo
   start = watcher.with_drag(truth, 0.04)
   model = watcher.model_for(truth, watcher.choose(each("elements,drag", "drag")))
   expect model.residuals(start.elements, sightings).count(it => it is none) > 9
-  expect run(start, model.site, sightings, model.fitted).refitted.lines() == truth.lines()
+  expect run(start, watcher.site, sightings, model.fitted).refitted.lines() == truth.lines()
 }
 
 test "a mean motion or a drag term that's whole turns off is found with the rest held" {
@@ -304,8 +295,7 @@ test "a mean motion or a drag term that's whole turns off is found with the rest
   fitted = watcher.choose(each("motion", "drag", "anomaly,motion", "anomaly,drag", "motion,drag"))
   wrong = watcher.with_drag(watcher.before_burn(truth, -0.08, 2.0), 0.0)
   start = truth.with_elements(wrong.elements, fitted) else panic("can't be written")
-  expect run(start, watcher.model_for(truth).site, sightings, fitted).refitted.lines()
-    == truth.lines()
+  expect run(start, watcher.site, sightings, fitted).refitted.lines() == truth.lines()
 }
 
 test "a starting set that beats any with no drag is given back, with its own outliers" {
@@ -315,7 +305,7 @@ test "a starting set that beats any with no drag is given back, with its own out
   // With no drag, the others are so far off that this blunder doesn't stand out.
   sightings[4].seen.elevation += 0.5
   fitted = watcher.choose(each("drag", "anomaly,drag", "anomaly,motion,drag"))
-  refit = run(truth, watcher.model_for(truth).site, sightings, fitted, no_negative_drag: true)
+  refit = run(truth, watcher.site, sightings, fitted, no_negative_drag: true)
   expect refit.refitted == truth and refit.excessive_miss() is none
   expect refit.is_outlier == List.filled_by(15, index => index == 4)
 }
@@ -325,7 +315,7 @@ test "a negative drag term in the starting set gives way to zero if that fits be
   start = watcher.with_drag(truth, -1e-4)
   sightings = watcher.exact_sightings(truth, 12)
   fitted = watcher.choose(each("drag", "elements,drag"))
-  refit = run(start, watcher.model_for(truth).site, sightings, fitted, no_negative_drag: true)
+  refit = run(start, watcher.site, sightings, fitted, no_negative_drag: true)
   expect refit.refitted.written(:drag) == " 00000-0"
 }
 
@@ -336,19 +326,19 @@ test "stopping at zero changes only a negative term, and does as well as typing 
   truth = watcher.with_decay(watcher.draw_low_orbit(edit rng), decay, 5.0)
   days = List.filled_by(4, _ => 5.0 * rng.float()).sorted_by(day => day)
   sightings =
-    watcher.with_noise(watcher.sightings_after(truth, days.map(day => (day, 3))), rng.next())
+    watcher.with_noisy_angles(watcher.sightings_after(truth, days.map(day => (day, 3))), rng.next())
   burned = watcher.before_burn(truth, [0.001, 0.08][rng.below(2)], tau * rng.float())
   start = watcher.with_drag(burned, truth.elements.drag.abs())
-  (site, fitted) = (watcher.model_for(truth).site, watcher.choose("elements,drag"))
+  fitted = watcher.choose("elements,drag")
 
-  free = run(start, site, sightings, fitted)
-  found = run(start, site, sightings, fitted, no_negative_drag: true)
+  free = run(start, watcher.site, sightings, fitted)
+  found = run(start, watcher.site, sightings, fitted, no_negative_drag: true)
   if free.refitted.elements.drag >= 0.0 {
     expect report.of_refit(found) == report.of_refit(free)
     return
   }
 
-  by_hand = run(watcher.with_drag(start, 0.0), site, sightings)
+  by_hand = run(watcher.with_drag(start, 0.0), watcher.site, sightings)
   expect found.refitted.written(:drag) == " 00000-0" and found.is_outlier == by_hand.is_outlier
   expect found.kept.total(found.refitted.elements)
     < by_hand.kept.total(by_hand.refitted.elements) + 0.1
@@ -361,14 +351,14 @@ test "whatever is chosen, the option leaves a held drag term negative, and stops
   start = watcher.wrong_in(watcher.with_drag(truth, -1e-4), fitted)
   if not fitted.has(:drag) {
     sightings = watcher.exact_sightings(watcher.with_drag(truth, -1e-4), 6)
-    refit = run(start, watcher.model_for(truth).site, sightings, fitted, no_negative_drag: true)
+    refit = run(start, watcher.site, sightings, fitted, no_negative_drag: true)
     expect refit.refitted.lines() == watcher.with_drag(truth, -1e-4).lines()
     return
   }
 
   var sightings = watcher.exact_sightings(truth, 12)
   sightings[4].seen.elevation += 3.0
-  refit = run(start, watcher.model_for(truth).site, sightings, fitted, no_negative_drag: true)
+  refit = run(start, watcher.site, sightings, fitted, no_negative_drag: true)
   expect refit.refitted.written(:drag) == " 00000-0"
   expect refit.is_outlier == List.filled_by(12, index => index == 4)
   expect refit.kept.total(refit.refitted.elements)
@@ -383,11 +373,11 @@ test "the outliers are those that zero misses, and the stopped term limits how m
   // left out of four sightings but not of three.
   (early, left_out) = each((3, 1), (2, 0))
   exact = watcher.sightings_after(truth, [(0.0, early), (20.0, 1)])
-  sightings = watcher.with_accuracy(exact, 0.01)
-  (site, fitted) = (watcher.model_for(truth).site, watcher.choose("anomaly,node,drag"))
-  expect not run(start, site, sightings, fitted).is_outlier.has(true)
+  sightings = watcher.with_stated_accuracy(exact, 0.01)
+  fitted = watcher.choose("anomaly,node,drag")
+  expect not run(start, watcher.site, sightings, fitted).is_outlier.has(true)
 
-  refit = run(start, site, sightings, fitted, no_negative_drag: true)
+  refit = run(start, watcher.site, sightings, fitted, no_negative_drag: true)
   expect refit.refitted.written(:drag) == " 00000-0"
   expect refit.is_outlier.count(it => it) == left_out and not refit.is_outlier[..early].has(true)
 }
@@ -397,12 +387,12 @@ test "when old elements come down too soon, it's the set with zero drag that has
   truth = watcher.with_drag(tle.parse(watcher.sinking), drag)
   start = watcher.with_drag(truth, 4e-3)
   sightings = watcher.sightings_after(truth, [(0.0, 3), (3.0, 3), (4.0, 3), (6.0, 3)])
-  (site, fitted) = (watcher.model_for(truth).site, watcher.choose("drag"))
-  expect run(start, site, sightings, fitted).refitted == truth
+  fitted = watcher.choose("drag")
+  expect run(start, watcher.site, sightings, fitted).refitted == truth
   if is_close {
-    expect run(start, site, sightings, fitted, true).refitted.written(:drag) == " 00000-0"
+    expect run(start, watcher.site, sightings, fitted, true).refitted.written(:drag) == " 00000-0"
   } else {
-    expect run(start, site, sightings, fitted, true) fails :no_position(4)
+    expect run(start, watcher.site, sightings, fitted, true) fails :no_position(4)
   }
 }
 
@@ -413,10 +403,10 @@ test "however old the epoch, the printed total is within 1 of the best unrounded
   truth = watcher.with_drag(watcher.draw_low_orbit(edit rng), [0.0, 1e-5, 1e-4][rng.below(3)])
   days = List.filled_by(3, _ => age + 5.0 * rng.float()).sorted_by(day => day)
   exact = watcher.sightings_after(truth, days.map(day => (day, 3)))
-  sightings = watcher.as_accurate_as(exact, 0.002, rng.next())
+  sightings = watcher.with_noise_as_stated(exact, 0.002, rng.next())
   fitted = watcher.choose(["elements", "elements", "anomaly,node,motion"][rng.below(3)])
   start = watcher.before_burn(truth, 0.001, rng.float())
-  refit = run(start, watcher.model_for(truth).site, sightings, fitted)
+  refit = run(start, watcher.site, sightings, fitted)
 
   var best = Fit(refit.kept, truth.elements)
   expect best.refine() and refit.is_outlier.count(it => it) == 0
@@ -452,9 +442,9 @@ fn expect_no_worse_than_without(
   late: Duration,
 ) {
   model = watcher.model_for(start)
-  without = run(start, model.site, sightings[..from] + sightings[to..]).refitted
+  without = run(start, watcher.site, sightings[..from] + sightings[to..]).refitted
   for edit sighting in sightings[from..to] { sighting.moment += late }
-  found = run(start, model.site, sightings).refitted
+  found = run(start, watcher.site, sightings).refitted
   expect not is_clearly_worse(model, found.elements, without.elements, sightings)
 }
 
@@ -465,7 +455,8 @@ test "with a pass mistimed as a whole, the answer is never clearly worse than th
   days = List.filled_by([4, 4, 4, 5, 8][rng.below(5)], _ => 6.0 * rng.float()).sorted_by(day => day)
   plan = days.map(day => (day, [3, 3, 3, 4, 5, 40][rng.below(6)]))
   accuracy = [0.002, 0.015, 0.1][rng.below(3)]
-  sightings = watcher.as_accurate_as(watcher.sightings_after(truth, plan), accuracy, rng.next())
+  sightings =
+    watcher.with_noise_as_stated(watcher.sightings_after(truth, plan), accuracy, rng.next())
   start = watcher.before_burn(truth, [0.001, 0.1, -0.06][rng.below(3)], tau * rng.float())
 
   pass = rng.below(plan.size)
@@ -499,8 +490,8 @@ test "from any flat plane, a geostationary orbit is fitted as well as by the tru
     plan.extend([(day, 1), (day + 0.125, 1), (day + 0.25, 1)])
   }
 
-  sightings = watcher.as_accurate_as(watcher.sightings_after(truth, plan), 0.002, rng.next())
-  refit = run(start, watcher.model_for(truth).site, sightings)
+  sightings = watcher.with_noise_as_stated(watcher.sightings_after(truth, plan), 0.002, rng.next())
+  refit = run(start, watcher.site, sightings)
   expect not refit.is_outlier.has(true)
   expect refit.kept.total(refit.refitted.elements) < refit.kept.total(truth.elements) + 0.5
 }
@@ -511,7 +502,7 @@ test "a mistimed pass is left out even if each was seen in two bursts" {
   truth = watcher.draw_low_orbit(edit rng)
   filmed = watcher.sightings_after(truth, [0.0, 0.4, 4.0, 5.0].map(day => (day, 60)))
   exact = filmed.filter(it => (it.line_number + 2) % 60 < 6)
-  sightings = watcher.as_accurate_as(exact, 0.015, rng.next())
+  sightings = watcher.with_noise_as_stated(exact, 0.015, rng.next())
   from = 6 * rng.below(4)
   expect_no_worse_than_without(watcher.drifted(truth, 1.0), sightings, from, from + 6, 10s)
 }

@@ -47,7 +47,7 @@ test "whatever else is said, the tilt is warned of last, and exactly when it's o
   }
 
   fitted = watcher.choose(["elements", "inclination,node", "node"][rng.below(3)])
-  outcome = refit.run(start, watcher.model_for(truth).site, seen, fitted)
+  outcome = refit.run(start, watcher.site, seen, fitted)
   tilt = tilt_by_hand(start, outcome.refitted)
   expect of_refit(outcome).contains("tilted") == (tilt > 5.0)
   expect of_refit(outcome).contains("\n{wording(tilt)}\nResiduals") == (tilt > 5.0)
@@ -59,7 +59,7 @@ test "a tilt of just five degrees gets no warning, and one more in the last digi
   truth = with_plane(tle.parse(samples.round_orbit), inclination, 100.0)
   outcome = refit.run(
     with_plane(truth, inclination + gap, 100.0),
-    watcher.model_for(truth).site,
+    watcher.site,
     watcher.sightings_after(truth, [(0.0, 3)]),
     watcher.choose("inclination"),
   )

@@ -11,10 +11,10 @@ fn stated_timing(refit: Refit) -> F64? { seconds_per_day(refit.kept, refit.refit
 test "the timing uncertainty is the size of the real errors, even if the watcher overstates" {
   truth = tle.parse(samples.delta_debris)
   stated_accuracy = each(watcher.accuracy, watcher.accuracy / 10.0)
-  exact = watcher.with_accuracy(watcher.sightings_of_passes(truth, 0, 3), stated_accuracy)
+  exact = watcher.with_stated_accuracy(watcher.daily_passes(truth, 0, 3), stated_accuracy)
   var motion_squares = 0.0, timing_squares = 0.0
   for seed in 0..30 {
-    refit = run(truth, watcher.model_for(truth).site, watcher.with_noise(exact, u64(seed)))
+    refit = run(truth, watcher.site, watcher.with_noisy_angles(exact, u64(seed)))
     elements = refit.refitted.elements
     ratio = elements.values.mean_motion / truth.elements.values.mean_motion
     fraction = mean_motion_uncertainty(refit.kept, elements) else panic("not pinned down")
@@ -42,14 +42,18 @@ fn seconds_ahead(truth: Tle, elements: Elements, moment: Moment) -> F64 {
 
 test "with the drag term fitted, the timing and the next day's drift match the real errors" {
   truth = tle.parse(samples.delta_debris)
-  site = watcher.model_for(truth).site
 
   // The mean motion is far less sure at this distant epoch than in the day after the sightings.
   exact = watcher.sightings_after(truth, [(20.0, 4), (21.0, 4), (22.0, 4), (23.0, 4)])
   last = exact[15].moment
   var drift_squares = 0.0, timing_squares = 0.0
   for seed in 0..30 {
-    refit = run(truth, site, watcher.with_noise(exact, u64(seed)), watcher.choose("elements,drag"))
+    refit = run(
+      truth,
+      watcher.site,
+      watcher.with_noisy_angles(exact, u64(seed)),
+      watcher.choose("elements,drag"),
+    )
     elements = refit.refitted.elements
     fraction = mean_motion_uncertainty(refit.kept, elements) else panic("not pinned down")
 
@@ -68,12 +72,13 @@ test "with the drag term fitted, the timing and the next day's drift match the r
 
 test "no pass of the next day is much further off than the stated timing" {
   truth = tle.parse(each(samples.delta_debris, samples.vanguard, samples.molniya))
-  passes = watcher.sightings_of_passes(truth, each(0, 9, 20), each(2, 3, 5))
+  passes = watcher.daily_passes(truth, each(0, 9, 20), each(2, 3, 5))
   stated_accuracy = each(watcher.accuracy, watcher.accuracy / 10.0)
   for seed in 0..3 {
-    noisy = watcher.with_noise(watcher.with_accuracy(passes, stated_accuracy), u64(seed))
+    noisy =
+      watcher.with_noisy_angles(watcher.with_stated_accuracy(passes, stated_accuracy), u64(seed))
     sightings = if seed == 0 { noisy.reversed() } else { noisy }
-    refit = run(watcher.drifted(truth, 1.0), watcher.model_for(truth).site, sightings)
+    refit = run(watcher.drifted(truth, 1.0), watcher.site, sightings)
     stated = stated_timing(refit) else continue
     expect watcher.worst_timing_error(truth, refit.refitted.elements, sightings) < 5.0 * stated
   }
@@ -81,13 +86,14 @@ test "no pass of the next day is much further off than the stated timing" {
 
 test "the timing is given up to 30 s a day, and no further" {
   truth = tle.parse(samples.delta_debris)
-  site = watcher.model_for(truth).site
-  exact = watcher.sightings_of_passes(truth, 0, 2)
-  usual = stated_timing(run(truth, site, exact)) else panic("not pinned down")
+  exact = watcher.daily_passes(truth, 0, 2)
+  usual = stated_timing(run(truth, watcher.site, exact)) else panic("not pinned down")
 
   // For exact sightings, the uncertainty is in proportion to their stated accuracy.
-  just_under = run(truth, site, watcher.with_accuracy(exact, watcher.accuracy * 29.99 / usual))
-  just_over = run(truth, site, watcher.with_accuracy(exact, watcher.accuracy * 30.01 / usual))
+  just_under =
+    run(truth, watcher.site, watcher.with_stated_accuracy(exact, watcher.accuracy * 29.99 / usual))
+  just_over =
+    run(truth, watcher.site, watcher.with_stated_accuracy(exact, watcher.accuracy * 30.01 / usual))
   expect stated_timing(just_under) is some(seconds) and seconds.is_near(29.99, 1e-3)
   expect stated_timing(just_over) is none
 }

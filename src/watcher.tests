@@ -10,15 +10,16 @@ import ./sightings { Sighting }
 import ./sky { Direction, Site }
 import ./tle { Tle }
 
+pub const site = Site(35.0, -80.0, 90.0)
 pub const accuracy = 0.05
 
 pub fn model_for(set: Tle, fitted: Choice = choice.six_elements) -> Model {
-  Model { site: Site(35.0, -80.0, 90.0), epoch: set.epoch, fitted }
+  Model { site, epoch: set.epoch, fitted }
 }
 
 pub fn true_direction(truth: Tle, moment: Moment) -> Direction<F64> {
   position_km = Orbit(truth.epoch, truth.elements.drag, truth.elements.values).position_km(moment)
-  model_for(truth).site.direction_to(position_km else panic("it fell"), moment)
+  site.direction_to(position_km else panic("it fell"), moment)
 }
 
 // Returns exact sightings, spread over the three days after the epoch.
@@ -36,29 +37,48 @@ pub fn exact_sightings(truth: Tle, count: Int) -> List<Sighting> {
   })
 }
 
-// Returns six exact sightings from each of some passes about a day apart, from this day on.
-pub fn sightings_of_passes(truth: Tle, first_day: Int, pass_count: Int) -> List<Sighting> {
-  var sightings = List<Sighting>(), moment = Moment.from_ms(truth.epoch.ms()) + 24h * first_day
-  for _ in 0..pass_count {
-    while true_direction(truth, moment).elevation < 20.0 { moment += 30s }
-    for _ in 0..6 {
-      sightings.push(Sighting {
-        line_number: sightings.size + 1,
-        moment,
-        seen: true_direction(truth, moment),
-        accuracy,
-      })
+// Returns exact sightings of the first pass after each of these days, so many of each.
+pub fn sightings_after(truth: Tle, days_and_counts: [(F64, Int)]) -> List<Sighting> {
+  watch(truth, days_and_counts, Routine { min_elevation: 15.0, looks_every: 1m, rests_for: 1h })
+}
 
-      moment += 20s
+// Returns six exact sightings from each of some higher passes about a day apart, from this day on.
+pub fn daily_passes(truth: Tle, first_day: Int, pass_count: Int) -> List<Sighting> {
+  plan = List.filled(pass_count, (F64(first_day), 6))
+  watch(truth, plan, Routine { min_elevation: 20.0, looks_every: 30s, rests_for: 20h })
+}
+
+// The watcher waits until the satellite is high enough, follows it for two minutes, and then rests.
+// Some tests' seeds were picked for the passes that these numbers lead to.
+data Routine { min_elevation: F64, looks_every: Duration, rests_for: Duration }
+
+fn watch(truth: Tle, days_and_counts: [(F64, Int)], routine: Routine) -> List<Sighting> {
+  var sightings = List<Sighting>(), moment = Moment.from_ms(truth.epoch.ms())
+  for (day, count) in days_and_counts {
+    moment =
+      max(moment, Moment.from_ms(truth.epoch.ms() + (day * 86_400e3).to_int_clamped(0, 1 << 50)))
+    while true_direction(truth, moment).elevation < routine.min_elevation {
+      moment += routine.looks_every
     }
 
-    moment += 20h
+    for _ in 0..count {
+      seen = true_direction(truth, moment)
+      sightings.push(Sighting { line_number: sightings.size + 1, moment, seen, accuracy })
+      moment += 1ms * (120_000 / count)
+    }
+
+    moment += routine.rests_for
   }
 
   sightings
 }
 
-pub fn with_noise(sightings: [Sighting], seed: u64, noise: F64 = accuracy) -> List<Sighting> {
+// Changes only the angles that were seen.
+pub fn with_noisy_angles(
+  sightings: [Sighting],
+  seed: u64,
+  noise: F64 = accuracy,
+) -> List<Sighting> {
   var rng = random.new(seed)
   sightings.map(sighting => {
     Direction { azimuth, elevation } = sighting.seen
@@ -73,13 +93,13 @@ pub fn with_noise(sightings: [Sighting], seed: u64, noise: F64 = accuracy) -> Li
 }
 
 // Changes only the accuracy that the sightings state.
-pub fn with_accuracy(sightings: [Sighting], stated: F64) -> List<Sighting> {
+pub fn with_stated_accuracy(sightings: [Sighting], stated: F64) -> List<Sighting> {
   sightings.map(sighting => Sighting { ..sighting, accuracy: stated })
 }
 
-// Returns sightings that are this accurate, and say so.
-pub fn as_accurate_as(exact: [Sighting], degrees: F64, seed: u64) -> List<Sighting> {
-  with_noise(with_accuracy(exact, degrees), seed, degrees)
+// Changes both, so that the sightings are this accurate, and say so.
+pub fn with_noise_as_stated(exact: [Sighting], degrees: F64, seed: u64) -> List<Sighting> {
+  with_noisy_angles(with_stated_accuracy(exact, degrees), seed, degrees)
 }
 
 pub fn with_values(set: Tle, values: Classical<F64>) -> Tle {
@@ -125,7 +145,7 @@ pub fn worst_timing_error(truth: Tle, elements: Elements, sightings: [Sighting])
   for step in 0..=720 {
     moment = last + 2m * step
     true_position = true_orbit.position_km(moment) else panic("it fell")
-    if model_for(truth).site.direction_to(true_position, moment).elevation < 0.0 { continue }
+    if site.direction_to(true_position, moment).elevation < 0.0 { continue }
 
     one_second = (true_orbit.position_km(moment + 1s) else panic("it fell")) - true_position
     error = (orbit.position_km(moment) else return F64.infinity()) - true_position
@@ -160,25 +180,6 @@ pub fn draw_low_orbit(edit rng: random.Rng) -> Tle {
     mean_anomaly: tau * rng.float(),
     mean_motion: revolutions_per_day * tau / 1440.0,
   })
-}
-
-// Returns exact sightings of the first pass after each of these days, so many of each.
-pub fn sightings_after(truth: Tle, days_and_counts: [(F64, Int)]) -> List<Sighting> {
-  var sightings = List<Sighting>(), moment = Moment.from_ms(truth.epoch.ms())
-  for (day, count) in days_and_counts {
-    moment =
-      max(moment, Moment.from_ms(truth.epoch.ms() + (day * 86_400e3).to_int_clamped(0, 1 << 50)))
-    while true_direction(truth, moment).elevation < 15.0 { moment += 1m }
-    for _ in 0..count {
-      seen = true_direction(truth, moment)
-      sightings.push(Sighting { line_number: sightings.size + 1, moment, seen, accuracy })
-      moment += 1ms * (120_000 / count)
-    }
-
-    moment += 1h
-  }
-
-  sightings
 }
 
 // Returns the set with a mean motion that's this many revolutions a day too high, and with the
