@@ -6,22 +6,31 @@ import ./sightings { Sighting }
 import ./timestamp
 import ./watcher
 
-const site = "--latitude 35 --longitude -80 --height 90"
+// The simulated watcher's site.
+pub const site = "--latitude 35 --longitude -80 --height 90"
 
 pub fn with_tool(scene: fn()) {
   scenarios.run(main, autostart: false, files: [("start.tle", samples.delta_debris)], scene)
 }
 
-fn refusal(exit_code: u8, message: Str) -> CommandResult {
+pub fn refusal(exit_code: u8, message: Str) -> CommandResult {
   CommandResult { exit_code, stderr: "refit: {message}\n" }
 }
 
-fn file_of(seen: [Sighting]) -> Text {
+pub fn file_of(seen: [Sighting]) -> Text {
   seen.map(it => "{timestamp.print(it.moment)} {it.seen.azimuth} {it.seen.elevation}\n").join("")
 }
 
 // Returns the lines of a report, with one space between columns.
-fn rows_of(output: Str) -> List<Text> { output.lines().map(line => line.words().list().join(" ")) }
+pub fn rows_of(output: Str) -> List<Text> {
+  output.lines().map(line => line.words().list().join(" "))
+}
+
+// Returns the total of the printed set.
+pub fn new_total(output: Str) -> F64 {
+  row = output.lines().first_where(line => line.starts_with("total")) else panic("no total")
+  row.words().last()?.to_float() else panic("not a number")
+}
 
 test "the true elements are found, and each residual is printed beside its time" with scenarios {
   truth = tle.parse(samples.delta_debris)
@@ -123,23 +132,6 @@ test "a mistake in a file is reported with its name" with scenarios {
     expect run_command("seen seen {site}")
       == refusal(1, "seen: expected one two-line element set, with or without a name above it")
     expect run_command("start.tle lost {site}") == refusal(2, "\"lost\": no such file or folder")
-  })
-}
-
-test "sightings that can't be fitted are refused, with the reason" with scenarios {
-  var seen = watcher.exact_sightings(tle.parse(samples.low_perigee), 3)
-  seen[1].moment += 24h * 3650
-  with_tool(() => {
-    write_file("low.tle", samples.low_perigee)
-    write_file("two", file_of(seen[..2]))
-    expect run_command("low.tle two {site}")
-      == refusal(1, "two: six elements need at least 3 sightings, but there are 2")
-
-    write_file("three", "# A comment counts as a line.\n{file_of(seen)}")
-    expect run_command("low.tle three {site}") == refusal(
-      1,
-      "three: line 3: the starting elements give no position then, as if it had come down",
-    )
   })
 }
 
@@ -292,30 +284,10 @@ test "a year that's mistyped by millennia doesn't hold up a geostationary fit" w
   })
 }
 
-test "a fit that has no position once it's rounded is refused" with scenarios {
-  // This orbit is partly underground, and any fit is close to sightings as rough as these.
-  expect cases.load("underground").run()
-    == refusal(1, "seen: the best fit is an orbit that a two-line element set can't hold")
-}
-
 test "a miss of over four times the accuracy gets a warning, and no timing" with scenarios {
   cases.expect_report(
     each("missed_on_four_passes", "missed_on_two_passes", "miss_just_under", "miss_just_over")
   )
-}
-
-test "elements that came down before a kept sighting need a miss within four" with scenarios {
-  // The fit misses by 4.9 at the first accuracy, 4.004 at the second and 3.994 at the third.
-  (accuracy, is_refused) = each((0.031, true), (0.0383, true), (0.0384, false))
-  result = cases.load("sinking").run("--accuracy {accuracy}")
-  if is_refused {
-    expect result == refusal(
-      1,
-      "seen: line 9: the starting elements give no position then, as if it had come down",
-    )
-  } else {
-    expect result.exit_code == 0 and result.stdout.contains("\nOutliers: none\n")
-  }
 }
 
 test "the orbit is found after a burn that raised or lowered it" with scenarios {
@@ -342,14 +314,6 @@ test "what's named is fitted, and the rest is copied" with scenarios {
   cases.expect_report(
     each("one_pass", "one_sighting", "odd_columns", "with_drag", "negative_drag", "wrong_node_held")
   )
-}
-
-test "too few sightings for what's named are refused" with scenarios {
-  case = cases.load("with_drag").without_option("--fit elements,drag")
-  expect case.with_only_lines([1, 10, 18]).run("--fit drag,elements,node")
-    == refusal(1, "seen: --fit elements,drag needs at least 4 sightings, but there are 3")
-  expect case.with_only_lines([]).run("--fit anomaly,node")
-    == refusal(1, "seen: --fit node,anomaly needs at least 1 sighting, but there are 0")
 }
 
 test "an empty or unknown name is refused, naming the option" with scenarios {
@@ -395,18 +359,6 @@ test "a wild drag term that suits most sightings by chance isn't preferred" with
   output = cases.load("wild_drag").run().stdout
   expect output.contains("\nOutliers: none\n")
   expect rows_of(output).any(row => row.starts_with("drag term 00000-0 13") and row.ends_with("-3"))
-}
-
-test "a drag term that's too large for its columns is refused" with scenarios {
-  // There's almost no air this high, and the satellite has had only minutes to get ahead.
-  truth = tle.parse(samples.geostationary)
-  start = watcher.before_burn(truth, 0.0, -0.001)
-  with_tool(() => {
-    write_file("high.tle", start.lines().join("\n"))
-    write_file("seen", file_of(watcher.sightings_after(truth, [(0.005, 1)])))
-    expect run_command("high.tle seen {site} --days 0 --fit drag")
-      == refusal(1, "seen: the best fit is an orbit that a two-line element set can't hold")
-  })
 }
 
 test "--no-negative-drag stops a negative drag term at zero, and leaves any other" with scenarios {
@@ -496,12 +448,6 @@ test "the warning that the orbit isn't pinned down comes before that of a burn" 
 
 test "a new orbit that's tilted by over five degrees gets a warning" with scenarios {
   cases.expect_report(each("wrong_hour", "tilt_just_under", "tilt_just_over"))
-}
-
-// Returns the total of the printed set.
-fn new_total(output: Str) -> F64 {
-  row = output.lines().first_where(line => line.starts_with("total")) else panic("no total")
-  row.words().last()?.to_float() else panic("not a number")
 }
 
 test "an epoch that's a year old doesn't spoil the fit of a camera's sightings" with scenarios {

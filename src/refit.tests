@@ -5,8 +5,7 @@ import ./elements { Elements }
 import ./report
 import ./samples
 import ./sky { Direction }
-import ./tle
-import ./watcher { site }
+import ./watcher
 
 test "exact sightings give back the true set, digit for digit" {
   truth = tle.parse(each(samples.vanguard, samples.delta_debris, samples.low_perigee))
@@ -27,33 +26,6 @@ test "two passes are enough, even two months after the epoch" {
   refit = run(watcher.drifted(truth, 10.0), watcher.site, sightings)
   expect refit.has_converged and not refit.is_outlier.has(true)
   expect refit.kept.total(refit.refitted.elements) <= refit.kept.total(truth.elements)
-}
-
-test "too few sightings are refused" {
-  truth = tle.parse(samples.vanguard)
-  sightings = watcher.exact_sightings(truth, each(0, 2))
-  expect run(truth, watcher.site, sightings) fails :too_few_sightings(_, _)
-}
-
-test "it takes half as many sightings as things are fitted, rounded up" {
-  truth = tle.parse(samples.vanguard)
-  (list, fewest) = each(
-    ("drag", 1),
-    ("anomaly,node", 1),
-    ("anomaly,node,motion", 2),
-    ("anomaly,node,motion,drag", 2),
-    ("anomaly,node,motion,perigee,eccentricity", 3),
-    ("elements,drag", 4),
-  )
-
-  fitted = watcher.choose(list)
-  expect run(truth, watcher.site, watcher.exact_sightings(truth, fewest), fitted).refitted == truth
-  expect run(
-    truth,
-    site,
-    watcher.exact_sightings(truth, fewest - 1),
-    fitted,
-  ) fails :too_few_sightings(_, _)
 }
 
 test "whatever is chosen, the true set comes back digit for digit, in spite of a blunder" {
@@ -97,58 +69,6 @@ test "the elements make up for the digits that a heavy drag term loses" {
 
   // Rounding the drag term alone can cost over 100 here, and rounding the six elements 0.15.
   expect refit.kept.total(refit.refitted.elements) < unrounded.total + 0.2
-}
-
-test "elements that have come down before the sightings are refused" {
-  truth = tle.parse(samples.low_perigee)
-  var sightings = watcher.exact_sightings(truth, 5)
-  for edit sighting in sightings { sighting.moment += 24h * 3650 }
-  expect run(truth, watcher.site, sightings) fails :no_position(1)
-}
-
-test "elements that lose too many sightings are refused, short of three good passes of three" {
-  truth = tle.parse(watcher.sinking)
-  start = watcher.before_raising(truth, 0.1)
-  (plan, stated_accuracy) = each(
-    (copy [(0.0, 3), (4.0, 1)][..], watcher.accuracy),
-    (copy [(0.0, 3), (4.0, 6)][..], watcher.accuracy),
-    (copy [(0.0, 3), (4.0, 4), (5.0, 2)][..], watcher.accuracy),
-    (copy [(0.0, 3), (4.0, 3), (5.0, 3)][..], watcher.accuracy / 20.0),
-  )
-
-  noisy = watcher.with_noisy_angles(watcher.sightings_after(truth, plan), 1)
-  sightings = watcher.with_stated_accuracy(noisy, stated_accuracy)
-  expect run(start, watcher.site, sightings) fails :no_position(4)
-}
-
-test "when old elements come down too soon, a good fit is given and a bad one never is" {
-  truth = tle.parse(watcher.sinking)
-  model = watcher.model_for(truth)
-  exact = watcher.daily_passes(truth, 0, each(2, 3)) + watcher.daily_passes(truth, 5, 1)
-  sightings = watcher.with_noisy_angles(exact, 1)
-  close = 2.0 * F64(2 * sightings.size)  // twice what the noise explains
-  start = watcher.before_raising(truth, 0.05 + 0.005 * F64(each(0..10)))
-  refit = run(start, watcher.site, sightings)
-  expect refit.kept.total(refit.refitted.elements) < close
-
-  // No orbit fits these within four times what they state.
-  overstated = watcher.with_stated_accuracy(sightings, watcher.accuracy / 10.0)
-  if refit.kept.total(start.elements) == F64.infinity() {
-    expect run(start, watcher.site, overstated) fails :no_position(_)
-  }
-}
-
-test "when old elements come down too soon, it's the rounded fit that has to be close" {
-  truth = tle.parse(watcher.sinking)
-  exact = watcher.sightings_after(truth, [(0.0, 6), (1.0, 6), (5.0, 6)])
-  start = watcher.before_raising(truth, 0.06)
-
-  // An orbit that's a millisecond late fits these exactly, but a TLE has too few digits for it.
-  var sightings = watcher.with_stated_accuracy(exact, 1e-5)
-  for edit sighting in sightings { sighting.moment += 1ms }
-  unrounded = orbit_search.run(watcher.model_for(truth), start.elements, sightings).fit
-  expect closeness.is_close(unrounded.total, unrounded.problem.sightings.size)
-  expect run(start, watcher.site, sightings) fails :no_position(13)
 }
 
 data Nonsense { minute: i16, azimuth: u8, elevation: i8 }
