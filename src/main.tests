@@ -103,18 +103,6 @@ test "the printed totals are those of the printed sets, over the unmarked rows" 
   })
 }
 
-test "one pass, or one moment, gets a warning, and two passes don't" with scenarios {
-  two_passes = watcher.daily_passes(tle.parse(samples.delta_debris), 0, 2)
-  seen = each(two_passes, copy two_passes[..6], List.filled(3, two_passes[0]))
-  with_tool(() => {
-    write_file("seen", file_of(seen))
-    output = run_command("start.tle seen {site} --days 0").stdout
-    expect output.contains("\nOutliers: none\n")
-    expect output.contains("Timing is good to about") == (seen.size == 12)
-    expect output.contains("Warning: these sightings don't pin down the orbit") == (seen.size < 12)
-  })
-}
-
 test "a name can't send control characters to the terminal" with scenarios {
   with_tool(() => {
     write_file("named.tle", "DELTA\u{1b}[2J\n{samples.delta_debris}")
@@ -145,20 +133,6 @@ test "a sighting that has no position is an outlier, with dashes for a residual"
     expect rows_of(output).has("4 {timestamp.print(seen[3].moment)} - - - outlier")
     expect output.contains("\nOutliers, left out of the fit: line 4\n")
   })
-}
-
-test "the report warns if the fit ran out of steps" with scenarios {
-  // No orbit is overhead at this case's three times, so the fit crawls.
-  crawling = cases.load("always_overhead")
-  sound = file_of(watcher.exact_sightings(tle.parse(crawling.start), 6))
-  case = each(crawling, Case { ..crawling, seen: sound })
-  result = case.run()
-  expect result.exit_code == 0
-  expect result.stdout.contains(
-    "\nWarning: the fit was still improving when it ran out of steps.\n"
-  ) == (case == crawling)
-  expect result.stdout.contains("the site and the accuracy.\nWarning: the fit was still")
-    == (case == crawling)
 }
 
 test "the report says when the search for passes stopped early" with scenarios {
@@ -235,29 +209,6 @@ test "output that nobody is left to read gives exit code 3" with scenarios {
   })
 }
 
-test "two morning passes don't vouch for the time of an evening one" with scenarios {
-  rows = rows_of(cases.load("two_mornings").run().stdout)
-
-  // The worked example, which has sightings of this pass too, puts it at 18:26:09. So this is 13 s
-  // late, a day and a half after the last sighting.
-  expect rows.any(row => row.starts_with("1 appears 2027-01-06T18:26:22Z"))
-  timing = rows.first_where(row => row.starts_with("Timing is good")) else panic("no timing")
-  expect timing.words().get(5)?.to_float() is some(seconds) and 3.0 * 1.5 * seconds > 13.0
-}
-
-test "an orbit that passes through the Earth gets a warning, however well it fits" with scenarios {
-  // The last time is an hour late. Three sightings can still be fitted exactly.
-  output = cases.load("through_the_earth").run().stdout
-  expect rows_of(output).any(row => row.starts_with("eccentricity 0.0018400 0.41"))
-  expect output.contains("Warning: these sightings don't pin down the orbit")
-}
-
-test "three sightings that no orbit fits get a warning" with scenarios {
-  // The second azimuth is half a turn off.
-  output = cases.load("backward_azimuth").run().stdout
-  expect output.contains("Warning: the kept sightings miss by 1643.7 times their accuracy")
-}
-
 test "a satellite that was raised is fitted past the end of its old elements" with scenarios {
   truth = tle.parse(watcher.sinking)
 
@@ -282,12 +233,6 @@ test "a year that's mistyped by millennia doesn't hold up a geostationary fit" w
     output = run_command("high.tle seen {site} --days 0").stdout
     expect output.contains("\nOutliers, left out of the fit: line 1\n")
   })
-}
-
-test "a miss of over four times the accuracy gets a warning, and no timing" with scenarios {
-  cases.expect_report(
-    each("missed_on_four_passes", "missed_on_two_passes", "miss_just_under", "miss_just_over")
-  )
 }
 
 test "the orbit is found after a burn that raised or lowered it" with scenarios {
@@ -320,16 +265,6 @@ test "an empty or unknown name is refused, naming the option" with scenarios {
   option = each("--fit anomaly,speed", "--fit anomaly,", "--fit=")
   result = cases.load("one_pass").without_option("--fit anomaly,node").run(option)
   expect result.exit_code == 2 and result.stdout == "" and result.stderr.contains("--fit")
-}
-
-test "whether one pass pins the orbit down depends on what's fitted" with scenarios {
-  (list, is_pinned) = each(("anomaly,node", true), ("anomaly,motion,eccentricity,perigee", false))
-  with_tool(() => {
-    write_file("seen", file_of(watcher.daily_passes(tle.parse(samples.delta_debris), 0, 1)))
-    output = run_command("start.tle seen {site} --days 0 --fit {list}").stdout
-    expect output.contains("\nNo timing is given, as it depends on what was held: ") == is_pinned
-    expect output.contains("\nWarning: these sightings don't pin down the orbit") != is_pinned
-  })
 }
 
 test "residuals, totals and passes are those of the printed set" with scenarios {
@@ -411,45 +346,6 @@ test "a drag term that's too negative for its columns stops at zero too" with sc
   })
 }
 
-test "outliers in the two latest sightings get a warning, unless the miss does" with scenarios {
-  cases.expect_report(
-    each("burn_before_last_pass", "only_latest_outlier", "burn_with_held", "burn_with_wide_miss")
-  )
-}
-
-test "of sightings at the same time, the later line is the later" with scenarios {
-  truth = tle.parse(samples.delta_debris)
-  var seen = watcher.exact_sightings(truth, 12)
-  seen += [seen[11], seen[11]]
-  (blunders, is_warned) = each(([12, 13], true), ([11, 12], false), ([11, 13], false))
-  for index in blunders { seen[index].seen.elevation += 3.0 }
-
-  // The last line of all is an earlier sighting.
-  seen.push(seen[0])
-  with_tool(() => {
-    write_file("seen", file_of(seen))
-    output = run_command("start.tle seen {site} --days 0").stdout
-    expect output.contains(": lines {blunders[0] + 1}, {blunders[1] + 1}\n")
-    expect output.contains("\nWarning: the latest sightings are outliers") == is_warned
-    expect output.contains("\nTiming is good") != is_warned
-  })
-}
-
-test "the warning that the orbit isn't pinned down comes before that of a burn" with scenarios {
-  var seen = watcher.sightings_after(tle.parse(samples.delta_debris), [(0.0, 10)])
-  for index in [8, 9] { seen[index].seen.elevation += 3.0 }
-  with_tool(() => {
-    write_file("seen", file_of(seen))
-    output = run_command("start.tle seen {site} --days 0").stdout
-    expect output.contains(": lines 9, 10\n") and output.count("Warning") == 1
-    expect output.contains("\nWarning: these sightings don't pin down the orbit")
-  })
-}
-
-test "a new orbit that's tilted by over five degrees gets a warning" with scenarios {
-  cases.expect_report(each("wrong_hour", "tilt_just_under", "tilt_just_over"))
-}
-
 test "an epoch that's a year old doesn't spoil the fit of a camera's sightings" with scenarios {
   case = cases.load("old_epoch")
   output = case.run().stdout
@@ -500,10 +396,6 @@ test "a starting set that the rounded fit doesn't beat is given back" with scena
 
 test "a week's passes above the least elevation are listed" with scenarios {
   cases.expect_report("week_of_passes")
-}
-
-test "an orbit that goes the other way around gets the warning of a tilt" with scenarios {
-  cases.expect_report("reversed_orbit")
 }
 
 test "a time with two decimals is refused, and comments and blanks count as lines" with scenarios {

@@ -1,4 +1,7 @@
+import server/scenarios
+import ./cases
 import ./fit { exact_problem, problem_for }
+import ./main { rows_of }
 import ./refit { Refit, run }
 import ./residuals { Model }
 import ./samples
@@ -152,4 +155,14 @@ test "a drag term that has stopped leaves the same doubt as one that's free" {
     and seconds > 2.0 * held
   expect mean_motion_uncertainty(stopped, truth.elements)
     == mean_motion_uncertainty(free, truth.elements)
+}
+
+test "two morning passes don't vouch for the time of an evening one" with scenarios {
+  rows = rows_of(cases.load("two_mornings").run().stdout)
+
+  // The worked example, which has sightings of this pass too, puts it at 18:26:09. So this is 13 s
+  // late, a day and a half after the last sighting.
+  expect rows.any(row => row.starts_with("1 appears 2027-01-06T18:26:22Z"))
+  timing = rows.first_where(row => row.starts_with("Timing is good")) else panic("no timing")
+  expect timing.words().get(5)?.to_float() is some(seconds) and 3.0 * 1.5 * seconds > 13.0
 }

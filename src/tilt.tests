@@ -1,7 +1,11 @@
+// The tilt, and the report's warning of it.
 import math { tau }
 import random
+import server/scenarios
+import ./cases
 import ./elements { Classical }
-import ./refit
+import ./refit { run }
+import ./report { of_refit }
 import ./samples
 import ./sgp4
 import ./watcher
@@ -47,7 +51,7 @@ test "whatever else is said, the tilt is warned of last, and exactly when it's o
   }
 
   fitted = watcher.choose(["elements", "inclination,node", "node"][rng.below(3)])
-  outcome = refit.run(start, watcher.site, seen, fitted)
+  outcome = run(start, watcher.site, seen, fitted)
   tilt = tilt_by_hand(start, outcome.refitted)
   expect of_refit(outcome).contains("tilted") == (tilt > 5.0)
   expect of_refit(outcome).contains("\n{wording(tilt)}\nResiduals") == (tilt > 5.0)
@@ -57,7 +61,7 @@ test "a tilt of just five degrees gets no warning, and one more in the last digi
   inclination = 45.0 + 1.7003 * F64(each(0..20))
   (gap, is_warned) = each((5.0, false), (-5.0, false), (5.0001, true), (-5.0001, true))
   truth = with_plane(tle.parse(samples.round_orbit), inclination, 100.0)
-  outcome = refit.run(
+  outcome = run(
     with_plane(truth, inclination + gap, 100.0),
     watcher.site,
     watcher.sightings_after(truth, [(0.0, 3)]),
@@ -85,8 +89,8 @@ test "the tilt is exact at five degrees, whichever way the planes differ" {
   )
 
   start = with_plane(set, first, node)
-  expect tilt.if_excessive(start, with_plane(set, second, node + ahead)) is none
-  over = tilt.if_excessive(start, with_plane(set, second + steeper, node + ahead + further))
+  expect if_excessive(start, with_plane(set, second, node + ahead)) is none
+  over = if_excessive(start, with_plane(set, second + steeper, node + ahead + further))
   expect over is some(degrees) and degrees.is_near(5.0, 1e-3)
 }
 
@@ -94,6 +98,14 @@ test "an orbit that goes the other way around the same plane is tilted by half a
   set = tle.parse(samples.round_orbit)
   inclination = 7.5 * F64(each(0..=24))
   backward = with_plane(set, 180.0 - inclination, 190.0)
-  expect tilt.if_excessive(with_plane(set, inclination, 10.0), backward) is some(degrees)
+  expect if_excessive(with_plane(set, inclination, 10.0), backward) is some(degrees)
     and degrees.is_near(180.0, 1e-4)
+}
+
+test "an orbit that goes the other way around gets the warning of a tilt" with scenarios {
+  cases.expect_report("reversed_orbit")
+}
+
+test "a new orbit that's tilted by over five degrees gets a warning" with scenarios {
+  cases.expect_report(each("wrong_hour", "tilt_just_under", "tilt_just_over"))
 }
