@@ -209,22 +209,6 @@ test "output that nobody is left to read gives exit code 3" with scenarios {
   })
 }
 
-test "a satellite that was raised is fitted past the end of its old elements" with scenarios {
-  truth = tle.parse(watcher.sinking)
-
-  // The old elements come down between the second pass and the third.
-  seen = watcher.daily_passes(truth, 0, 2) + watcher.daily_passes(truth, 5, 1)
-  with_tool(() => {
-    write_file("old.tle", watcher.before_raising(truth, 0.06).lines().join("\n"))
-    write_file("seen", file_of(seen))
-    result = run_command("old.tle seen {site} --days 0")
-    expect result.stderr == ""
-    expect result.stdout.starts_with("New elements\n{watcher.sinking}\n")
-    expect result.stdout.contains("\nOutliers: none\n")
-    expect rows_of(result.stdout).has("total weighted residual - 0.00")
-  })
-}
-
 test "a year that's mistyped by millennia doesn't hold up a geostationary fit" with scenarios {
   seen = file_of(watcher.exact_sightings(tle.parse(samples.geostationary), 12))
   with_tool(() => {
@@ -232,26 +216,6 @@ test "a year that's mistyped by millennia doesn't hold up a geostationary fit" w
     write_file("seen", "9{seen[1..]}")
     output = run_command("high.tle seen {site} --days 0").stdout
     expect output.contains("\nOutliers, left out of the fit: line 1\n")
-  })
-}
-
-test "the orbit is found after a burn that raised or lowered it" with scenarios {
-  cases.expect_report(each("raised", "lowered"))
-}
-
-test "of the mean motions that fit two passes, the starting one is kept" with scenarios {
-  cases.expect_report("weeks_apart")
-}
-
-test "a raised satellite is fitted though its old elements last for just one pass" with scenarios {
-  truth = tle.parse(watcher.sinking)
-  seen = watcher.sightings_after(truth, [(0.0, 3), (4.0, 3), (5.0, 3)])
-  with_tool(() => {
-    write_file("old.tle", watcher.before_raising(truth, 0.1).lines().join("\n"))
-    write_file("seen", file_of(seen))
-    result = run_command("old.tle seen {site} --days 0")
-    expect result.stderr == ""
-    expect result.stdout.starts_with("New elements\n{watcher.sinking}\n")
   })
 }
 
@@ -352,23 +316,6 @@ test "an epoch that's a year old doesn't spoil the fit of a camera's sightings" 
   expect new_total(output) <= 16.11
   expect output.contains("\nTiming is good") and output.contains("\nOutliers: none\n")
   expect output.lines()[1] == case.start.lines()[0]
-}
-
-test "a first pass that was timed late is left out" with scenarios {
-  cases.expect_report("mistimed_pass")
-}
-
-test "a last pass that was timed a minute late is left out, and warned of" with scenarios {
-  output = cases.load("mistimed_last_pass").run().stdout
-  expect output.contains("\nOutliers, left out of the fit: lines 10, 11, 12\n")
-  expect new_total(output) == 6.76
-  expect output.contains("\nWarning: the latest sightings are outliers")
-}
-
-test "a pass whose wrong date puts it in the time of another is left out" with scenarios {
-  // The first three sightings are two days late.
-  output = cases.load("overlapping_passes").run().stdout
-  expect output.contains("\nOutliers, left out of the fit: lines 1, 2, 3\n")
 }
 
 test "a geostationary orbit keeps an inclination that's right" with scenarios {

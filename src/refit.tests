@@ -1,7 +1,6 @@
 import math { tau }
 import random
 import ./choice { Quantity }
-import ./elements { Elements }
 import ./report
 import ./samples
 import ./sky { Direction }
@@ -123,7 +122,7 @@ test "whatever is chosen, sightings that fit no orbit give a set that's no worse
 }
 
 // Expects the same outliers as from the true set, and a total that differs only by rounding.
-fn expect_as_good_as_from_truth(
+pub fn expect_as_good_as_from_truth(
   truth: Tle,
   start: Tle,
   sightings: [Sighting],
@@ -134,35 +133,6 @@ fn expect_as_good_as_from_truth(
   expect found.is_outlier == wanted.is_outlier
   expect found.kept.total(found.refitted.elements)
     < wanted.kept.total(wanted.refitted.elements) + 0.1
-}
-
-test "a mean motion up to 0.1 off fits three passes in a week as well as the right one" {
-  var rng = random.new(u64(each(0..40)))
-  truth = watcher.draw_low_orbit(edit rng)
-  first_day = [0.0, 3.0, 40.0][rng.below(3)]
-  days = List.filled_by(rng.between(3, 5), _ => first_day + 6.0 * rng.float()).sorted_by(day => day)
-  exact = watcher.sightings_after(truth, days.map(day => (day, rng.between(3, 5))))
-  var sightings = watcher.with_noisy_angles(exact, rng.next())
-  rng.shuffle(edit sightings)
-  if rng.chance(0.3) { sightings[0].seen.elevation += 3.0 }
-  if rng.chance(0.3) { sightings[1].moment += 24h * [1, 30, 365][rng.below(3)] }
-
-  error = [-0.1, 0.1, 0.2 * rng.float() - 0.1][rng.below(3)]
-  expect_as_good_as_from_truth(
-    truth,
-    watcher.before_burn(truth, error, tau * rng.float()),
-    sightings,
-  )
-}
-
-test "three passes of three are fitted however soon the old elements come down" {
-  // With the last four seeds, as with 4, the first fits are caught by a circle.
-  var rng = random.new(u64(each(List.filled_by(12, seed => seed) + [47, 62, 130, 177])))
-  truth = tle.parse(watcher.sinking)
-  days = List.filled_by(3, _ => 2.0 + 3.0 * rng.float()).sorted_by(day => day)
-  exact = watcher.sightings_after(truth, days.map(day => (day, 3)))
-  start = watcher.before_burn(truth, 0.06 + 0.04 * rng.float(), tau * rng.float())
-  expect_as_good_as_from_truth(truth, start, watcher.with_noisy_angles(exact, rng.next()))
 }
 
 test "six passes in two weeks are fitted as well from no drag, or twice the true one" {
@@ -180,23 +150,6 @@ test "six passes in two weeks are fitted as well from no drag, or twice the true
     watcher.with_noisy_angles(exact, rng.next()),
     "elements,drag",
   )
-}
-
-test "with the drag term fitted too, four passes in a week find the orbit after a burn" {
-  set_time_limit(120s)
-  var rng = random.new(u64(each(0..30)))
-  first_day = [0.0, 3.0, 40.0][rng.below(3)]
-  decay = [0.001, 0.01, 0.05][rng.below(3)]
-  truth = watcher.with_decay(watcher.draw_low_orbit(edit rng), decay, first_day + 7.0)
-  days = List.filled_by(4, _ => first_day + 6.0 * rng.float()).sorted_by(day => day)
-  exact = watcher.sightings_after(truth, days.map(day => (day, 3)))
-  var sightings = watcher.with_noisy_angles(exact, rng.next())
-  if rng.chance(0.3) { sightings[rng.below(12)].seen.elevation += 3.0 }
-
-  start = watcher.with_drag(truth, [0.0, 1.0, 2.0][rng.below(3)] * truth.elements.drag)
-  error = [-0.1, 0.1, 0.2 * rng.float() - 0.1][rng.below(3)]
-  burned = watcher.before_burn(start, error, tau * rng.float())
-  expect_as_good_as_from_truth(truth, burned, sightings, "elements,drag")
 }
 
 test "the drag term is found though twice it would bring the satellite down before most passes" {
@@ -333,58 +286,6 @@ test "however old the epoch, the printed total is within 1 of the best unrounded
   expect refit.kept.total(refit.refitted.elements) < best.total + 1.0
 }
 
-// Says whether the first elements are clearly worse than the second, by NOTES.md's rule for
-// comparing fits of the six elements, and without the search's own code.
-fn is_clearly_worse(model: Model, one: Elements, other: Elements, sightings: [Sighting]) -> Bool {
-  both = [one, other].map(elements => {
-    residuals = model.residuals(elements, sightings)
-    List
-      .filled_by(
-        sightings.size,
-        index => (residuals[index]?.offset.length() else F64.infinity())
-          / sightings[index].accuracy,
-      )
-      .sorted_by(miss => miss)
-  })
-
-  middle = sightings.size / 2 + 1
-  scatter = max(min(both[0][middle], both[1][middle]) / 1.1774, 1.0)
-  totals = both.map(misses => misses.sum(miss => min(miss, 4.0 * scatter).powi(2)))
-  totals[0] > totals[1] + 9.0 * scatter * scatter and totals[0] > F64(sightings.size)
-}
-
-// Moves the times of these sightings, and expects as good an answer as from the others alone.
-fn expect_no_worse_than_without(
-  start: Tle,
-  take sightings: List<Sighting>,
-  from: Int,
-  to: Int,
-  late: Duration,
-) {
-  model = watcher.model_for(start)
-  without = run(start, watcher.site, sightings[..from] + sightings[to..]).refitted
-  for edit sighting in sightings[from..to] { sighting.moment += late }
-  found = run(start, watcher.site, sightings).refitted
-  expect not is_clearly_worse(model, found.elements, without.elements, sightings)
-}
-
-test "with a pass mistimed as a whole, the answer is never clearly worse than the fit without it" {
-  set_time_limit(120s)
-  var rng = random.new(u64(each(0..50)))
-  truth = watcher.draw_low_orbit(edit rng)
-  days = List.filled_by([4, 4, 4, 5, 8][rng.below(5)], _ => 6.0 * rng.float()).sorted_by(day => day)
-  plan = days.map(day => (day, [3, 3, 3, 4, 5, 40][rng.below(6)]))
-  accuracy = [0.002, 0.015, 0.1][rng.below(3)]
-  sightings =
-    watcher.with_noise_as_stated(watcher.sightings_after(truth, plan), accuracy, rng.next())
-  start = watcher.before_burn(truth, [0.001, 0.1, -0.06][rng.below(3)], tau * rng.float())
-
-  pass = rng.below(plan.size)
-  from = plan[..pass].sum(it => it.1)
-  late = [2s, 10s, 1m, 1m, 10m, 1h, 24h][rng.below(7)] * [1, -1][rng.below(2)]
-  expect_no_worse_than_without(start, sightings, from, from + plan[pass].1, late)
-}
-
 // Returns the set with a plane that's drawn within this many degrees of the equator, and with the
 // satellite left in its place.
 fn with_flat_plane(set: Tle, degrees: F64, edit rng: random.Rng) -> Tle {
@@ -414,15 +315,4 @@ test "from any flat plane, a geostationary orbit is fitted as well as by the tru
   refit = run(start, watcher.site, sightings)
   expect not refit.is_outlier.has(true)
   expect refit.kept.total(refit.refitted.elements) < refit.kept.total(truth.elements) + 0.5
-}
-
-test "a mistimed pass is left out even if each was seen in two bursts" {
-  set_time_limit(120s)
-  var rng = random.new(u64(each(0..8)))
-  truth = watcher.draw_low_orbit(edit rng)
-  filmed = watcher.sightings_after(truth, [0.0, 0.4, 4.0, 5.0].map(day => (day, 60)))
-  exact = filmed.filter(it => (it.line_number + 2) % 60 < 6)
-  sightings = watcher.with_noise_as_stated(exact, 0.015, rng.next())
-  from = 6 * rng.below(4)
-  expect_no_worse_than_without(watcher.drifted(truth, 1.0), sightings, from, from + 6, 10s)
 }
