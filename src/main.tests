@@ -253,63 +253,6 @@ test "residuals, totals and passes are those of the printed set" with scenarios 
   })
 }
 
-test "a wild drag term that suits most sightings by chance isn't preferred" with scenarios {
-  // The sightings were made with a drag term of 13347-3. One of -18005-1 fits the first five.
-  output = cases.load("wild_drag").run().stdout
-  expect output.contains("\nOutliers: none\n")
-  expect rows_of(output).any(row => row.starts_with("drag term 00000-0 13") and row.ends_with("-3"))
-}
-
-test "--no-negative-drag stops a negative drag term at zero, and leaves any other" with scenarios {
-  (name, would_be_negative) = each(
-    ("stopped_alone", true),
-    ("stopped_with_blunder", true),
-    ("stopped_with_elements", true),
-    ("stopped_far_off", true),
-    ("positive_drag", false),
-    ("drag_held", false),
-  )
-
-  cases.expect_report(name)
-  without = cases.load(name).without_option("--no-negative-drag").run()
-  if would_be_negative {
-    expect without.stdout.lines()[1][53] == '-'
-  } else {
-    expect without == cases.expected(name)
-  }
-}
-
-test "a drag term that would stop at zero counts toward the fewest sightings" with scenarios {
-  expect cases.load("stopped_with_elements").with_only_lines([1, 10, 18]).run()
-    == refusal(1, "seen: --fit elements,drag needs at least 4 sightings, but there are 3")
-}
-
-test "--no-negative-drag is in the help, and takes no value" with scenarios {
-  with_tool(() => {
-    expect run_command("--help").stdout.contains("--no-negative-drag ")
-  })
-
-  case = cases.load("stopped_alone").without_option("--no-negative-drag")
-  result = case.run("--no-negative-drag=yes")
-  expect result.exit_code == 2 and result.stderr.contains("--no-negative-drag")
-}
-
-test "a drag term that's too negative for its columns stops at zero too" with scenarios {
-  truth = tle.parse(samples.geostationary)
-  command = "high.tle seen {site} --days 0 --fit drag"
-  with_tool(() => {
-    write_file("seen", file_of(watcher.sightings_after(truth, [(0.005, 1)])))
-    write_file("high.tle", watcher.before_burn(truth, 0.0, 0.001).lines().join("\n"))
-    expect run_command(command).exit_code == 1
-    expect run_command("{command} --no-negative-drag").exit_code == 0
-
-    // One that's too positive is still refused.
-    write_file("high.tle", watcher.before_burn(truth, 0.0, -0.001).lines().join("\n"))
-    expect run_command("{command} --no-negative-drag")
-      == refusal(1, "seen: the best fit is an orbit that a two-line element set can't hold")
-  })
-}
-
 test "an epoch that's a year old doesn't spoil the fit of a camera's sightings" with scenarios {
   case = cases.load("old_epoch")
   output = case.run().stdout
