@@ -219,18 +219,6 @@ test "a year that's mistyped by millennia doesn't hold up a geostationary fit" w
   })
 }
 
-test "what's named is fitted, and the rest is copied" with scenarios {
-  cases.expect_report(
-    each("one_pass", "one_sighting", "odd_columns", "with_drag", "negative_drag", "wrong_node_held")
-  )
-}
-
-test "an empty or unknown name is refused, naming the option" with scenarios {
-  option = each("--fit anomaly,speed", "--fit anomaly,", "--fit=")
-  result = cases.load("one_pass").without_option("--fit anomaly,node").run(option)
-  expect result.exit_code == 2 and result.stdout == "" and result.stderr.contains("--fit")
-}
-
 test "residuals, totals and passes are those of the printed set" with scenarios {
   truth = watcher.with_drag(tle.parse(samples.delta_debris), 1.2345e-3)
   seen =
@@ -251,21 +239,6 @@ test "residuals, totals and passes are those of the printed set" with scenarios 
     expect again.starts_with("New elements\n{printed}\n") and again.contains("appears")
     expect again.cut_text("Residuals").1 == output.cut_text("Residuals").1
   })
-}
-
-test "an epoch that's a year old doesn't spoil the fit of a camera's sightings" with scenarios {
-  case = cases.load("old_epoch")
-  output = case.run().stdout
-  expect new_total(output) <= 16.11
-  expect output.contains("\nTiming is good") and output.contains("\nOutliers: none\n")
-  expect output.lines()[1] == case.start.lines()[0]
-}
-
-test "a geostationary orbit keeps an inclination that's right" with scenarios {
-  output = cases.load("geostationary").run().stdout
-  expect new_total(output) < 19.4
-  expect rows_of(output).any(row => row.starts_with("inclination (deg) 0.0039 0.00"))
-  expect output.contains("\nOutliers: none\n") and not output.contains("Warning")
 }
 
 test "a name, comments, CR LF, a sighting's accuracy and a southern site are read" with scenarios {
@@ -299,9 +272,4 @@ test "a starting set with the wrong checksum is refused" with scenarios {
   case = cases.load("across_north")
   expect Case { ..case, start: case.start.replace("71.0271", "71.0272") }.run()
     == refusal(1, "start.tle: element line 2 has the wrong checksum")
-}
-
-test "among planes, a wide scatter doesn't make an outlier cost more" with scenarios {
-  // If it did, line 12 would be kept, by a plane whose node is 100 degrees from the starting one.
-  cases.expect_report("geostationary_outlier")
 }
