@@ -1,4 +1,5 @@
-// These tests run the real main on a simulated machine.
+// These tests run the real main on a simulated machine, for its files, its options and the layout
+// of its report. Each rule of the fit has its own file of tests, which uses the helpers here.
 import server/scenarios { CommandResult, run_command, start_command, write_file }
 import ./cases { Case }
 import ./samples
@@ -32,6 +33,77 @@ pub fn new_total(output: Str) -> F64 {
   row.words().last()?.to_float() else panic("not a number")
 }
 
+test "a name, comments, CR LF, a sighting's accuracy and a southern site are read" with scenarios {
+  cases.expect_report("southern_site")
+}
+
+test "a mistake in a file is reported with its name" with scenarios {
+  with_tool(() => {
+    write_file("seen", "\n2006-06-25T20:00:00.050Z 400 20\n")
+    expect run_command("start.tle seen {site}")
+      == refusal(1, "seen: line 2: the azimuth must be from 0 to 360 degrees")
+    expect run_command("seen seen {site}")
+      == refusal(1, "seen: expected one two-line element set, with or without a name above it")
+    expect run_command("start.tle lost {site}") == refusal(2, "\"lost\": no such file or folder")
+  })
+}
+
+test "a time with two decimals is refused, and comments and blanks count as lines" with scenarios {
+  case = cases.load("across_north")
+  seen = "# by stopwatch\n\n" + case.seen.replace("58.588Z", "58.58Z")
+  expect Case { ..case, seen }.run()
+    == refusal(1, "seen: line 3: the time must exist, and be written like 2027-01-05T17:42:04.500Z")
+}
+
+test "a starting set with the wrong checksum is refused" with scenarios {
+  case = cases.load("across_north")
+  expect Case { ..case, start: case.start.replace("71.0271", "71.0272") }.run()
+    == refusal(1, "start.tle: element line 2 has the wrong checksum")
+}
+
+test "an option that's left out has the default that README.md gives" with scenarios {
+  seen = watcher.with_noisy_angles(watcher.exact_sightings(tle.parse(samples.delta_debris), 6), 1)
+  command = "start.tle seen --latitude 35 --longitude -80 --from 2006-06-29T00:00:00Z"
+  with_tool(() => {
+    write_file("seen", file_of(seen))
+    by_default = run_command(command)
+    expect by_default.stdout.contains(
+      "above 10 degrees, from 2006-06-29T00:00:00Z to 2006-07-02T00:00:00Z\n"
+    )
+    expect by_default == run_command(
+      "{command} --height 0 --accuracy 0.1 --days 3 --min-elevation 10 --fit elements"
+    )
+  })
+}
+
+test "a number that's out of range is refused" with scenarios {
+  (options, message) = each(
+    ("--latitude 91 --longitude 0", "must be from -90 to 90"),
+    ("--latitude 0 --longitude -181", "must be from -180 to 360"),
+    ("--latitude 0 --longitude 0 --height 1e300", "must be from -1000 to 100000"),
+    ("{site} --accuracy 0", "must be from 0.000001 to 180 degrees"),
+    ("{site} --min-elevation 91", "must be from 0 to 90"),
+    ("{site} --days -1", "can't be negative"),
+    ("{site} --days 9223372036854775807", "--days reaches past the year 9999"),
+    ("{site} --from 0000-01-01T00:00:00+05:00", "--from must be in the years 0 to 9999"),
+    ("{site} --from 9999-12-31T23:00:00-05:00 --days 0", "--from must be in the years 0 to 9999"),
+  )
+
+  with_tool(() => {
+    result = run_command("start.tle seen {options}")
+    expect result.exit_code == 2 and result.stderr.contains(message)
+  })
+}
+
+test "a name can't send control characters to the terminal" with scenarios {
+  with_tool(() => {
+    write_file("named.tle", "DELTA\u{1b}[2J\n{samples.delta_debris}")
+    write_file("seen", file_of(watcher.exact_sightings(tle.parse(samples.delta_debris), 6)))
+    output = run_command("named.tle seen {site} --days 0").stdout
+    expect output.contains("DELTA") and not output.contains("\u{1b}")
+  })
+}
+
 test "the true elements are found, and each residual is printed beside its time" with scenarios {
   truth = tle.parse(samples.delta_debris)
   var seen = watcher.exact_sightings(truth, 12)
@@ -57,6 +129,22 @@ test "the true elements are found, and each residual is printed beside its time"
       expect row.words().list().join(" ").starts_with("{index + 1} {time} {errors} ")
       expect row.ends_with("outlier") == (index is 4 | 6)
     }
+  })
+}
+
+test "errors across north are wrapped, and a pass that has begun is cut off" with scenarios {
+  cases.expect_report("across_north")
+}
+
+test "a sighting that has no position is an outlier, with dashes for a residual" with scenarios {
+  var seen = watcher.exact_sightings(tle.parse(samples.low_perigee), 12)
+  seen[3].moment += 24h * 3650
+  with_tool(() => {
+    write_file("low.tle", samples.low_perigee)
+    write_file("seen", file_of(seen))
+    output = run_command("low.tle seen {site} --days 0").stdout
+    expect rows_of(output).has("4 {timestamp.print(seen[3].moment)} - - - outlier")
+    expect output.contains("\nOutliers, left out of the fit: line 4\n")
   })
 }
 
@@ -103,122 +191,6 @@ test "the printed totals are those of the printed sets, over the unmarked rows" 
   })
 }
 
-test "a name can't send control characters to the terminal" with scenarios {
-  with_tool(() => {
-    write_file("named.tle", "DELTA\u{1b}[2J\n{samples.delta_debris}")
-    write_file("seen", file_of(watcher.exact_sightings(tle.parse(samples.delta_debris), 6)))
-    output = run_command("named.tle seen {site} --days 0").stdout
-    expect output.contains("DELTA") and not output.contains("\u{1b}")
-  })
-}
-
-test "a mistake in a file is reported with its name" with scenarios {
-  with_tool(() => {
-    write_file("seen", "\n2006-06-25T20:00:00.050Z 400 20\n")
-    expect run_command("start.tle seen {site}")
-      == refusal(1, "seen: line 2: the azimuth must be from 0 to 360 degrees")
-    expect run_command("seen seen {site}")
-      == refusal(1, "seen: expected one two-line element set, with or without a name above it")
-    expect run_command("start.tle lost {site}") == refusal(2, "\"lost\": no such file or folder")
-  })
-}
-
-test "a sighting that has no position is an outlier, with dashes for a residual" with scenarios {
-  var seen = watcher.exact_sightings(tle.parse(samples.low_perigee), 12)
-  seen[3].moment += 24h * 3650
-  with_tool(() => {
-    write_file("low.tle", samples.low_perigee)
-    write_file("seen", file_of(seen))
-    output = run_command("low.tle seen {site} --days 0").stdout
-    expect rows_of(output).has("4 {timestamp.print(seen[3].moment)} - - - outlier")
-    expect output.contains("\nOutliers, left out of the fit: line 4\n")
-  })
-}
-
-test "the report says when the search for passes stopped early" with scenarios {
-  with_tool(() => {
-    write_file("low.tle", samples.low_perigee)
-    write_file("seen", file_of(watcher.exact_sightings(tle.parse(samples.low_perigee), 6)))
-
-    // This is ten years after the epoch.
-    result = run_command("low.tle seen {site} --from 1990-10-01T05:00:00Z")
-    expect result.exit_code == 0
-    expect result.stdout.ends_with(
-      "\nnone\nThe search stopped at 1990-10-01T05:00:00Z, when the elements give no position. "
-        + "The satellite may have come down.\n"
-    )
-  })
-}
-
-test "passes are looked for from now, unless a time is given" with scenarios {
-  with_tool(() => {
-    write_file("seen", file_of(watcher.exact_sightings(tle.parse(samples.delta_debris), 6)))
-    this_minute = timestamp.print(Clock.now())[..17]
-    expect run_command("start.tle seen {site} --days 0").stdout
-      .contains("degrees, from {this_minute}")
-
-    given =
-      run_command("start.tle seen {site} --days 1 --from 2006-06-29T00:00:00Z --min-elevation 90")
-    expect given.stdout.ends_with(
-      "above 90 degrees, from 2006-06-29T00:00:00Z to 2006-06-30T00:00:00Z\nnone\n"
-    )
-  })
-}
-
-test "an option that's left out has the default that README.md gives" with scenarios {
-  seen = watcher.with_noisy_angles(watcher.exact_sightings(tle.parse(samples.delta_debris), 6), 1)
-  command = "start.tle seen --latitude 35 --longitude -80 --from 2006-06-29T00:00:00Z"
-  with_tool(() => {
-    write_file("seen", file_of(seen))
-    by_default = run_command(command)
-    expect by_default.stdout.contains(
-      "above 10 degrees, from 2006-06-29T00:00:00Z to 2006-07-02T00:00:00Z\n"
-    )
-    expect by_default == run_command(
-      "{command} --height 0 --accuracy 0.1 --days 3 --min-elevation 10 --fit elements"
-    )
-  })
-}
-
-test "a number that's out of range is refused" with scenarios {
-  (options, message) = each(
-    ("--latitude 91 --longitude 0", "must be from -90 to 90"),
-    ("--latitude 0 --longitude -181", "must be from -180 to 360"),
-    ("--latitude 0 --longitude 0 --height 1e300", "must be from -1000 to 100000"),
-    ("{site} --accuracy 0", "must be from 0.000001 to 180 degrees"),
-    ("{site} --min-elevation 91", "must be from 0 to 90"),
-    ("{site} --days -1", "can't be negative"),
-    ("{site} --days 9223372036854775807", "--days reaches past the year 9999"),
-    ("{site} --from 0000-01-01T00:00:00+05:00", "--from must be in the years 0 to 9999"),
-    ("{site} --from 9999-12-31T23:00:00-05:00 --days 0", "--from must be in the years 0 to 9999"),
-  )
-
-  with_tool(() => {
-    result = run_command("start.tle seen {options}")
-    expect result.exit_code == 2 and result.stderr.contains(message)
-  })
-}
-
-test "output that nobody is left to read gives exit code 3" with scenarios {
-  with_tool(() => {
-    write_file("seen", file_of(watcher.exact_sightings(tle.parse(samples.delta_debris), 6)))
-    tool = start_command("start.tle seen {site} --days 0", has_piped_output: true)
-    tool.close_output()
-    expect tool.wait_for_exit(1m) == 3
-    expect tool.stderr().starts_with("refit: the output is incomplete: ")
-  })
-}
-
-test "a year that's mistyped by millennia doesn't hold up a geostationary fit" with scenarios {
-  seen = file_of(watcher.exact_sightings(tle.parse(samples.geostationary), 12))
-  with_tool(() => {
-    write_file("high.tle", samples.geostationary)
-    write_file("seen", "9{seen[1..]}")
-    output = run_command("high.tle seen {site} --days 0").stdout
-    expect output.contains("\nOutliers, left out of the fit: line 1\n")
-  })
-}
-
 test "residuals, totals and passes are those of the printed set" with scenarios {
   truth = watcher.with_drag(tle.parse(samples.delta_debris), 1.2345e-3)
   seen =
@@ -241,35 +213,50 @@ test "residuals, totals and passes are those of the printed set" with scenarios 
   })
 }
 
-test "a name, comments, CR LF, a sighting's accuracy and a southern site are read" with scenarios {
-  cases.expect_report("southern_site")
-}
+test "passes are looked for from now, unless a time is given" with scenarios {
+  with_tool(() => {
+    write_file("seen", file_of(watcher.exact_sightings(tle.parse(samples.delta_debris), 6)))
+    this_minute = timestamp.print(Clock.now())[..17]
+    expect run_command("start.tle seen {site} --days 0").stdout
+      .contains("degrees, from {this_minute}")
 
-test "errors across north are wrapped, and a pass that has begun is cut off" with scenarios {
-  cases.expect_report("across_north")
-}
-
-test "a fall stops the search for passes, and leaves a later sighting no residual" with scenarios {
-  cases.expect_report("fall_in_search")
-}
-
-test "a starting set that the rounded fit doesn't beat is given back" with scenarios {
-  cases.expect_report("given_back")
+    given =
+      run_command("start.tle seen {site} --days 1 --from 2006-06-29T00:00:00Z --min-elevation 90")
+    expect given.stdout.ends_with(
+      "above 90 degrees, from 2006-06-29T00:00:00Z to 2006-06-30T00:00:00Z\nnone\n"
+    )
+  })
 }
 
 test "a week's passes above the least elevation are listed" with scenarios {
   cases.expect_report("week_of_passes")
 }
 
-test "a time with two decimals is refused, and comments and blanks count as lines" with scenarios {
-  case = cases.load("across_north")
-  seen = "# by stopwatch\n\n" + case.seen.replace("58.588Z", "58.58Z")
-  expect Case { ..case, seen }.run()
-    == refusal(1, "seen: line 3: the time must exist, and be written like 2027-01-05T17:42:04.500Z")
+test "the report says when the search for passes stopped early" with scenarios {
+  with_tool(() => {
+    write_file("low.tle", samples.low_perigee)
+    write_file("seen", file_of(watcher.exact_sightings(tle.parse(samples.low_perigee), 6)))
+
+    // This is ten years after the epoch.
+    result = run_command("low.tle seen {site} --from 1990-10-01T05:00:00Z")
+    expect result.exit_code == 0
+    expect result.stdout.ends_with(
+      "\nnone\nThe search stopped at 1990-10-01T05:00:00Z, when the elements give no position. "
+        + "The satellite may have come down.\n"
+    )
+  })
 }
 
-test "a starting set with the wrong checksum is refused" with scenarios {
-  case = cases.load("across_north")
-  expect Case { ..case, start: case.start.replace("71.0271", "71.0272") }.run()
-    == refusal(1, "start.tle: element line 2 has the wrong checksum")
+test "a fall stops the search for passes, and leaves a later sighting no residual" with scenarios {
+  cases.expect_report("fall_in_search")
+}
+
+test "output that nobody is left to read gives exit code 3" with scenarios {
+  with_tool(() => {
+    write_file("seen", file_of(watcher.exact_sightings(tle.parse(samples.delta_debris), 6)))
+    tool = start_command("start.tle seen {site} --days 0", has_piped_output: true)
+    tool.close_output()
+    expect tool.wait_for_exit(1m) == 3
+    expect tool.stderr().starts_with("refit: the output is incomplete: ")
+  })
 }

@@ -1,8 +1,25 @@
 import random
+import server/scenarios { run_command, write_file }
+import ./cases
 import ./choice { Quantity }
+import ./main { file_of, site, with_tool }
 import ./samples
 import ./sky { Direction }
 import ./watcher
+
+// Expects the same outliers as from the true set, and a total that differs only by rounding.
+pub fn expect_as_good_as_from_truth(
+  truth: Tle,
+  start: Tle,
+  sightings: [Sighting],
+  list: Str = "elements",
+) {
+  wanted = run(truth, watcher.site, sightings, watcher.choose(list))
+  found = run(start, watcher.site, sightings, watcher.choose(list))
+  expect found.is_outlier == wanted.is_outlier
+  expect found.kept.total(found.refitted.elements)
+    < wanted.kept.total(wanted.refitted.elements) + 0.1
+}
 
 test "exact sightings give back the true set, digit for digit" {
   truth = tle.parse(each(samples.vanguard, samples.delta_debris, samples.low_perigee))
@@ -76,16 +93,16 @@ test "whatever is chosen, sightings that fit no orbit give a set that's no worse
   }
 }
 
-// Expects the same outliers as from the true set, and a total that differs only by rounding.
-pub fn expect_as_good_as_from_truth(
-  truth: Tle,
-  start: Tle,
-  sightings: [Sighting],
-  list: Str = "elements",
-) {
-  wanted = run(truth, watcher.site, sightings, watcher.choose(list))
-  found = run(start, watcher.site, sightings, watcher.choose(list))
-  expect found.is_outlier == wanted.is_outlier
-  expect found.kept.total(found.refitted.elements)
-    < wanted.kept.total(wanted.refitted.elements) + 0.1
+test "a starting set that the rounded fit doesn't beat is given back" with scenarios {
+  cases.expect_report("given_back")
+}
+
+test "a year that's mistyped by millennia doesn't hold up a geostationary fit" with scenarios {
+  seen = file_of(watcher.exact_sightings(tle.parse(samples.geostationary), 12))
+  with_tool(() => {
+    write_file("high.tle", samples.geostationary)
+    write_file("seen", "9{seen[1..]}")
+    output = run_command("high.tle seen {site} --days 0").stdout
+    expect output.contains("\nOutliers, left out of the fit: line 1\n")
+  })
 }
