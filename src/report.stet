@@ -74,7 +74,7 @@ fn shown_total(refit: Refit, set: Tle) -> Text {
   if total.is_finite() { total.to_fixed(2) } else { "-" }
 }
 
-// Says how far to rely on the new elements: one verdict, and then up to two more warnings.
+// Says how far to rely on the new elements: one message, and then up to two more warnings.
 fn reliability(refit: Refit) -> Text {
   // The timing is never called good when the kept sightings miss by over four times their accuracy.
   spec miss = (refit.kept.total(refit.refitted.elements) / F64(refit.kept.sightings.size)).sqrt()
@@ -99,11 +99,11 @@ fn reliability(refit: Refit) -> Text {
     }
   }
 
-  verdict(refit) + steps_warning(refit) + tilt_warning(refit)
+  main_message(refit) + steps_warning(refit) + tilt_warning(refit)
 }
 
 // Returns the first of these five messages that applies.
-fn verdict(refit: Refit) -> Text {
+fn main_message(refit: Refit) -> Text {
   if refit.excessive_miss() is some(times) {
     return "Warning: the kept sightings miss by {times.to_fixed(1)} times their accuracy, "
       + "so don't rely on the new elements.\n"
